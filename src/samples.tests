@@ -1,0 +1,25 @@
+// Sample values that several modules' tests share.
+import json
+import ./household { Household }
+
+pub const flat_json = """
+  \{
+    "name": "A flat in Surulere",
+    "public_units_per_hour": 12,
+    "battery": \{"capacity": 20, "starting_charge": 8},
+    "generator": \{"units_per_hour": 10, "fuel_per_hour": 900},
+    "appliances": [
+      \{"name": "freezer", "units_per_hour": 4, "penalty": 1500,
+        "needs": [\{"from": 0, "until": 24, "once_every": 3}]},
+      \{"name": "pump", "units_per_hour": 9, "penalty": 2000, "needs": [\{"from": 0, "until": 6}]},
+      \{"name": "lights", "units_per_hour": 1, "penalty": 300,
+        "needs": [\{"from": 19, "until": 23, "once_every": 1}]}
+    ],
+    "outage_patterns": [
+      \{"percent": 70, "earliest": 0, "latest": 2, "shortest": 3, "longest": 8},
+      \{"percent": 90, "earliest": 9, "latest": 18, "shortest": 6, "longest": 14}
+    ]
+  }
+  """
+
+pub fn flat() -> Household { json.decode<Household>(flat_json) }
