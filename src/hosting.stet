@@ -1,11 +1,19 @@
-// The routes that list households for play.
+// The routes that put households up for play, show them and retire them.
+import error
 import json { Json }
 import server/http { Created, Reply, Request, Response, SignedIn }
 import server/verbs { Verbs }
+import ./access
 import ./household { Household }
+import ./paging { Page }
 import ./state { database, Listing }
 
-pub fn add_routes(edit router: http.Router<Text>) { router.write("POST /households", create) }
+pub fn add_routes(edit router: http.Router<Text>) {
+  router.write("POST /households", create)
+  router.read("GET /households", list)
+  router.read("GET /households/:id", show)
+  router.write("DELETE /households/:id", retire)
+}
 
 data ListingReply is Json { id: Text, is_retired: Bool, household: Household }
 
@@ -19,5 +27,33 @@ fn create(caller: SignedIn<Text>, request: Request, described: Household) -> Res
     listing = Listing { host: tx.user_id, household: described }
     state.listings.insert(id, listing)
     Created(reply_for(id, listing)).respond()
+  })
+}
+
+data Summary { id: Text, name: Text }
+data ListReply is Json { households: List<Summary>, next: Text? }
+
+// Lists the households that can still be played.
+fn list(_: SignedIn<Text>, request: Request, wanted: Page) -> ListReply {
+  database.read(request, state => {
+    playable = state.listings.all_with_key(it => it.is_retired, false)
+    page = playable.page(wanted.from, wanted.limit, (id, listing) => {
+      some(Summary { id, name: listing.household.name })
+    })
+
+    ListReply { households: page.items, next: page.next }
+  })
+}
+
+fn show(_: SignedIn<Text>, request: Request, id: Str) -> ListingReply {
+  database.read(request, state => reply_for(id, error.found(state.listings.get(id))))
+}
+
+fn retire(caller: SignedIn<Text>, request: Request, id: Str) -> Response {
+  database.write(request, caller, (state, tx) => {
+    listing = error.found(state.listings.get(id))
+    access.require_host(tx, listing)
+    state.listings.put(id, Listing { ..listing, is_retired: true })
+    http.empty(204)
   })
 }

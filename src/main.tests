@@ -1,7 +1,7 @@
 // These tests run the real server on a simulated network, disk and clock.
 import server/access_test { Customer }
 import server/request_search
-import server/scenarios { TestClient, anonymous, as_user, day, kill, start, stored_rows, wait }
+import server/scenarios { TestClient, anonymous, as_user, day, kill, start, wait }
 import ./samples { flat_json }
 
 fn with_server(scenario: fn()) { scenarios.run(main, scenario) }
@@ -23,10 +23,12 @@ fn host_flat(host: TestClient) -> Text {
 test "a household is saved once for each idempotency key, and survives a crash" with scenarios {
   with_server(() => {
     ann = sign_up("ann").with_header("idempotency-key", "k")
-    expect host_flat(ann) == host_flat(ann)
+    flat = host_flat(ann)
+    expect host_flat(ann) == flat
     kill()
     start([])
-    expect stored_rows("listings").size == 1
+    expect ann.get("/households").int_at("households.size") == 1
+    expect ann.get(flat).text_at("household.appliances.1.name") == "pump"
   })
 }
 
@@ -35,6 +37,29 @@ test "a household that can't be played is refused, with the field at fault" with
     reply = sign_up("ann").post("/households", flat_json.replace(`"capacity": 20`, `"capacity": 7`))
     expect reply.status() == 400 and reply.text_at("field") == "battery"
     expect anonymous().post("/households", flat_json).status() == 401
+  })
+}
+
+test "only its host can retire a household, which then leaves the list" with scenarios {
+  with_server(() => {
+    (ann, bo) = (sign_up("ann"), sign_up("bo"))
+    flat = host_flat(ann)
+    expect bo.delete(flat).status() == 403
+    expect bo.get("/households").int_at("households.size") == 1
+    expect ann.delete(flat).status() == 204
+    expect bo.get("/households").int_at("households.size") == 0
+    expect bo.get(flat).json_at("is_retired") == "true"
+  })
+}
+
+test "households come in pages" with scenarios {
+  with_server(() => {
+    ann = sign_up("ann")
+    for _ in 0..3 { _ = host_flat(ann) }
+    first = ann.get("/households?limit=2")
+    expect first.int_at("households.size") == 2
+    expect ann.get("/households?limit=2&from={first.text_at("next")}").int_at("households.size")
+      == 1
   })
 }
 
@@ -47,7 +72,11 @@ fn set_up_customer(name: Str) -> Customer {
 
 test "each route keeps members apart" with scenarios {
   set_time_limit(5m)
-  access_test.run(with_server, set_up_customer)
+  access_test.run(with_server, set_up_customer, [
+    // Every member may see every household.
+    :shared_reply("GET /households"),
+    :shared_input("GET /households/:id", "id"),
+  ])
 }
 
 // This sends thousands of generated requests, and fails if one breaks a rule in state.stet, causes

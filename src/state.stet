@@ -10,10 +10,13 @@ const max_households_per_host = 200
 // kept, because other players' results depend on it.
 pub data Listing { host: Text, household: Household, is_retired: Bool = false }
 
-pub data ListingIndexes { host: store.Index<Text> }
+pub data ListingIndexes { host: store.Index<Text>, is_retired: store.Index<Bool> }
 
 pub ListingIndexes is store.Indexes<Text, Listing> {
-  fn add_keys(edit self, _id: Text, listing: Listing) { @host.add(listing.host) }
+  fn add_keys(edit self, _id: Text, listing: Listing) {
+    @host.add(listing.host)
+    @is_retired.add(listing.is_retired)
+  }
 }
 
 pub type State {
