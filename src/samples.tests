@@ -1,6 +1,8 @@
 // Sample values that several modules' tests share.
 import json
-import ./household { Household }
+import ./appliance_set { ApplianceSet }
+import ./day { Day }
+import ./household { Household, hours_per_day }
 
 pub const flat_json = """
   \{
@@ -23,3 +25,14 @@ pub const flat_json = """
   """
 
 pub fn flat() -> Household { json.decode<Household>(flat_json) }
+
+// The sample household, on a day when public power is off from `from` until `until`.
+pub fn flat_with_outage(from: Int, until: Int) -> Day {
+  var outages = [false; hours_per_day]
+  for hour in from..until { outages[hour] = true }
+  Day(flat(), outages)
+}
+
+pub const freezer = ApplianceSet { bits: 1 }
+pub const pump = ApplianceSet { bits: 2 }
+pub const lights = ApplianceSet { bits: 4 }

@@ -1,0 +1,107 @@
+// One household on one day, and what a move does to it in an hour. Players' plans and the hindsight
+// plan all go through `Day.step`, so they meet the same outages under the same rules.
+import ./appliance_set { ApplianceSet, set_count }
+import ./household { Appliance, Hour, Household, Naira, Units, hours_per_day }
+import ./outages { Outages }
+
+// What's switched on for an hour.
+pub data Move { runs_generator: Bool = false, running: ApplianceSet = ApplianceSet {} }
+
+// All that one hour passes on to the next. `done` has the appliances that have already run in a
+// stretch that isn't over yet.
+pub data Position { charge: Units, done: ApplianceSet = ApplianceSet {} }
+
+// What came of a move. `missed` has the appliances whose chores ran out of time in that hour.
+pub data Step { next: Position, missed: ApplianceSet, cost: Size }
+
+// The appliances that are in one of their stretches in an hour, and those whose stretch ends with
+// it.
+pub data Chores { open: ApplianceSet = ApplianceSet {}, due: ApplianceSet = ApplianceSet {} }
+
+// What a set of appliances uses in an hour, and what it costs to miss one chore of each.
+pub data Totals { load: u32 = 0, penalty: u32 = 0 }
+
+pub type Day {
+  pub readonly household: Household,
+  pub readonly outages: Outages,
+  pub readonly chores: [Chores; hours_per_day],
+  pub readonly totals: [Totals; set_count],
+}
+
+pub fn Day.new(take household: Household, outages: Outages) -> Day {
+  var totals = [Totals {}; set_count]
+  for bits in 0..set_count {
+    totals[bits] = totals_of(household.appliances, ApplianceSet { bits: u8(bits) })
+  }
+
+  chores = chores_by_hour(household.appliances)
+  Day { household, outages, chores, totals }
+}
+
+fn totals_of(appliances: household.Appliances, set: ApplianceSet) -> Totals {
+  var totals = Totals {}
+  for place, appliance in appliances {
+    if set.has(place) {
+      totals.load += u32(appliance.units_per_hour)
+      totals.penalty += u32(appliance.penalty)
+    }
+  }
+
+  totals
+}
+
+fn chores_by_hour(appliances: household.Appliances) -> [Chores; hours_per_day] {
+  var by_hour = [Chores {}; hours_per_day]
+  for place, appliance in appliances {
+    for need in appliance.needs {
+      stretch = need.once_every else hours_per_day
+      for hour in need.from..need.until {
+        edit chores = by_hour[hour]
+        chores.open = chores.open.plus(place)
+        if hour + 1 == need.until or (hour + 1 - need.from) % stretch == 0 {
+          chores.due = chores.due.plus(place)
+        }
+      }
+    }
+  }
+
+  by_hour
+}
+
+pub fn Day.start(self) -> Position { Position { charge: @household.battery.starting_charge } }
+
+pub fn Day.load(self, set: ApplianceSet) -> Int { @totals[set.bits].load }
+
+// The appliances that have a chore which could be done in this hour.
+pub fn Day.pending(self, hour: Hour, position: Position) -> ApplianceSet {
+  @chores[hour].open.without(position.done)
+}
+
+// The appliances whose stretch goes on after this hour.
+pub fn Day.continuing(self, hour: Hour) -> ApplianceSet {
+  @chores[hour].open.without(@chores[hour].due)
+}
+
+// All the energy that an hour can use: the battery's, and what the wires or the generator bring.
+pub fn Day.supply(self, hour: Hour, position: Position, runs_generator: Bool) -> Int {
+  if not @outages[hour] { return position.charge + @household.public_units_per_hour }
+  position.charge + if runs_generator { @household.generator.units_per_hour } else { 0 }
+}
+
+// Returns none if the move can't be made. The house is on public power or on the generator, and
+// never on both. What's left of the supply stays in the battery, as far as there's room.
+pub inline fn Day.step(self, hour: Hour, position: Position, move: Move) -> Step? {
+  pending = @pending(hour, position)
+  left = @supply(hour, position, move.runs_generator) - @load(move.running)
+  if left < 0 or not move.running.is_subset_of(pending) { return none }
+  if move.runs_generator and not @outages[hour] { return none }
+
+  next = Position {
+    charge: min(left, @household.battery.capacity),
+    done: position.done.union(move.running).intersection(@continuing(hour)),
+  }
+
+  missed = pending.without(move.running).intersection(@chores[hour].due)
+  fuel = if move.runs_generator { @household.generator.fuel_per_hour } else { 0 }
+  Step { next, missed, cost: fuel + @totals[missed.bits].penalty }
+}
