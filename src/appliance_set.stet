@@ -10,6 +10,8 @@ pub data ApplianceSet { bits: u8 = 0 }
 
 pub fn ApplianceSet.has(self, place: Place) -> Bool { ((@bits >> place) & 1) == 1 }
 
+pub fn ApplianceSet.size(self) -> Int { @bits.count_ones() }
+
 pub fn ApplianceSet.is_empty(self) -> Bool { @bits == 0 }
 
 pub fn ApplianceSet.is_subset_of(self, other: ApplianceSet) -> Bool { (@bits & ~other.bits) == 0 }

@@ -1,7 +1,7 @@
 // One household on one day, and what a move does to it in an hour. Players' plans and the hindsight
 // plan all go through `Day.step`, so they meet the same outages under the same rules.
 import ./appliance_set { ApplianceSet, set_count }
-import ./household { Appliance, Hour, Household, Naira, Units, hours_per_day }
+import ./household { Appliance, Hour, Household, Units, hours_per_day }
 import ./outages { Outages }
 
 // What's switched on for an hour.
@@ -72,6 +72,8 @@ pub fn Day.start(self) -> Position { Position { charge: @household.battery.start
 
 pub fn Day.load(self, set: ApplianceSet) -> Int { @totals[set.bits].load }
 
+pub fn Day.penalty(self, missed: ApplianceSet) -> Int { @totals[missed.bits].penalty }
+
 // The appliances that have a chore which could be done in this hour.
 pub fn Day.pending(self, hour: Hour, position: Position) -> ApplianceSet {
   @chores[hour].open.without(position.done)
@@ -103,5 +105,5 @@ pub inline fn Day.step(self, hour: Hour, position: Position, move: Move) -> Step
 
   missed = pending.without(move.running).intersection(@chores[hour].due)
   fuel = if move.runs_generator { @household.generator.fuel_per_hour } else { 0 }
-  Step { next, missed, cost: fuel + @totals[missed.bits].penalty }
+  Step { next, missed, cost: fuel + @penalty(missed) }
 }
