@@ -1,0 +1,90 @@
+// A player's instructions, and the plan that comes of following them. Each hour's move depends only
+// on that hour, so a player never gains from knowing when the power will return.
+import json { Json }
+import ./appliance_set { ApplianceSet, Place }
+import ./day { Day, Move, Position }
+import ./household { Appliances, Hour, Name, Units, hours_per_day, max_appliances }
+import ./plan { Plan }
+
+// What to do about a chore while public power is off: do it at once, wait for the power until the
+// chore's last hour, or leave it.
+pub type InOutage = run | wait | off
+
+// In an outage, the appliance also stays off while the battery has less than `min_charge`.
+pub data Priority {
+  appliance: Name,
+  in_outage: InOutage = :run,
+  min_charge: Units = 0,
+  may_start_generator: Bool = false,
+}
+
+pub Priority is Json
+
+// The most important comes first, so appliances are dropped from the end.
+pub type Priorities = List<Priority> where it.size <= max_appliances
+
+// A priority whose appliance has been found in the household.
+pub data Ranked { place: Place, priority: Priority }
+
+// Returns none unless the priorities name each of the appliances exactly once.
+pub fn rank(appliances: Appliances, priorities: Priorities) -> List<Ranked>? {
+  if priorities.size != appliances.size { return none }
+
+  var ranking = List<Ranked>()
+  for priority in priorities {
+    place = try appliances.find_where(appliance => appliance.name == priority.appliance)
+    if ranking.any(earlier => earlier.place == place) { return none }
+    ranking.push(Ranked { place, priority })
+  }
+
+  ranking
+}
+
+pub fn follow(day: Day, ranking: [Ranked]) -> Plan {
+  var moves = List<Move>(), position = day.start()
+  for hour in 0..hours_per_day {
+    move = choose_move(day, hour, position, ranking)
+    step = day.step(hour, position, move) else panic("a chosen move can always be made")
+    moves.push(move)
+    position = step.next
+  }
+
+  moves
+}
+
+// The generator starts only if that saves an appliance which may start it.
+fn choose_move(day: Day, hour: Hour, position: Position, ranking: [Ranked]) -> Move {
+  asking = ranking.filter(ranked => asks_for_power(day, hour, position, ranked))
+  kept = count_kept(day, asking, day.supply(hour, position, false))
+  kept_by_generator = count_kept(day, asking, day.supply(hour, position, true))
+  if asking[kept..kept_by_generator].any(ranked => ranked.priority.may_start_generator) {
+    Move { runs_generator: true, running: set_of(asking[..kept_by_generator]) }
+  } else {
+    Move { running: set_of(asking[..kept]) }
+  }
+}
+
+fn asks_for_power(day: Day, hour: Hour, position: Position, ranked: Ranked) -> Bool {
+  if not day.pending(hour, position).has(ranked.place) { return false }
+  if not day.outages[hour] { return true }
+  if position.charge < ranked.priority.min_charge { return false }
+
+  match ranked.priority.in_outage {
+    :run => true
+    :wait => day.chores[hour].due.has(ranked.place)
+    :off => false
+  }
+}
+
+// Drops appliances from the end until the rest fit in the supply, and returns how many are left.
+fn count_kept(day: Day, asking: [Ranked], supply: Int) -> Int {
+  var kept = asking.size
+  while kept > 0 and day.load(set_of(asking[..kept])) > supply { kept -= 1 }
+  kept
+}
+
+fn set_of(ranking: [Ranked]) -> ApplianceSet {
+  var set = ApplianceSet {}
+  for ranked in ranking { set = set.plus(ranked.place) }
+  set
+}
