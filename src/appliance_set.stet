@@ -31,3 +31,9 @@ pub fn ApplianceSet.intersection(self, other: ApplianceSet) -> ApplianceSet {
 pub fn ApplianceSet.without(self, other: ApplianceSet) -> ApplianceSet {
   ApplianceSet { bits: @bits & ~other.bits }
 }
+
+// Steps through every subset of `whole`, in descending order of their bits, from `whole` itself
+// down to the empty set.
+pub fn ApplianceSet.previous_subset_of(self, whole: ApplianceSet) -> ApplianceSet? {
+  if @bits == 0 { none } else { ApplianceSet { bits: (@bits - 1) & whole.bits } }
+}
