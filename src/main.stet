@@ -11,11 +11,13 @@ import server/members
 import server/saved_state
 import ./accounts
 import ./hosting
+import ./practice
 import ./state { database }
 
 fn add_routes(edit router: http.Router<Text>) {
   accounts.add_routes(edit router)
   hosting.add_routes(edit router)
+  practice.add_routes(edit router)
   router.health("/healthz", () => true)
 }
 

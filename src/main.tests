@@ -2,7 +2,7 @@
 import server/access_test { Customer }
 import server/request_search
 import server/scenarios { TestClient, anonymous, as_user, day, kill, start, wait }
-import ./samples { flat_json }
+import ./samples { careful_json, flat_json }
 
 fn with_server(scenario: fn()) { scenarios.run(main, scenario) }
 
@@ -63,10 +63,36 @@ test "households come in pages" with scenarios {
   })
 }
 
+fn trial_json(seed: Int, priorities: Str) -> Text {
+  "\{\"seed\": {seed}, \"priorities\": {priorities}}"
+}
+
+test "a practice day shows fuel and missed chores beside the hindsight plan" with scenarios {
+  with_server(() => {
+    flat = host_flat(sign_up("ann"))
+    reply = sign_up("bo").post("{flat}/practice", trial_json(1, careful_json))
+    expect reply.json_at("outage_hours") == "[15,16,17,18,19,20,21]"
+    expect reply.int_at("player.score.fuel_spent") == 0
+    expect reply.int_at("player.score.chores_missed") == 0
+    expect reply.text_at("player.hours.19.source") == "battery"
+    expect reply.int_at("hindsight.score.cost") == 0 and reply.int_at("hindsight.hours.size") == 24
+  })
+}
+
+test "priorities that don't fit the household are refused" with scenarios {
+  with_server(() => {
+    ann = sign_up("ann")
+    misnamed = careful_json.replace("pump", "kettle")
+    reply = ann.post("{host_flat(ann)}/practice", trial_json(1, each("[]", misnamed)))
+    expect reply.status() == 400 and reply.text_at("field") == "priorities"
+  })
+}
+
 // Creates one member, with a working request for each route that the next tests can't guess.
 fn set_up_customer(name: Str) -> Customer {
   (owner, spare) = (sign_up(name), log_in(name))
-  _ = host_flat(owner)
+  flat = host_flat(owner)
+  _ = owner.post("{flat}/practice", trial_json(1, careful_json))
   Customer { people: [owner], leavers: [(spare, spare.new_request("POST", "/logout", ""))] }
 }
 
@@ -76,6 +102,7 @@ test "each route keeps members apart" with scenarios {
     // Every member may see every household.
     :shared_reply("GET /households"),
     :shared_input("GET /households/:id", "id"),
+    :shared_input("POST /households/:id/practice", "id"),
   ])
 }
 

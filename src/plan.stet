@@ -14,7 +14,9 @@ pub type Source = public | generator | battery
 
 // `charge` is what's in the battery when the hour ends.
 pub data HourReport { hour: Int, source: Source, ran: List<Text>, missed: List<Text>, charge: Int }
-pub HourReport is Json
+
+pub data Report { score: Score, hours: List<HourReport> }
+pub Report is Json
 
 fn steps_of(day: Day, plan: Plan) -> List<Step> {
   var steps = List<Step>(), position = day.start()
@@ -35,6 +37,10 @@ pub fn score(day: Day, plan: Plan) -> Score {
     penalties: steps.sum(step => day.penalty(step.missed)),
     cost: steps.sum(step => step.cost),
   }
+}
+
+pub fn report(day: Day, plan: Plan) -> Report {
+  Report { score: score(day, plan), hours: report_hours(day, plan) }
 }
 
 pub fn report_hours(day: Day, plan: Plan) -> List<HourReport> {

@@ -1,5 +1,6 @@
 // A player's instructions, and the plan that comes of following them. Each hour's move depends only
 // on that hour, so a player never gains from knowing when the power will return.
+import error
 import json { Json }
 import ./appliance_set { ApplianceSet, Place }
 import ./day { Day, Move, Position }
@@ -38,6 +39,15 @@ pub fn rank(appliances: Appliances, priorities: Priorities) -> List<Ranked>? {
   }
 
   ranking
+}
+
+// The same for priorities from a request, which gets 400 if they don't fit the household.
+pub fn rank_or_refuse(appliances: Appliances, priorities: Priorities) -> List<Ranked> {
+  error.check_field(
+    "priorities",
+    rank(appliances, priorities),
+    "must name each of the household's appliances exactly once",
+  )
 }
 
 pub fn follow(day: Day, ranking: [Ranked]) -> Plan {

@@ -24,6 +24,15 @@ pub const flat_json = """
   }
   """
 
+// Priorities that wait for the power, and buy fuel only when a chore would be missed.
+pub const careful_json = """
+  [
+    \{"appliance": "pump", "in_outage": "wait", "may_start_generator": true},
+    \{"appliance": "freezer", "in_outage": "wait", "may_start_generator": true},
+    \{"appliance": "lights", "min_charge": 1}
+  ]
+  """
+
 pub fn flat() -> Household { json.decode<Household>(flat_json) }
 
 // The sample household, on a day when public power is off from `from` until `until`.
