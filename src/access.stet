@@ -1,10 +1,22 @@
 // Who may do what. Handlers don't test the caller themselves.
 import error
+import time { Date }
+import server/http { SignedIn }
+import server/private_rows
 import server/saved_state { Tx }
-import ./state { Listing }
+import ./priorities { Priorities }
+import ./state { Listing, State }
 
 pub fn require_host(tx: Tx, listing: Listing) {
   if listing.host != tx.user_id {
     fail error.forbidden("Only its host can retire a household.", code: "not_host")
   }
+}
+
+// The priorities that the caller has left for a day which hasn't been played yet.
+pub fn own_entry(state: State, caller: SignedIn<Text>, id: Str, date: Date) -> Priorities? {
+  claim before private_rows.read_as(owner) { owner == caller.id }
+
+  stored = try state.entries.get((id, date, caller.id))
+  stored.read(private_rows.read_as(caller.id))
 }

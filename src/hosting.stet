@@ -1,10 +1,12 @@
 // The routes that put households up for play, show them and retire them.
 import error
 import json { Json }
+import time { Date }
 import server/http { Created, Reply, Request, Response, SignedIn }
 import server/verbs { Verbs }
 import ./access
 import ./household { Household }
+import ./lagos
 import ./paging { Page }
 import ./state { database, Listing }
 
@@ -15,10 +17,15 @@ pub fn add_routes(edit router: http.Router<Text>) {
   router.write("DELETE /households/:id", retire)
 }
 
-data ListingReply is Json { id: Text, is_retired: Bool, household: Household }
+data ListingReply is Json { id: Text, is_retired: Bool, coming_day: Date, household: Household }
 
-fn reply_for(id: Str, listing: Listing) -> ListingReply {
-  ListingReply { id, is_retired: listing.is_retired, household: listing.household }
+fn reply_for(id: Str, listing: Listing, now: Moment) -> ListingReply {
+  ListingReply {
+    id,
+    is_retired: listing.is_retired,
+    coming_day: lagos.coming_day(now),
+    household: listing.household,
+  }
 }
 
 fn create(caller: SignedIn<Text>, request: Request, described: Household) -> Response {
@@ -26,7 +33,7 @@ fn create(caller: SignedIn<Text>, request: Request, described: Household) -> Res
     id = tx.new_id()
     listing = Listing { host: tx.user_id, household: described }
     state.listings.insert(id, listing)
-    Created(reply_for(id, listing)).respond()
+    Created(reply_for(id, listing, tx.now)).respond()
   })
 }
 
@@ -45,8 +52,8 @@ fn list(_: SignedIn<Text>, request: Request, wanted: Page) -> ListReply {
   })
 }
 
-fn show(_: SignedIn<Text>, request: Request, id: Str) -> ListingReply {
-  database.read(request, state => reply_for(id, error.found(state.listings.get(id))))
+fn show(_: SignedIn<Text>, id: Str) -> ListingReply {
+  reply_for(id, error.found(database.state().listings.get(id)), Clock.now())
 }
 
 fn retire(caller: SignedIn<Text>, request: Request, id: Str) -> Response {

@@ -8,15 +8,22 @@ import server/auth
 import server/config
 import server/http
 import server/members
+import server/private_rows
 import server/saved_state
+import ./access
 import ./accounts
+import ./entries
 import ./hosting
 import ./practice
 import ./state { database }
 
+// Priorities that are waiting to be played can be read only for the player who left them.
+claim never uses private_rows.read_as except [access.own_entry]
+
 fn add_routes(edit router: http.Router<Text>) {
   accounts.add_routes(edit router)
   hosting.add_routes(edit router)
+  entries.add_routes(edit router)
   practice.add_routes(edit router)
   router.health("/healthz", () => true)
 }

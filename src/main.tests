@@ -1,8 +1,11 @@
 // These tests run the real server on a simulated network, disk and clock.
 import server/access_test { Customer }
 import server/request_search
-import server/scenarios { TestClient, anonymous, as_user, day, kill, start, wait }
-import ./samples { careful_json, flat_json }
+import server/scenarios {
+  Reply, TestClient, move_clock, anonymous, as_user, day, kill, start, wait,
+}
+import server/two_worlds
+import ./samples { careful_json, flat_json, frugal_json }
 
 fn with_server(scenario: fn()) { scenarios.run(main, scenario) }
 
@@ -85,6 +88,60 @@ test "priorities that don't fit the household are refused" with scenarios {
     misnamed = careful_json.replace("pump", "kettle")
     reply = ann.post("{host_flat(ann)}/practice", trial_json(1, each("[]", misnamed)))
     expect reply.status() == 400 and reply.text_at("field") == "priorities"
+    expect enter(ann, "{host_flat(ann)}/days/2027-03-02", misnamed).status() == 400
+  })
+}
+
+// A scene begins just after 10:00 in Lagos on 1 March, so the coming day is 2 March.
+fn tomorrow_at(household: Str) -> Text { "{household}/days/2027-03-02" }
+
+fn enter(player: TestClient, round: Str, priorities: Str) -> Reply {
+  player.put("{round}/priorities", "\{\"priorities\": {priorities}}")
+}
+
+test "a player can change their priorities until midnight in Lagos" with scenarios {
+  with_server(() => {
+    bo = sign_up("bo")
+    flat = host_flat(sign_up("ann"))
+    round = tomorrow_at(flat)
+    expect bo.get(flat).text_at("coming_day") == "2027-03-02"
+    expect bo.get("{round}/priorities").status() == 404
+    expect enter(bo, round, careful_json).status() == 200
+
+    move_clock(13h + 58m)
+    expect enter(bo, round, frugal_json).status() == 200
+    move_clock(2m)
+    expect enter(bo, round, careful_json).text_at("error") == "not_open"
+    expect bo.get("{round}/priorities").text_at("priorities.0.appliance") == "lights"
+    expect bo.get(flat).text_at("coming_day") == "2027-03-03"
+  })
+}
+
+test "priorities are refused for any other day, and for a retired household" with scenarios {
+  with_server(() => {
+    ann = sign_up("ann")
+    flat = host_flat(ann)
+    for date in ["0000-01-01", "2027-03-01", "2027-03-03", "9999-12-31"] {
+      expect enter(ann, "{flat}/days/{date}", careful_json).text_at("error") == "not_open"
+    }
+
+    expect enter(ann, tomorrow_at("/households/none"), careful_json).status() == 404
+    expect ann.delete(flat).status() == 204
+    expect enter(ann, tomorrow_at(flat), careful_json).text_at("error") == "retired"
+  })
+}
+
+test "before midnight, not even the host can tell which priorities Bo left" with scenarios {
+  set_time_limit(5m)
+  two_worlds.run(with_server, worlds => {
+    (ann, bo) = (sign_up("ann"), sign_up("bo"))
+    round = tomorrow_at(host_flat(ann))
+    _ = worlds.secretly_either(
+      owner: bo,
+      outsiders: [ann, anonymous()],
+      () => enter(bo, round, careful_json),
+      () => enter(bo, round, frugal_json),
+    )
   })
 }
 
@@ -93,6 +150,7 @@ fn set_up_customer(name: Str) -> Customer {
   (owner, spare) = (sign_up(name), log_in(name))
   flat = host_flat(owner)
   _ = owner.post("{flat}/practice", trial_json(1, careful_json))
+  _ = enter(owner, "{flat}/days/{owner.get(flat).text_at("coming_day")}", careful_json)
   Customer { people: [owner], leavers: [(spare, spare.new_request("POST", "/logout", ""))] }
 }
 
@@ -103,6 +161,7 @@ test "each route keeps members apart" with scenarios {
     :shared_reply("GET /households"),
     :shared_input("GET /households/:id", "id"),
     :shared_input("POST /households/:id/practice", "id"),
+    :shared_input("PUT /households/:id/days/:date/priorities", "id"),
   ])
 }
 

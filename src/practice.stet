@@ -11,6 +11,7 @@ import ./priorities { Priorities }
 import ./state { database }
 
 pub fn add_routes(edit router: http.Router<Text>) {
+  // allow(mass-assignment): nothing is saved.
   router.read("POST /households/:id/practice", practice)
 }
 

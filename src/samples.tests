@@ -3,6 +3,7 @@ import json
 import ./appliance_set { ApplianceSet }
 import ./day { Day }
 import ./household { Household, hours_per_day }
+import ./priorities { Priorities }
 
 pub const flat_json = """
   \{
@@ -32,6 +33,17 @@ pub const careful_json = """
     \{"appliance": "lights", "min_charge": 1}
   ]
   """
+
+// Priorities that leave everything off in an outage.
+pub const frugal_json = """
+  [
+    \{"appliance": "lights", "in_outage": "off"},
+    \{"appliance": "freezer", "in_outage": "off"},
+    \{"appliance": "pump", "in_outage": "off"}
+  ]
+  """
+
+pub fn careful() -> Priorities { json.decode<Priorities>(careful_json) }
 
 pub fn flat() -> Household { json.decode<Household>(flat_json) }
 
