@@ -20,3 +20,17 @@ pub fn own_entry(state: State, caller: SignedIn<Text>, id: Str, date: Date) -> P
   stored = try state.entries.get((id, date, caller.id))
   stored.read(private_rows.read_as(caller.id))
 }
+
+// Each player's id and priorities, for scoring a round that has closed.
+pub fn closed_entries(state: State, id: Str, date: Date) -> List<(Text, Priorities)> {
+  require state.rounds.get((id, date)) is some(:closed)
+
+  var entries = List<(Text, Priorities)>()
+  for row in state.entries.all().under((id, date)) {
+    stored = row.value()
+    chosen = stored.read(private_rows.read_as(stored.owner)) else panic("its owner can read a row")
+    entries.push((stored.owner, chosen))
+  }
+
+  entries
+}

@@ -27,7 +27,9 @@ fn enter(caller: SignedIn<Text>, request: Request, id: Str, date: Date, entry: E
       fail error.conflict("This household is retired.", code: "retired")
     }
 
-    if date != lagos.coming_day(tx.now) {
+    // A round that has closed stays closed, even if the clock is set back.
+    round = state.rounds.get((id, date)) else :open
+    if date != lagos.coming_day(tx.now) or round is not :open {
       fail error.conflict(
         "Priorities are only taken for the coming day in Lagos.",
         code: "not_open",
@@ -35,6 +37,7 @@ fn enter(caller: SignedIn<Text>, request: Request, id: Str, date: Date, entry: E
     }
 
     _ = priorities.rank_or_refuse(listing.household.appliances, entry.priorities)
+    state.rounds.put((id, date), :open)
     state.entries.put((id, date, tx.user_id), Private(tx.user_id, entry.priorities))
     http.json_of(200, entry)
   })

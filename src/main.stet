@@ -14,17 +14,19 @@ import ./access
 import ./accounts
 import ./entries
 import ./hosting
+import ./midnight
 import ./practice
 import ./state { database }
 
-// Priorities that are waiting to be played can be read only for the player who left them.
-claim never uses private_rows.read_as except [access.own_entry]
+// Until their round has closed, priorities can be read only for the player who left them.
+claim never uses private_rows.read_as except [access.own_entry, access.closed_entries]
 
 fn add_routes(edit router: http.Router<Text>) {
   accounts.add_routes(edit router)
   hosting.add_routes(edit router)
   entries.add_routes(edit router)
   practice.add_routes(edit router)
+  midnight.add_jobs(edit router)
   router.health("/healthz", () => true)
 }
 

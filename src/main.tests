@@ -2,7 +2,7 @@
 import server/access_test { Customer }
 import server/request_search
 import server/scenarios {
-  Reply, TestClient, move_clock, anonymous, as_user, day, kill, start, wait,
+  Reply, TestClient, move_clock, anonymous, as_user, day, kill, start, stored_rows, wait,
 }
 import server/two_worlds
 import ./samples { careful_json, flat_json, frugal_json }
@@ -110,9 +110,9 @@ test "a player can change their priorities until midnight in Lagos" with scenari
 
     move_clock(13h + 58m)
     expect enter(bo, round, frugal_json).status() == 200
+    expect bo.get("{round}/priorities").text_at("priorities.0.appliance") == "lights"
     move_clock(2m)
     expect enter(bo, round, careful_json).text_at("error") == "not_open"
-    expect bo.get("{round}/priorities").text_at("priorities.0.appliance") == "lights"
     expect bo.get(flat).text_at("coming_day") == "2027-03-03"
   })
 }
@@ -142,6 +142,26 @@ test "before midnight, not even the host can tell which priorities Bo left" with
       () => enter(bo, round, careful_json),
       () => enter(bo, round, frugal_json),
     )
+
+    worlds.also_get([round, "{round}/priorities"])
+  })
+}
+
+fn pass_midnight() {
+  move_clock(14h)
+  wait(5s)
+}
+
+test "a round is played at midnight, and setting the clock back doesn't reopen it" with scenarios {
+  with_server(() => {
+    ann = sign_up("ann")
+    round = tomorrow_at(host_flat(ann))
+    expect enter(ann, round, careful_json).status() == 200
+    pass_midnight()
+    expect stored_rows("results").size == 1 and stored_rows("entries").is_empty()
+
+    move_clock(-2h)
+    expect enter(ann, round, frugal_json).text_at("error") == "not_open"
   })
 }
 

@@ -6,6 +6,8 @@ import server/saved_state { Tx }
 import server/store
 import ./household { Household }
 import ./lagos
+import ./outages { Outages }
+import ./plan { Plan, Score }
 import ./priorities { Priorities }
 
 const max_households_per_host = 200
@@ -27,6 +29,24 @@ pub ListingIndexes is store.Indexes<Text, Listing> {
   }
 }
 
+// A round is one household's game on one day. Its first entry opens it.
+pub type Round = open | closed | played(Outcome)
+
+// `score` is the hindsight plan's.
+pub data Outcome { seed: u32, outages: Outages, hindsight: Plan, score: Score }
+
+// A household's id and a date.
+pub type RoundKey = (Text, Date)
+
+pub data RoundIndexes { closes: store.Due }
+
+pub RoundIndexes is store.Indexes<RoundKey, Round> {
+  fn add_keys(edit self, key: RoundKey, round: Round) {
+    (_, date) = key
+    if round is :open { @closes.add(lagos.start_of(date)) }
+  }
+}
+
 // A household's id, a date and a player's id.
 pub type PlayerKey = (Text, Date, Text)
 
@@ -39,34 +59,56 @@ pub EntryIndexes is store.Indexes<PlayerKey, Private<Priorities>> {
   }
 }
 
+// What an entry becomes when its round is played. Any member may see it.
+pub data Result { priorities: Priorities, plan: Plan, score: Score }
+
+pub data ResultIndexes { player: store.Index<Text> }
+
+pub ResultIndexes is store.Indexes<PlayerKey, Result> {
+  fn add_keys(edit self, key: PlayerKey, _result: Result) {
+    (_, _, player) = key
+    @player.add(player)
+  }
+}
+
 pub type State {
   pub listings: store.Table<Text, Listing, store.InMemory, ListingIndexes> = store.Table(),
+  pub rounds: store.Table<RoundKey, Round, store.InMemory, RoundIndexes> = store.Table(),
   pub entries: store.Table<PlayerKey, Private<Priorities>, store.InMemory, EntryIndexes> =
     store.Table(),
+  pub results: store.Table<PlayerKey, Result, store.InMemory, ResultIndexes> = store.Table(),
 }
 
 pub State is store.Tables
 
 pub const database = saved_state.Database<State>.new()
 
-// Retires a removed member's households, and deletes their entries. The library calls it as that
-// member.
-pub fn State.remove_member(edit self, edit tx: Tx, _member_id: Str) {
-  State { listings: _, entries: _ } = self  // A new table won't compile until it's listed here.
+pub fn State.listing_of_round(self, id: Str) -> Listing {
+  @listings.get(id) else panic("a round's household is never removed")
+}
+
+// Retires a removed member's households, and deletes their entries and a batch of their results.
+// The library calls it as that member, until it returns false.
+pub fn State.remove_member(edit self, edit tx: Tx, _member_id: Str) -> Bool {
+  // A new table won't compile until it's listed here.
+  State { listings: _, rounds: _, entries: _, results: _ } = self
   for id in @listings.all_with_key(it => it.host, tx.user_id).keys() {
     _ = @listings.update(id, listing => { listing.is_retired = true })
   }
 
   _ = @entries.remove_range_by(it => it.player, :under(tx.user_id))
+  not @results.remove_range_by(it => it.player, :exactly(tx.user_id), limit: 1_000).is_empty()
 }
 
 pub State is saved_state.Stored {
   keeps_members = true
+  keeps_jobs = true
 
   // This runs after every change, whichever route or job made it. If a rule is broken, nothing is
   // saved.
   fn rules(before: State, after: State, edit tx: Tx) {
-    State { listings: _, entries: _ } = after  // A new table won't compile until it's listed here.
+    // A new table won't compile until it's listed here.
+    State { listings: _, rounds: _, entries: _, results: _ } = after
     guard_listings(before, after, edit tx)
     guard_entries(before, after, edit tx)
   }
@@ -91,7 +133,8 @@ fn guard_listings(before: State, after: State, edit tx: Tx) {
 }
 
 fn guard_entries(before: State, after: State, edit tx: Tx) {
-  only_own = after.entries.all_changes(before.entries, ((_, _, player), _, now) => {
+  only_own = after.entries.all_changes(before.entries, ((id, date, player), _, now) => {
+    if now is none and after.results.has((id, date, player)) { return true }  // It was played.
     player == tx.user_id and (now is none or now?.owner == player)
   })
 

@@ -69,7 +69,7 @@ test "a host has at most 200 households" {
 test "a removed member's households are retired, and nobody else's are" {
   var state = listed(), tx = saved_state.fake_tx("ann", Moment.epoch())
   add_listing(edit state, "other", "bo")
-  state.remove_member(edit tx, "ann")
+  _ = state.remove_member(edit tx, "ann")
   expect state.listings.all().values().map(listing => listing.is_retired) == [true, false]
 }
 
@@ -105,6 +105,6 @@ test "a household has at most 2,000 players a day" {
 test "a removed member's entries are deleted, and nobody else's are" {
   var state = entered(), tx = saved_state.fake_tx("ann", Moment.epoch())
   add_entry(edit state, "flat", "ann")
-  state.remove_member(edit tx, "ann")
+  _ = state.remove_member(edit tx, "ann")
   expect state.entries.all().keys() == [("flat", date, "bo")]
 }

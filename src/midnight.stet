@@ -1,0 +1,75 @@
+// Playing a round, which happens in the background at the midnight that begins its day.
+//
+// One change closes the round. A job then draws the seed, so that there's nothing to leak while
+// priorities can still change, and finds the hindsight plan, which is too slow to do while other
+// writers wait. A last change scores every player and publishes the outcome.
+import cores
+import error
+import json { Json }
+import time { Date }
+import server/http
+import server/jobs
+import server/saved_state { Tx }
+import ./access
+import ./day { Day }
+import ./hindsight
+import ./household { Household }
+import ./outages
+import ./plan
+import ./priorities { Priorities }
+import ./state { Outcome, Result, RoundKey, State, database }
+
+data Wanted { household: Text, date: Date }
+Wanted is Json { is_saved = true }
+
+data Rounds {}
+
+Rounds is jobs.Queue {
+  name = "rounds"
+  Value = Wanted
+}
+
+pub fn add_jobs(edit router: http.Router<Text>) {
+  router.background(() => jobs.when_due(database, s => s.rounds.times(it => it.closes), close))
+
+  options = jobs.Options { give_up: :not_ever, max_concurrent: 2 }
+  router.background(() => Rounds {}.run(database, :peer_per_owner, draw, publish, options))
+}
+
+// Hosts take turns, so one with many large households doesn't hold up the rest.
+fn close(edit state: State, edit tx: Tx, key: RoundKey) {
+  (id, date) = key
+  state.rounds.put(key, :closed)
+  Rounds {}.add(edit tx, state.listing_of_round(id).host, Wanted { household: id, date })
+}
+
+// A try that's cut short has published nothing, so the next is free to draw another seed.
+fn draw(job: jobs.Job<Wanted>) -> Outcome {
+  home = database.state().listing_of_round(job.value.household).household
+  seed = u32(Random.below(1 << 32))
+  cores.compute(() => outcome_of(home, seed)) else fail error.unavailable("the search was stopped")
+}
+
+fn outcome_of(home: Household, seed: u32) -> Outcome {
+  day = Day(home, outages.draw(home.outage_patterns, seed))
+  best = hindsight.cheapest_plan(day)
+  Outcome { seed, outages: day.outages, hindsight: best, score: plan.score(day, best) }
+}
+
+fn publish(edit state: State, edit _tx: Tx, wanted: Wanted, outcome: Outcome) {
+  Wanted { household: id, date } = wanted
+  day = Day(state.listing_of_round(id).household, outcome.outages)
+  for (player, chosen) in access.closed_entries(state, id, date) {
+    state.entries.remove((id, date, player))
+    state.results.insert((id, date, player), result_of(day, chosen))
+  }
+
+  state.rounds.put((id, date), :played(outcome))
+}
+
+fn result_of(day: Day, chosen: Priorities) -> Result {
+  ranking = priorities.rank(day.household.appliances, chosen)
+    else panic("an entry fitted its household, which never changes")
+  played = priorities.follow(day, ranking)
+  Result { priorities: chosen, plan: played, score: plan.score(day, played) }
+}
