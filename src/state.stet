@@ -111,6 +111,8 @@ pub State is saved_state.Stored {
     State { listings: _, rounds: _, entries: _, results: _ } = after
     guard_listings(before, after, edit tx)
     guard_entries(before, after, edit tx)
+    guard_rounds(before, after, edit tx)
+    guard_results(before, after, edit tx)
   }
 }
 
@@ -140,11 +142,11 @@ fn guard_entries(before: State, after: State, edit tx: Tx) {
 
   tx.guard_rule("only its player can change an entry", only_own)
 
-  in_time = after.entries.all_changes(before.entries, ((_, date, _), _, now) => {
-    now is none or tx.now < lagos.start_of(date)
+  in_time = after.entries.all_changes(before.entries, ((id, date, _), _, now) => {
+    now is none or (tx.now < lagos.start_of(date) and after.rounds.get((id, date)) is some(:open))
   })
 
-  tx.guard_rule("priorities are left before their day begins", in_time)
+  tx.guard_rule("priorities are left in an open round, before its day begins", in_time)
 
   player_has_room = after.entries.all_changes(before.entries, ((_, date, player), was, _) => {
     was is not none
@@ -166,4 +168,40 @@ fn guard_entries(before: State, after: State, edit tx: Tx) {
     day_has_room,
     message: "This household has too many players for that day.",
   )
+}
+
+fn guard_rounds(before: State, after: State, edit tx: Tx) {
+  in_order = after.rounds.all_changes(before.rounds, ((_, date), was, now) => match (was, now) {
+    (none, some(:open)) | (some(:closed), some(:played(_))) => true
+    (some(:open), some(:closed)) => tx.now >= lagos.start_of(date)
+    else => was == now
+  })
+
+  tx.guard_rule("a round closes when its day begins, and is then played once", in_order)
+
+  none_left = after.rounds.all_changes(before.rounds, (key, _, now) => {
+    now is not some(:played(_)) or after.entries.count_under(key) == 0
+  })
+
+  tx.guard_rule("a played round leaves no entry unplayed", none_left)
+}
+
+fn guard_results(before: State, after: State, edit tx: Tx) {
+  is_final = after.results.all_changes(before.results, (key, was, now) => {
+    (_, _, player) = key
+    if now is none { player == tx.user_id } else { was is none and before.entries.has(key) }
+  })
+
+  tx.guard_rule(
+    "a result comes from an entry, never changes, and is its player's to remove",
+    is_final,
+  )
+
+  unbeaten = after.results.all_changes(before.results, ((id, date, _), _, now) => {
+    scored = now else return true
+    after.rounds.get((id, date)) is some(:played(outcome))
+      and scored.score.cost >= outcome.score.cost
+  })
+
+  tx.guard_rule("no result beats its round's hindsight plan", unbeaten)
 }

@@ -1,5 +1,6 @@
 // These tests break each rule in `State.rules` on purpose. The routes never do, so nothing else
 // would notice if a rule were weakened or removed.
+import ./day
 import ./samples { careful, flat }
 
 const date = Date { year: 2027, month: 3, day: 2 }
@@ -30,6 +31,7 @@ fn add_listing(edit state: State, id: Str, host: Str) {
 }
 
 fn add_entry(edit state: State, id: Str, player: Str) {
+  state.rounds.put((id, date), :open)
   state.entries.put((id, date, player), Private(player, careful()))
 }
 
@@ -37,6 +39,42 @@ fn add_entry(edit state: State, id: Str, player: Str) {
 fn entered() -> State {
   var state = listed()
   add_entry(edit state, "flat", "bo")
+  state
+}
+
+fn close(edit state: State) { state.rounds.put(("flat", date), :closed) }
+
+fn closed() -> State {
+  var state = entered()
+  close(edit state)
+  state
+}
+
+fn costing(cost: Int) -> Score {
+  Score { fuel_spent: cost, chores_missed: 0, penalties: 0, cost }
+}
+
+fn idle() -> Plan { List.filled(24, day.Move {}) }
+
+// The hindsight plan costs 900.
+fn add_outcome(edit state: State, seed: u32 = 1) {
+  outcome = Outcome { seed, outages: [false; 24], hindsight: idle(), score: costing(900) }
+  state.rounds.put(("flat", date), :played(outcome))
+}
+
+fn add_result(edit state: State, key: PlayerKey, cost: Int) {
+  state.results.put(key, Result { priorities: careful(), plan: idle(), score: costing(cost) })
+}
+
+fn play(edit state: State, bos_cost: Int) {
+  add_outcome(edit state)
+  state.entries.clear()
+  add_result(edit state, ("flat", date, "bo"), bos_cost)
+}
+
+fn played() -> State {
+  var state = closed()
+  play(edit state, 1000)
   state
 }
 
@@ -77,12 +115,16 @@ test "only its player can change an entry" {
   expect is_allowed(listed(), "bo", state => add_entry(edit state, "flat", "bo"))
   expect not is_allowed(listed(), "ann", state => add_entry(edit state, "flat", "bo"))
   expect not is_allowed(entered(), each("ann", ""), state => state.entries.clear())
-  expect not is_allowed(listed(), "bo", state => {
+  expect not is_allowed(entered(), "bo", state => {
     state.entries.put(("flat", date, "bo"), Private("ann", careful()))
   })
 }
 
-test "priorities are left before their day begins" {
+test "priorities are left in an open round, before its day begins" {
+  expect not is_allowed(closed(), "ann", state => {
+    state.entries.put(("flat", date, "ann"), Private("ann", careful()))
+  })
+
   expect not is_allowed(listed(), "bo", state => add_entry(edit state, "flat", "bo"), now: midnight)
 }
 
@@ -107,4 +149,40 @@ test "a removed member's entries are deleted, and nobody else's are" {
   add_entry(edit state, "flat", "ann")
   _ = state.remove_member(edit tx, "ann")
   expect state.entries.all().keys() == [("flat", date, "bo")]
+}
+
+test "a round closes when its day begins, and is then played once" {
+  expect is_allowed(entered(), "", close, now: midnight)
+  expect not is_allowed(entered(), "", close)
+  expect not is_allowed(entered(), "", state => play(edit state, 900))
+  expect not is_allowed(closed(), "", state => state.rounds.put(("flat", date), :open))
+  expect not is_allowed(played(), "", state => add_outcome(edit state, seed: 2))
+  expect not is_allowed(played(), "ann", state => state.rounds.clear())
+}
+
+test "a played round leaves no entry unplayed" {
+  expect not is_allowed(closed(), "", state => add_outcome(edit state))
+  expect not is_allowed(closed(), "", state => {
+    add_outcome(edit state)
+    state.entries.clear()
+  })
+}
+
+test "a result comes from an entry, never changes, and is its player's to remove" {
+  expect not is_allowed(played(), "bo", state => add_result(edit state, ("flat", date, "bo"), 950))
+  expect not is_allowed(played(), "cy", state => add_result(edit state, ("flat", date, "cy"), 950))
+  expect not is_allowed(played(), "ann", state => state.results.clear())
+  expect is_allowed(played(), "bo", state => state.results.clear())
+}
+
+test "no result beats its round's hindsight plan" {
+  expect is_allowed(closed(), "", state => play(edit state, 900))
+  expect not is_allowed(closed(), "", state => play(edit state, 899))
+}
+
+test "a removed member's results are deleted in batches, and nobody else's are" {
+  var state = played(), tx = saved_state.fake_tx("ann", Moment.epoch())
+  for number in 0..1500 { add_result(edit state, ("{number}", date, "ann"), 900) }
+  while state.remove_member(edit tx, "ann") {}
+  expect state.results.all().keys() == [("flat", date, "bo")]
 }
