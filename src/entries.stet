@@ -45,6 +45,7 @@ fn enter(caller: SignedIn<Text>, request: Request, id: Str, date: Date, entry: E
 
 fn show(caller: SignedIn<Text>, request: Request, id: Str, date: Date) -> Entry {
   database.read(request, state => {
-    Entry { priorities: error.found(access.own_entry(state, caller, id, date)) }
+    played = state.results.get((id, date, caller.id))?.priorities
+    Entry { priorities: error.found(access.own_entry(state, caller, id, date) else played) }
   })
 }

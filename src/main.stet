@@ -16,6 +16,7 @@ import ./entries
 import ./hosting
 import ./midnight
 import ./practice
+import ./results
 import ./state { database }
 
 // Until their round has closed, priorities can be read only for the player who left them.
@@ -26,6 +27,7 @@ fn add_routes(edit router: http.Router<Text>) {
   hosting.add_routes(edit router)
   entries.add_routes(edit router)
   practice.add_routes(edit router)
+  results.add_routes(edit router)
   midnight.add_jobs(edit router)
   router.health("/healthz", () => true)
 }

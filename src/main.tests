@@ -131,16 +131,26 @@ test "priorities are refused for any other day, and for a retired household" wit
   })
 }
 
+// The next test tries every combination of the words and numbers in its replies on every route, so
+// this has few of them. With just one appliance, it would guess a practice day and learn 24 more.
+const bare_json = """
+  \{"name": "ann", "public_units_per_hour": 1, "outage_patterns": [],
+   "battery": \{"capacity": 1, "starting_charge": 1},
+   "generator": \{"units_per_hour": 1, "fuel_per_hour": 1},
+   "appliances": [\{"name": "ann", "units_per_hour": 1, "penalty": 1, "needs": []},
+     \{"name": "bo", "units_per_hour": 1, "penalty": 1, "needs": []}]}
+  """
+
 test "before midnight, not even the host can tell which priorities Bo left" with scenarios {
   set_time_limit(5m)
   two_worlds.run(with_server, worlds => {
     (ann, bo) = (sign_up("ann"), sign_up("bo"))
-    round = tomorrow_at(host_flat(ann))
+    round = tomorrow_at("/households/{ann.post("/households", bare_json).text_at("id")}")
     _ = worlds.secretly_either(
       owner: bo,
       outsiders: [ann, anonymous()],
-      () => enter(bo, round, careful_json),
-      () => enter(bo, round, frugal_json),
+      () => enter(bo, round, `[{"appliance": "ann"}, {"appliance": "bo"}]`),
+      () => enter(bo, round, `[{"appliance": "bo"}, {"appliance": "ann"}]`),
     )
 
     worlds.also_get([round, "{round}/priorities"])
@@ -165,11 +175,106 @@ test "a round is played at midnight, and setting the clock back doesn't reopen i
   })
 }
 
+// Lists the sample household with an outage that lasts all day, whatever the seed.
+fn host_dark_flat(host: TestClient) -> Text {
+  dark = flat_json.replace(
+    `"percent": 70, "earliest": 0, "latest": 2, "shortest": 3, "longest": 8`,
+    `"percent": 100, "earliest": 0, "latest": 0, "shortest": 24, "longest": 24`,
+  )
+
+  "/households/{host.post("/households", dark).text_at("id")}"
+}
+
+test "a played day ranks its players by cost, beside the hindsight plan" with scenarios {
+  with_server(() => {
+    (ann, bo, cy) = (sign_up("ann"), sign_up("bo"), sign_up("cy"))
+    flat = host_dark_flat(ann)
+    round = tomorrow_at(flat)
+    expect ann.get(round).status() == 404
+    _ = enter(ann, round, frugal_json)
+    _ = enter(bo, round, frugal_json)
+    _ = enter(bo, round, careful_json)
+    _ = enter(cy, round, careful_json)
+    expect ann.get(round).text_at("error") == "not_played"
+    expect ann.get("{round}/players/bo").text_at("error") == "not_played"
+    expect ann.get("{flat}/days").json_at("days") == `[{"date":"2027-03-02","players":3}]`
+
+    pass_midnight()
+    board = ann.get(round)
+    expect board.int_at("hindsight.score.cost") == 3600
+    expect [0, 1, 2].map(at => board.int_at("standings.{at}.rank")) == [1, 1, 3]
+    expect board.text_at("standings.2.name") == "ann"
+    expect board.int_at("standings.2.regret") == 15_200 - 3600
+    expect ann.get("{flat}/days").int_at("days.0.hindsight.cost") == 3600
+
+    last = ann.get("{round}?from={ann.get("{round}?limit=2").text_at("next")}")
+    expect last.int_at("standings.size") == 1 and last.int_at("standings.0.rank") == 3
+
+    anns = bo.get("{round}/players/ann")
+    expect anns.json_at("player.score")
+      == `{"fuel_spent":0,"chores_missed":13,"penalties":15200,"cost":15200}`
+    expect anns.int_at("rank") == 3 and anns.int_at("regret") == 15_200 - 3600
+    expect anns.json_at("priorities") == ann.get("{round}/priorities").json_at("priorities")
+  })
+}
+
+test "everyone's day is what the published seed gives for their priorities" with scenarios {
+  with_server(() => {
+    (ann, bo) = (sign_up("ann"), sign_up("bo"))
+    flat = host_flat(ann)
+    round = tomorrow_at(flat)
+    _ = enter(ann, round, careful_json)
+    _ = enter(bo, round, frugal_json)
+    pass_midnight()
+
+    seed = ann.get(round).int_at("seed")
+    for (name, chosen) in [("ann", careful_json), ("bo", frugal_json)] {
+      real = ann.get("{round}/players/{name}")
+      replayed = ann.post("{flat}/practice", trial_json(seed, chosen))
+      for part in ["outage_hours", "player", "hindsight"] {
+        expect real.json_at(part) == replayed.json_at(part)
+      }
+    }
+  })
+}
+
+test "when a host leaves, their own results go and the other players' stay" with scenarios {
+  with_server(() => {
+    (ann, bo) = (sign_up("ann"), sign_up("bo"))
+    flat = host_dark_flat(ann)
+    _ = enter(ann, tomorrow_at(flat), careful_json)
+    _ = enter(bo, tomorrow_at(flat), frugal_json)
+    pass_midnight()
+    for player in [ann, bo] { _ = enter(player, "{flat}/days/2027-03-03", careful_json) }
+    expect ann.call("DELETE", "/me", `{"password":"ann password"}`).status() == 204
+    wait(1m)
+    expect bo.get(flat).json_at("is_retired") == "true"
+
+    move_clock(day)
+    wait(5s)
+    for date in ["2027-03-02", "2027-03-03"] {
+      board = bo.get("{flat}/days/{date}")
+      expect board.int_at("standings.size") == 1 and board.int_at("standings.0.rank") == 1
+    }
+
+    expect stored_rows("results").size == 2
+  })
+}
+
 // Creates one member, with a working request for each route that the next tests can't guess.
 fn set_up_customer(name: Str) -> Customer {
   (owner, spare) = (sign_up(name), log_in(name))
   flat = host_flat(owner)
   _ = owner.post("{flat}/practice", trial_json(1, careful_json))
+
+  // One round is played, and the next is left open. The clock ends where it began, so that
+  // setting up a second member doesn't close the first one's round.
+  move_clock(-day)
+  played = "{flat}/days/{owner.get(flat).text_at("coming_day")}"
+  _ = enter(owner, played, careful_json)
+  move_clock(day)
+  wait(5s)
+  _ = owner.get("{played}/players/{name}")
   _ = enter(owner, "{flat}/days/{owner.get(flat).text_at("coming_day")}", careful_json)
   Customer { people: [owner], leavers: [(spare, spare.new_request("POST", "/logout", ""))] }
 }
@@ -182,6 +287,11 @@ test "each route keeps members apart" with scenarios {
     :shared_input("GET /households/:id", "id"),
     :shared_input("POST /households/:id/practice", "id"),
     :shared_input("PUT /households/:id/days/:date/priorities", "id"),
+
+    // And every round's results.
+    :shared("GET /households/:id/days"),
+    :shared("GET /households/:id/days/:date"),
+    :shared("GET /households/:id/days/:date/players/:name"),
   ])
 }
 

@@ -62,12 +62,13 @@ pub EntryIndexes is store.Indexes<PlayerKey, Private<Priorities>> {
 // What an entry becomes when its round is played. Any member may see it.
 pub data Result { priorities: Priorities, plan: Plan, score: Score }
 
-pub data ResultIndexes { player: store.Index<Text> }
+pub data ResultIndexes { player: store.Index<Text>, cost: store.Index<(Text, Date, Int)> }
 
 pub ResultIndexes is store.Indexes<PlayerKey, Result> {
-  fn add_keys(edit self, key: PlayerKey, _result: Result) {
-    (_, _, player) = key
+  fn add_keys(edit self, key: PlayerKey, scored: Result) {
+    (id, date, player) = key
     @player.add(player)
+    @cost.add((id, date, scored.score.cost))
   }
 }
 
