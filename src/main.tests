@@ -1,8 +1,10 @@
 // These tests run the real server on a simulated network, disk and clock.
+import tasks
 import server/access_test { Customer }
 import server/request_search
 import server/scenarios {
-  Reply, TestClient, move_clock, anonymous, as_user, day, kill, start, stored_rows, wait,
+  Reply, TestClient, becomes_true, checkpoint, move_clock, anonymous, as_user, day, kill,
+  power_loss, start, stored_rows, wait,
 }
 import server/two_worlds
 import ./samples { careful_json, flat_json, frugal_json }
@@ -258,6 +260,70 @@ test "when a host leaves, their own results go and the other players' stay" with
     }
 
     expect stored_rows("results").size == 2
+  })
+}
+
+// Expects that each player whose entry was acknowledged has a result, and that no entry is left.
+fn expect_played(reader: TestClient, round: Str, names: [Str], replies: [Reply]) {
+  expect stored_rows("entries").is_empty()
+  for at, reply in replies {
+    if reply.end is :status(200) {
+      expect reader.get("{round}/players/{names[at]}").status() == 200
+    }
+  }
+}
+
+test "of players who enter on the stroke of midnight, just those who were accepted are scored"
+    with scenarios {
+  with_server(() => {
+    names: List<Str> = ["ann", "bo", "cy", "di"]
+    players = names.map(name => sign_up(name))
+    round = tomorrow_at(host_flat(players[0]))
+    move_clock(14h - Duration.from_ms(checkpoint().at % 3_600_000) - 3s)
+    replies = simulate(only: [], () => tasks.map_index(4, at => {
+      wait([0s, 2999ms, 3s, 3001ms][at])
+      enter(players[at], round, careful_json)
+    }))
+
+    wait(10s)
+    expect replies[0].status() == 200 and replies[3].status() == 409
+    expect_played(players[0], round, names, replies)
+    expect stored_rows("results").size == replies.count(reply => reply.status() == 200)
+  })
+}
+
+// This runs many times, each with a different fault inside `simulate`: a crash, a power loss, a
+// full disk or a failed sync, at each write and sync in turn.
+test "whatever fails, accepted priorities are played, and a result that was seen stays"
+    with scenarios {
+  set_time_limit(5m)
+  with_server(() => {
+    names: List<Str> = ["ann", "bo"]
+    players = names.map(name => sign_up(name))
+    round = tomorrow_at(host_flat(players[0]))
+    (replies, seen) = simulate(() => {
+      entered = tasks.map_index(2, at => enter(players[at], round, careful_json))
+      pass_midnight()
+      (entered, players[0].get(round))
+    })
+
+    expect becomes_true(15m, () => players[0].get(round).status() != 409)
+    expect_played(players[0], round, names, replies)
+    if seen.end is :status(200) { expect players[0].get(round).body == seen.body }
+  })
+}
+
+test "a round whose midnight the server slept through is played when it starts" with scenarios {
+  with_server(() => {
+    ann = sign_up("ann")
+    round = tomorrow_at(host_flat(ann))
+    reply = enter(ann, round, careful_json)
+    power_loss()
+    wait(day * 3)
+    start([])
+    wait(5s)
+    expect reply.status() == 200
+    expect_played(ann, round, ["ann"], [reply])
   })
 }
 
