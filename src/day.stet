@@ -1,7 +1,7 @@
 // One household on one day, and what a move does to it in an hour. Players' plans and the hindsight
 // plan all go through `Day.step`, so they meet the same outages under the same rules.
 import ./appliance_set { ApplianceSet, set_count }
-import ./household { Appliance, Hour, Household, Units, hours_per_day }
+import ./household { Appliance, Hour, Household, Units, hours_per_day, max_appliances }
 import ./outages { Outages }
 
 // What's switched on for an hour.
@@ -27,10 +27,29 @@ pub type Day {
   pub readonly chores: [Chores; hours_per_day],
   pub readonly totals: [Totals; set_count],
 }
+  claim every bits: u8 {
+    @totals[bits].load == units_used(@household.appliances, ApplianceSet { bits })
+  }
+
+// What the appliances in `set` use in an hour, by the host's own figures.
+pub spec fn units_used(appliances: [Appliance], set: ApplianceSet) -> Int {
+  claim result >= 0 and (result == 0 or not set.is_empty())
+
+  last = appliances.last() else return 0
+  place = appliances.size - 1
+  is_on = place < max_appliances and set.has(place)
+  units_used(appliances[..place], set) + if is_on { last.units_per_hour } else { 0 }
+}
 
 pub fn Day.new(take household: Household, outages: Outages) -> Day {
   var totals = [Totals {}; set_count]
   for bits in 0..set_count {
+    invariant every done: u8 {
+      if done < bits {
+        totals[done].load == units_used(household.appliances, ApplianceSet { bits: done })
+      }
+    }
+
     totals[bits] = totals_of(household.appliances, ApplianceSet { bits: u8(bits) })
   }
 
@@ -39,8 +58,12 @@ pub fn Day.new(take household: Household, outages: Outages) -> Day {
 }
 
 fn totals_of(appliances: household.Appliances, set: ApplianceSet) -> Totals {
+  claim result.load == units_used(appliances, set)
+
   var totals = Totals {}
   for place, appliance in appliances {
+    invariant totals.load == units_used(appliances[..place], set)
+
     if set.has(place) {
       totals.load += u32(appliance.units_per_hour)
       totals.penalty += u32(appliance.penalty)
@@ -106,4 +129,20 @@ pub inline fn Day.step(self, hour: Hour, position: Position, move: Move) -> Step
   missed = pending.without(move.running).intersection(@chores[hour].due)
   fuel = if move.runs_generator { @household.generator.fuel_per_hour } else { 0 }
   Step { next, missed, cost: fuel + @penalty(missed) }
+}
+
+// The battery stays between empty and full. It gains just what came in and wasn't used, unless that
+// would overfill it, and nothing comes over the wires in an outage.
+pub proof fn energy_is_accounted_for(day: Day, hour: Hour, position: Position, move: Move) {
+  spec home = day.household
+  spec from_wires = if day.outages[hour] { 0 } else { home.public_units_per_hour }
+  spec from_generator = if move.runs_generator { home.generator.units_per_hour } else { 0 }
+  spec left =
+    position.charge + from_wires + from_generator - units_used(home.appliances, move.running)
+
+  claim 0 <= day.start().charge <= home.battery.capacity
+  claim if day.step(hour, position, move) is some(step) {
+    0 <= step.next.charge <= home.battery.capacity
+      and step.next.charge == min(left, home.battery.capacity)
+  }
 }
