@@ -29,6 +29,13 @@ pub data Ranked { place: Place, priority: Priority }
 
 // Returns none unless the priorities name each of the appliances exactly once.
 pub fn rank(appliances: Appliances, priorities: Priorities) -> List<Ranked>? {
+  claim if result is some(ranking) {
+    ranking.size == priorities.size and every at, ranked in ranking {
+      ranked.priority == priorities[at]
+        and appliances.get(ranked.place)?.name == ranked.priority.appliance
+    }
+  }
+
   if priorities.size != appliances.size { return none }
 
   var ranking = List<Ranked>()
@@ -50,9 +57,40 @@ pub fn rank_or_refuse(appliances: Appliances, priorities: Priorities) -> List<Ra
   )
 }
 
+// The appliances that run are the first few of those that ask for power, in the player's order.
+// They fit in the supply, and wouldn't if any fewer had been dropped.
+spec fn drops_in_order(
+  day: Day,
+  hour: Hour,
+  position: Position,
+  ranking: [Ranked],
+  move: Move,
+) -> Bool {
+  asking = ranking.filter(ranked => asks_for_power(day, hour, position, ranked))
+  supply = day.supply(hour, position, move.runs_generator)
+  any kept in 0..=asking.size {
+    move.running == set_of(asking[..kept])
+      and day.load(move.running) <= supply
+      and every more in kept + 1..=asking.size { day.load(set_of(asking[..more])) > supply }
+  }
+}
+
 pub fn follow(day: Day, ranking: [Ranked]) -> Plan {
+  claim never panics
+  claim plan.is_possible(day, result)
+  claim every hour: Hour {
+    plan.position_after(day, result[..hour]) is some(position)
+      and drops_in_order(day, hour, position, ranking, result[hour])
+  }
+
   var moves = List<Move>(), position = day.start()
   for hour in 0..hours_per_day {
+    invariant moves.size == hour and plan.position_after(day, moves) == position
+    invariant every past in 0..hour {
+      plan.position_after(day, moves[..past]) is some(then)
+        and drops_in_order(day, past, then, ranking, moves[past])
+    }
+
     move = choose_move(day, hour, position, ranking)
     step = day.step(hour, position, move) else panic("a chosen move can always be made")
     moves.push(move)
@@ -64,6 +102,9 @@ pub fn follow(day: Day, ranking: [Ranked]) -> Plan {
 
 // The generator starts only if that saves an appliance which may start it.
 fn choose_move(day: Day, hour: Hour, position: Position, ranking: [Ranked]) -> Move {
+  claim day.step(hour, position, result) is not none
+  claim drops_in_order(day, hour, position, ranking, result)
+
   asking = ranking.filter(ranked => asks_for_power(day, hour, position, ranked))
   kept = count_kept(day, asking, day.supply(hour, position, false))
   kept_by_generator = count_kept(day, asking, day.supply(hour, position, true))
@@ -75,6 +116,9 @@ fn choose_move(day: Day, hour: Hour, position: Position, ranking: [Ranked]) -> M
 }
 
 fn asks_for_power(day: Day, hour: Hour, position: Position, ranked: Ranked) -> Bool {
+  // While there's public power, no chore is held back.
+  claim if not day.outages[hour] { result == day.pending(hour, position).has(ranked.place) }
+
   if not day.pending(hour, position).has(ranked.place) { return false }
   if not day.outages[hour] { return true }
   if position.charge < ranked.priority.min_charge { return false }
@@ -87,14 +131,28 @@ fn asks_for_power(day: Day, hour: Hour, position: Position, ranked: Ranked) -> B
 }
 
 // Drops appliances from the end until the rest fit in the supply, and returns how many are left.
-fn count_kept(day: Day, asking: [Ranked], supply: Int) -> Int {
+fn count_kept(day: Day, asking: [Ranked], supply: Size) -> Int {
+  claim 0 <= result <= asking.size and day.load(set_of(asking[..result])) <= supply
+  claim every more in result + 1..=asking.size { day.load(set_of(asking[..more])) > supply }
+
   var kept = asking.size
   while kept > 0 and day.load(set_of(asking[..kept])) > supply { kept -= 1 }
   kept
 }
 
 fn set_of(ranking: [Ranked]) -> ApplianceSet {
+  claim every place: Place {
+    result.has(place) == any ranked in ranking { ranked.place == place }
+  }
+
   var set = ApplianceSet {}
-  for ranked in ranking { set = set.plus(ranked.place) }
+  for at, ranked in ranking {
+    invariant every place: Place {
+      set.has(place) == any seen in ranking[..at] { seen.place == place }
+    }
+
+    set = set.plus(ranked.place)
+  }
+
   set
 }
