@@ -35,5 +35,14 @@ pub fn ApplianceSet.without(self, other: ApplianceSet) -> ApplianceSet {
 // Steps through every subset of `whole`, in descending order of their bits, from `whole` itself
 // down to the empty set.
 pub fn ApplianceSet.previous_subset_of(self, whole: ApplianceSet) -> ApplianceSet? {
+  require @is_subset_of(whole)
+
+  // None is skipped.
+  claim every other: ApplianceSet {
+    if other.is_subset_of(whole) and other.bits < @bits {
+      result is some(previous) and other.bits <= previous.bits
+    }
+  }
+
   if @bits == 0 { none } else { ApplianceSet { bits: (@bits - 1) & whole.bits } }
 }

@@ -73,3 +73,13 @@ fn result_of(day: Day, chosen: Priorities) -> Result {
   played = priorities.follow(day, ranking)
   Result { priorities: chosen, plan: played, score: plan.score(day, played) }
 }
+
+// Whatever the household, the seed and the priorities, the cost that's published for a player is at
+// least the one that's published for the hindsight plan.
+pub proof fn nobody_beats_hindsight(home: Household, seed: u32, chosen: Priorities) {
+  claim if outcome_of(home, seed) returns outcome {
+    if result_of(Day(home, outcome.outages), chosen) returns scored {
+      scored.score.cost >= outcome.score.cost
+    }
+  }
+}
