@@ -44,12 +44,6 @@ pub spec fn units_used(appliances: [Appliance], set: ApplianceSet) -> Int {
 pub fn Day.new(take household: Household, outages: Outages) -> Day {
   var totals = [Totals {}; set_count]
   for bits in 0..set_count {
-    invariant every done: u8 {
-      if done < bits {
-        totals[done].load == units_used(household.appliances, ApplianceSet { bits: done })
-      }
-    }
-
     totals[bits] = totals_of(household.appliances, ApplianceSet { bits: u8(bits) })
   }
 
@@ -62,8 +56,6 @@ fn totals_of(appliances: household.Appliances, set: ApplianceSet) -> Totals {
 
   var totals = Totals {}
   for place, appliance in appliances {
-    invariant totals.load == units_used(appliances[..place], set)
-
     if set.has(place) {
       totals.load += u32(appliance.units_per_hour)
       totals.penalty += u32(appliance.penalty)

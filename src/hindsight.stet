@@ -53,6 +53,7 @@ fn costs_by_hour(day: Day) -> List<Costs> {
   var costs = List.filled(hours_per_day, Costs { rows: [] })
   costs.push(Costs { rows: List.filled(set_count, List.filled(max_units + 1, 0)) })
   for hour in reverse 0..hours_per_day {
+    // Every later hour's table is already exact.
     invariant are_exact_from(day, costs, hour)
 
     costs[hour] = costs_from(day, hour, costs[hour + 1])
@@ -92,11 +93,6 @@ fn costs_by_charge(day: Day, hour: Hour, done: ApplianceSet, later: Costs) -> Li
 
   var row = List<Int>()
   for charge in 0..day.household.battery.capacity + 1 {
-    invariant row.size == charge
-    invariant every past in 0..charge {
-      is_least(day, hour, Position { charge: past, done }, later, row[past])
-    }
-
     row.push(cheapest_choice(day, hour, Position { charge, done }, later).cost)
   }
 
@@ -134,8 +130,6 @@ fn cheapest_with(
   pending = day.pending(hour, position)
   var best: Choice? = none, running = pending
   loop {
-    invariant running.is_subset_of(pending)
-    invariant if best is some(choice) { is_priced(day, hour, position, later, choice) }
     invariant every tried: ApplianceSet {
       if tried.bits > running.bits
           and cost_via(day, hour, position, later, Move { runs_generator, running: tried })

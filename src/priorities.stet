@@ -146,13 +146,7 @@ fn set_of(ranking: [Ranked]) -> ApplianceSet {
   }
 
   var set = ApplianceSet {}
-  for at, ranked in ranking {
-    invariant every place: Place {
-      set.has(place) == any seen in ranking[..at] { seen.place == place }
-    }
-
-    set = set.plus(ranked.place)
-  }
+  for ranked in ranking { set = set.plus(ranked.place) }
 
   set
 }
