@@ -6,14 +6,35 @@
 - **When is a day played?** At the midnight in Lagos that begins it, when its entries close. Players
   can then read the result while they choose priorities for the next day.
 - **Who may play?** Any member may see and play any household, and any member may host one.
+- **Is the order strict?** Yes. If a large appliance is dropped, everything below it has been dropped
+  too, even one that's small enough to have fitted.
 - **Does public power cost anything?** No. A cost is fuel plus the penalties for missed chores.
 
 ## Rules that must always hold
 1. Nobody's cost is lower than the hindsight plan's, and that plan could really have been followed.
 2. The battery never goes below empty or above full, and no energy comes from nowhere.
-3. When supply falls short, my appliances are dropped in the order that I gave, and no more of them
-   than is needed.
+3. When supply falls short, my appliances are dropped in the order that I gave, and only until the
+   rest fit.
 4. Everyone who plays a household on a day gets the same outages, and nobody can know them while
    priorities can still be changed.
 5. Nobody else can change my priorities, or see them before the day is played.
-6. Priorities that were accepted are played exactly once, and the result never changes.
+6. The last priorities that I left for a day are played exactly once, and the result never changes.
+
+## Other rules
+- Every day begins with the household's `starting_charge`. Charge that's left at midnight is worth
+  nothing, and priorities don't carry over to the next day.
+- The generator runs only in an outage, and an appliance runs only for a chore that's waiting. Both
+  bind the hindsight plan too.
+- An appliance's needs have to be in order of time, and may not overlap or pass midnight.
+- Energy figures are 0 to 100 units, prices 0 to 1,000,000 naira, and names 1 to 60 characters. A
+  household has at most 48 outage patterns.
+- A household can't be edited. A retired one takes no more entries, but those it has are played, and
+  its results and practice days stay available.
+- Before a day is played, others can see how many have entered, but not who. Afterward, every member
+  can see each player's name, priorities and hours.
+- Players with the same cost share a rank.
+- A day that nobody entered isn't played. One that the server was down for is played when it starts.
+- Deleting an account deletes its entries and results, so other players' ranks close up. Its
+  households are retired, and kept for the others' results.
+- A member may list 200 households in all, counting retired ones, and enter 50 a day. A household
+  takes 2,000 players a day.
