@@ -263,6 +263,20 @@ test "when a host leaves, their own results go and the other players' stay" with
   })
 }
 
+test "a round whose only player left before midnight is played with no standings" with scenarios {
+  with_server(() => {
+    (ann, bo) = (sign_up("ann"), sign_up("bo"))
+    flat = host_flat(ann)
+    _ = enter(ann, tomorrow_at(flat), careful_json)
+    expect ann.delete("/me").status() == 204
+    wait(1m)
+    expect stored_rows("entries").is_empty() and bo.get(flat).json_at("is_retired") == "true"
+
+    pass_midnight()
+    expect bo.get(tomorrow_at(flat)).int_at("standings.size") == 0
+  })
+}
+
 // Expects that each player whose entry was acknowledged has a result, and that no entry is left.
 fn expect_played(reader: TestClient, round: Str, names: [Str], replies: [Reply]) {
   expect stored_rows("entries").is_empty()
