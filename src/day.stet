@@ -1,8 +1,9 @@
 // One household on one day, and what a move does to it in an hour. Players' plans and the hindsight
 // plan all go through `Day.step`, so they meet the same outages under the same rules.
-import ./appliance_set { ApplianceSet, set_count }
-import ./household { Appliance, Hour, Household, Units, hours_per_day, max_appliances }
+import ./appliance_set { ApplianceSet, Place, set_count }
+import ./household { Appliance, Hour, Household, Need, Units, hours_per_day, max_appliances }
 import ./outages { Outages }
+import ./stretches
 
 // What's switched on for an hour.
 pub data Move { runs_generator: Bool = false, running: ApplianceSet = ApplianceSet {} }
@@ -30,6 +31,10 @@ pub type Day {
   claim every bits: u8 {
     @totals[bits].load == units_used(@household.appliances, ApplianceSet { bits })
   }
+  claim every bits: u8 {
+    @totals[bits].penalty == penalties_for(@household.appliances, ApplianceSet { bits })
+  }
+  claim is_timetable(@household.appliances, @chores)
 
 // What the appliances in `set` use in an hour, by the host's own figures.
 pub spec fn units_used(appliances: [Appliance], set: ApplianceSet) -> Int {
@@ -39,6 +44,26 @@ pub spec fn units_used(appliances: [Appliance], set: ApplianceSet) -> Int {
   place = appliances.size - 1
   is_on = place < max_appliances and set.has(place)
   units_used(appliances[..place], set) + if is_on { last.units_per_hour } else { 0 }
+}
+
+// What it costs to miss one chore of each appliance in `set`, by the host's own figures.
+pub spec fn penalties_for(appliances: [Appliance], set: ApplianceSet) -> Int {
+  last = appliances.last() else return 0
+  place = appliances.size - 1
+  is_missed = place < max_appliances and set.has(place)
+  penalties_for(appliances[..place], set) + if is_missed { last.penalty } else { 0 }
+}
+
+// Each hour has just the chores that the host's needs give.
+pub spec fn is_timetable(appliances: [Appliance], by_hour: [Chores; hours_per_day]) -> Bool {
+  every hour: Hour {
+    every place: Place {
+      by_hour[hour].open.has(place)
+          == (place < appliances.size and stretches.is_open(appliances[place].needs, hour))
+        and by_hour[hour].due.has(place)
+          == (place < appliances.size and stretches.is_due(appliances[place].needs, hour))
+    }
+  }
 }
 
 pub fn Day.new(take household: Household, outages: Outages) -> Day {
@@ -53,6 +78,7 @@ pub fn Day.new(take household: Household, outages: Outages) -> Day {
 
 fn totals_of(appliances: household.Appliances, set: ApplianceSet) -> Totals {
   claim result.load == units_used(appliances, set)
+  claim result.penalty == penalties_for(appliances, set)
 
   var totals = Totals {}
   for place, appliance in appliances {
@@ -66,21 +92,52 @@ fn totals_of(appliances: household.Appliances, set: ApplianceSet) -> Totals {
 }
 
 fn chores_by_hour(appliances: household.Appliances) -> [Chores; hours_per_day] {
+  claim is_timetable(appliances, result)
+
   var by_hour = [Chores {}; hours_per_day]
   for place, appliance in appliances {
-    for need in appliance.needs {
-      stretch = need.once_every else hours_per_day
-      for hour in need.from..need.until {
-        edit chores = by_hour[hour]
-        chores.open = chores.open.plus(place)
-        if hour + 1 == need.until or (hour + 1 - need.from) % stretch == 0 {
-          chores.due = chores.due.plus(place)
+    invariant is_timetable(appliances[..place], by_hour)
+
+    for at, need in appliance.needs {
+      invariant every hour: Hour {
+        every other: Place {
+          spec needs = if other < place {
+            appliances[other].needs[..]
+          } else if other == place {
+            appliance.needs[..at]
+          } else {
+            []
+          }
+
+          by_hour[hour].open.has(other) == stretches.is_open(needs, hour)
+            and by_hour[hour].due.has(other) == stretches.is_due(needs, hour)
         }
       }
+
+      add_chores(edit by_hour, place, need)
     }
   }
 
   by_hour
+}
+
+fn add_chores(edit by_hour: [Chores; hours_per_day], place: Place, need: Need) {
+  claim every hour: Hour {
+    spec was = (old by_hour)[hour]
+    spec is_open = stretches.covers(need, hour)
+    spec is_due = is_open and stretches.last_hour(need, hour) == hour
+    by_hour[hour].open == (if is_open { was.open.plus(place) } else { was.open })
+      and by_hour[hour].due == (if is_due { was.due.plus(place) } else { was.due })
+  }
+
+  stretch = need.once_every else hours_per_day
+  for hour in need.from..need.until {
+    edit chores = by_hour[hour]
+    chores.open = chores.open.plus(place)
+    if hour + 1 == need.until or (hour + 1 - need.from) % stretch == 0 {
+      chores.due = chores.due.plus(place)
+    }
+  }
 }
 
 pub fn Day.start(self) -> Position { Position { charge: @household.battery.starting_charge } }

@@ -1,8 +1,11 @@
 // A move for each hour of a day, and what they come to.
+part proofs/plan
+
 import json { Json }
-import ./appliance_set { ApplianceSet }
-import ./day { Day, Move, Position, Step }
-import ./household { Appliances, hours_per_day }
+import ./appliance_set { ApplianceSet, Place }
+import ./day { Day, Move, Position, Step, penalties_for }
+import ./household { Appliances, Hour, Household, Need, Needs, hours_per_day, max_appliances }
+import ./stretches
 
 pub type Plan = List<Move> where it.size == hours_per_day
 
@@ -37,13 +40,60 @@ pub spec fn cost_of(day: Day, moves: [Move]) -> Int {
   cost_of(day, moves[..hour]) + (day.step(hour, position, last)?.cost else 0)
 }
 
+// Whether the appliance at `place` has a chore that could be done in this hour, and hasn't run
+// since that chore's stretch began.
+pub spec fn is_waiting(home: Household, place: Place, moves: [Move], hour: Hour) -> Bool {
+  home.appliances.get(place) is some(appliance) and any need in appliance.needs {
+    stretches.covers(need, hour)
+      and not ran_in(place, moves, stretches.first_hour(need, hour), hour)
+  }
+}
+
+spec fn ran_in(place: Place, moves: [Move], from: Int, until: Int) -> Bool {
+  any hour in from..until { 0 <= hour < moves.size and moves[hour].running.has(place) }
+}
+
+// Whether the appliance at `place` has a chore that ends with this hour, and ran in none of that
+// chore's hours.
+pub spec fn misses(home: Household, place: Place, moves: [Move], hour: Hour) -> Bool {
+  home.appliances.get(place) is some(appliance) and any need in appliance.needs {
+    stretches.covers(need, hour)
+      and stretches.last_hour(need, hour) == hour
+      and not ran_in(place, moves, stretches.first_hour(need, hour), hour + 1)
+  }
+}
+
+spec fn misses_in(home: Household, plan: Plan, hour: Hour) -> Int {
+  range_list(0, home.appliances.size).count(place => misses(home, place, plan, hour))
+}
+
+spec fn penalties_in(home: Household, plan: Plan, hour: Hour) -> Int {
+  range_list(0, home.appliances.size)
+    .sum(place => if misses(home, place, plan, hour) { home.appliances[place].penalty } else { 0 })
+}
+
+spec fn fuel_for(home: Household, move: Move) -> Int {
+  if move.runs_generator { home.generator.fuel_per_hour } else { 0 }
+}
+
+// A plan's score by the rules in words, from the host's own figures. It uses nothing from `Day`.
+pub spec fn is_score_of(home: Household, plan: Plan, scored: Score) -> Bool {
+  hours = range_list(0, hours_per_day)
+  scored.fuel_spent == plan.sum(move => fuel_for(home, move))
+    and scored.chores_missed == hours.sum(hour => misses_in(home, plan, hour))
+    and scored.penalties == hours.sum(hour => penalties_in(home, plan, hour))
+    and scored.cost == scored.fuel_spent + scored.penalties
+}
+
 fn steps_of(day: Day, plan: Plan) -> List<Step> {
   claim result.size == hours_per_day and result.sum(step => step.cost) == cost_of(day, plan)
+  claim every hour: Hour { step_at(day, plan, hour) == result[hour] }
 
   var steps = List<Step>(), position = day.start()
   for hour, move in plan {
     invariant position_after(day, plan[..hour]) == position
     invariant steps.size == hour and steps.sum(step => step.cost) == cost_of(day, plan[..hour])
+    invariant every past in 0..hour { step_at(day, plan, past) == steps[past] }
 
     step = day.step(hour, position, move) else panic("a plan is made for the day that it's run on")
     steps.push(step)
@@ -55,8 +105,10 @@ fn steps_of(day: Day, plan: Plan) -> List<Step> {
 
 pub fn score(day: Day, plan: Plan) -> Score {
   claim result.cost == cost_of(day, plan)
+  claim is_score_of(day.household, plan, result)
 
   steps = steps_of(day, plan)
+  proof steps_add_up(day, plan, steps, hours_per_day)
   Score {
     fuel_spent: plan.count(move => move.runs_generator) * day.household.generator.fuel_per_hour,
     chores_missed: steps.sum(step => step.missed.size()),
