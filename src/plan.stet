@@ -3,7 +3,7 @@ part proofs/plan
 
 import json { Json }
 import ./appliance_set { ApplianceSet, Place }
-import ./day { Day, Move, Position, Step, penalties_for }
+import ./day { Day, Move, Position, Step, penalties_for, units_used }
 import ./household { Appliances, Hour, Household, Need, Needs, hours_per_day, max_appliances }
 import ./stretches
 
@@ -61,6 +61,32 @@ pub spec fn misses(home: Household, place: Place, moves: [Move], hour: Hour) -> 
       and stretches.last_hour(need, hour) == hour
       and not ran_in(place, moves, stretches.first_hour(need, hour), hour + 1)
   }
+}
+
+// What "possible" means. After any possible hours, a move can be made just when every appliance in
+// it has a chore waiting, the energy is there, and the generator runs only in an outage. So no fair
+// plan is left out of those that the hindsight plan is compared with.
+pub proof fn possible_moves(day: Day, moves: [Move], hour: Hour, position: Position) {
+  require hour < moves.size, position_after(day, moves[..hour]) == position
+
+  spec home = day.household
+  spec move = moves[hour]
+  spec from_wires = if day.outages[hour] { 0 } else { home.public_units_per_hour }
+  spec from_generator = if move.runs_generator { home.generator.units_per_hour } else { 0 }
+  claim is_possible(day, moves[..hour + 1])
+    == ((day.outages[hour] or not move.runs_generator)
+      and units_used(home.appliances, move.running) <= position.charge + from_wires + from_generator
+      and every place: Place {
+        is_waiting(home, place, moves, hour) or not move.running.has(place)
+      })
+
+  prove every place: Place {
+    day.pending(hour, position).has(place) == is_waiting(home, place, moves, hour)
+  } by {
+    pending_is_waiting(day, moves, hour, place)
+  }
+
+  subset_by_places(move.running, day.pending(hour, position))
 }
 
 spec fn misses_in(home: Household, plan: Plan, hour: Hour) -> Int {
@@ -121,8 +147,35 @@ pub fn report(day: Day, plan: Plan) -> Report {
   Report { score: score(day, plan), hours: report_hours(day, plan) }
 }
 
+spec fn is_report_of(day: Day, plan: Plan, hour: Hour, reported: HourReport) -> Bool {
+  home = day.household
+  reported.hour == hour
+    and (reported.source is :public) == not day.outages[hour]
+    and (reported.source is :generator) == plan[hour].runs_generator
+    and position_after(day, plan[..hour + 1])?.charge == reported.charge
+    and reported.ran
+      == range_list(0, home.appliances.size)
+        .filter(place => plan[hour].running.has(place))
+        .map(place => home.appliances[place].name)
+    and reported.missed
+      == range_list(0, home.appliances.size)
+        .filter(place => misses(home, place, plan, hour))
+        .map(place => home.appliances[place].name)
+}
+
 pub fn report_hours(day: Day, plan: Plan) -> List<HourReport> {
+  claim result.size == hours_per_day
+  claim every hour: Hour { is_report_of(day, plan, hour, result[hour]) }
+
   steps = steps_of(day, plan)
+  prove every hour: Hour {
+    every place: Place {
+      steps[hour].missed.has(place) == misses(day.household, place, plan, hour)
+    }
+  } by {
+    missed_by_the_rules(day, plan, hour, place)
+  }
+
   List.filled_by(hours_per_day, hour => HourReport {
     hour,
     source: source_of(day.outages[hour], plan[hour].runs_generator),
@@ -139,6 +192,10 @@ table source_of(is_outage: Bool, runs_generator: Bool) -> Source {
 }
 
 fn names_in(appliances: Appliances, set: ApplianceSet) -> List<Text> {
+  claim result == range_list(0, appliances.size)
+    .filter(place => set.has(place))
+    .map(place => appliances[place].name)
+
   var names = List<Text>()
   for place, appliance in appliances {
     if set.has(place) { names.push(appliance.name) }

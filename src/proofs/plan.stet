@@ -152,3 +152,8 @@ proof fn steps_add_up(day: Day, plan: Plan, steps: [Step], count: Int) {
     step_follows_the_rules(day, plan, count - 1, steps[count - 1])
   }
 }
+
+proof fn subset_by_places(set: ApplianceSet, other: ApplianceSet) {
+  claim set.is_subset_of(other)
+    == every place in 0..8 { other.has(place) or not set.has(place) } by bits
+}
