@@ -1,11 +1,14 @@
 // A player's instructions, and the plan that comes of following them. Each hour's move depends only
 // on that hour, so a player never gains from knowing when the power will return.
+part proofs/priorities
+
 import error
 import json { Json }
 import ./appliance_set { ApplianceSet, Place }
-import ./day { Day, Move, Position }
-import ./household { Appliances, Hour, Name, Units, hours_per_day, max_appliances }
+import ./day { Day, Move, Position, units_used }
+import ./household { Appliance, Appliances, Hour, Name, Units, hours_per_day, max_appliances }
 import ./plan { Plan }
+import ./stretches
 
 // What to do about a chore while public power is off: do it at once, wait for the power until the
 // chore's last hour, or leave it.
@@ -57,6 +60,34 @@ pub fn rank_or_refuse(appliances: Appliances, priorities: Priorities) -> List<Ra
   )
 }
 
+// Whether an appliance asks for power, by the rules in words. `plan.pending_is_waiting` proves that
+// `pending` has just the appliances with a chore waiting.
+spec fn asks(day: Day, hour: Hour, position: Position, ranked: Ranked) -> Bool {
+  appliance = day.household.appliances.get(ranked.place) else return false
+  is_held_back = position.charge < ranked.priority.min_charge
+    or ranked.priority.in_outage is :off
+    or (ranked.priority.in_outage is :wait and not stretches.is_due(appliance.needs, hour))
+  day.pending(hour, position).has(ranked.place) and not (day.outages[hour] and is_held_back)
+}
+
+// The generator runs just when there's an outage, and an appliance that may start it would be
+// dropped on the battery alone, but not with the generator's help.
+spec fn starts_generator_to_save(
+  day: Day,
+  hour: Hour,
+  position: Position,
+  ranking: [Ranked],
+  move: Move,
+) -> Bool {
+  asking = ranking.filter(ranked => asks(day, hour, position, ranked))
+  move.runs_generator
+    == (day.outages[hour] and any at in 0..asking.size {
+      spec needed = units_used(day.household.appliances, set_of(asking[..at + 1]))
+      asking[at].priority.may_start_generator
+        and position.charge < needed <= position.charge + day.household.generator.units_per_hour
+    })
+}
+
 // The appliances that run are the first few of those that ask for power, in the player's order.
 // They fit in the supply, and wouldn't if any fewer had been dropped.
 spec fn drops_in_order(
@@ -66,12 +97,18 @@ spec fn drops_in_order(
   ranking: [Ranked],
   move: Move,
 ) -> Bool {
-  asking = ranking.filter(ranked => asks_for_power(day, hour, position, ranked))
+  asking = ranking.filter(ranked => asks(day, hour, position, ranked))
   supply = day.supply(hour, position, move.runs_generator)
   any kept in 0..=asking.size {
     move.running == set_of(asking[..kept])
       and day.load(move.running) <= supply
       and every more in kept + 1..=asking.size { day.load(set_of(asking[..more])) > supply }
+  }
+}
+
+spec fn runs_one_allowed_fuel(ranking: [Ranked], move: Move) -> Bool {
+  any ranked in ranking {
+    ranked.priority.may_start_generator and move.running.has(ranked.place)
   }
 }
 
@@ -81,6 +118,12 @@ pub fn follow(day: Day, ranking: [Ranked]) -> Plan {
   claim every hour: Hour {
     plan.position_after(day, result[..hour]) is some(position)
       and drops_in_order(day, hour, position, ranking, result[hour])
+      and starts_generator_to_save(day, hour, position, ranking, result[hour])
+  }
+
+  // A player never pays for fuel unless it ran an appliance that they allowed it for.
+  claim every hour: Hour {
+    if result[hour].runs_generator { runs_one_allowed_fuel(ranking, result[hour]) }
   }
 
   var moves = List<Move>(), position = day.start()
@@ -89,6 +132,11 @@ pub fn follow(day: Day, ranking: [Ranked]) -> Plan {
     invariant every past in 0..hour {
       plan.position_after(day, moves[..past]) is some(then)
         and drops_in_order(day, past, then, ranking, moves[past])
+        and starts_generator_to_save(day, past, then, ranking, moves[past])
+    }
+
+    invariant every past in 0..hour {
+      if moves[past].runs_generator { runs_one_allowed_fuel(ranking, moves[past]) }
     }
 
     move = choose_move(day, hour, position, ranking)
@@ -104,6 +152,8 @@ pub fn follow(day: Day, ranking: [Ranked]) -> Plan {
 fn choose_move(day: Day, hour: Hour, position: Position, ranking: [Ranked]) -> Move {
   claim day.step(hour, position, result) is not none
   claim drops_in_order(day, hour, position, ranking, result)
+  claim starts_generator_to_save(day, hour, position, ranking, result)
+  claim if result.runs_generator { runs_one_allowed_fuel(ranking, result) }
 
   asking = ranking.filter(ranked => asks_for_power(day, hour, position, ranked))
   kept = count_kept(day, asking, day.supply(hour, position, false))
@@ -116,6 +166,8 @@ fn choose_move(day: Day, hour: Hour, position: Position, ranking: [Ranked]) -> M
 }
 
 fn asks_for_power(day: Day, hour: Hour, position: Position, ranked: Ranked) -> Bool {
+  claim result == asks(day, hour, position, ranked)
+
   // While there's public power, no chore is held back.
   claim if not day.outages[hour] { result == day.pending(hour, position).has(ranked.place) }
 
@@ -134,9 +186,14 @@ fn asks_for_power(day: Day, hour: Hour, position: Position, ranked: Ranked) -> B
 fn count_kept(day: Day, asking: [Ranked], supply: Size) -> Int {
   claim 0 <= result <= asking.size and day.load(set_of(asking[..result])) <= supply
   claim every more in result + 1..=asking.size { day.load(set_of(asking[..more])) > supply }
+  claim every fewer in 0..=result { day.load(set_of(asking[..fewer])) <= supply }
 
   var kept = asking.size
   while kept > 0 and day.load(set_of(asking[..kept])) > supply { kept -= 1 }
+  prove every fewer in 0..=kept { day.load(set_of(asking[..fewer])) <= supply } by {
+    fewer_use_less(day.household.appliances, set_of(asking[..fewer]), set_of(asking[..kept]))
+  }
+
   kept
 }
 
