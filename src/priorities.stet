@@ -30,8 +30,21 @@ pub type Priorities = List<Priority> where it.size <= max_appliances
 // A priority whose appliance has been found in the household.
 pub data Ranked { place: Place, priority: Priority }
 
+// The priorities name each of the appliances exactly once, and name nothing else.
+pub spec fn names_each_once(appliances: [Appliance], priorities: [Priority]) -> Bool {
+  priorities.all_distinct(priority => priority.appliance)
+    and (every appliance in appliances {
+      any priority in priorities { priority.appliance == appliance.name }
+    })
+    and every priority in priorities {
+      any appliance in appliances { appliance.name == priority.appliance }
+    }
+}
+
 // Returns none unless the priorities name each of the appliances exactly once.
 pub fn rank(appliances: Appliances, priorities: Priorities) -> List<Ranked>? {
+  claim never panics
+  claim (result is not none) == names_each_once(appliances, priorities)
   claim if result is some(ranking) {
     ranking.size == priorities.size and every at, ranked in ranking {
       ranked.priority == priorities[at]
@@ -39,10 +52,13 @@ pub fn rank(appliances: Appliances, priorities: Priorities) -> List<Ranked>? {
     }
   }
 
+  proof same_names_same_size(appliances, priorities)
   if priorities.size != appliances.size { return none }
 
   var ranking = List<Ranked>()
-  for priority in priorities {
+  for at, priority in priorities {
+    invariant priorities[..at].all_distinct(earlier => earlier.appliance)
+
     place = try appliances.find_where(appliance => appliance.name == priority.appliance)
     if ranking.any(earlier => earlier.place == place) { return none }
     ranking.push(Ranked { place, priority })
@@ -53,6 +69,9 @@ pub fn rank(appliances: Appliances, priorities: Priorities) -> List<Ranked>? {
 
 // The same for priorities from a request, which gets 400 if they don't fit the household.
 pub fn rank_or_refuse(appliances: Appliances, priorities: Priorities) -> List<Ranked> {
+  claim succeeds == names_each_once(appliances, priorities)
+  claim if succeeds { rank(appliances, priorities) == result }
+
   error.check_field(
     "priorities",
     rank(appliances, priorities),
