@@ -20,6 +20,8 @@ fn Costs.at(self, position: Position) -> Int { @rows[position.done.bits][positio
 data Choice { move: Move, next: Position, cost: Int }
 
 pub fn cheapest_plan(day: Day) -> Plan {
+  claim never panics
+  claim terminates
   claim plan.is_possible(day, result)
   claim every other: Plan {
     if plan.is_possible(day, other) { plan.cost_of(day, result) <= plan.cost_of(day, other) }
@@ -48,13 +50,16 @@ pub fn cheapest_plan(day: Day) -> Plan {
 
 // Returns the costs from each hour, and last of all from midnight, when nothing more can be spent.
 fn costs_by_hour(day: Day) -> List<Costs> {
+  claim never panics
   claim are_exact_from(day, result, 0)
+  claim every hour in 0..=hours_per_day { is_filled(day, hour, result[hour]) }
 
   var costs = List.filled(hours_per_day, Costs { rows: [] })
   costs.push(Costs { rows: List.filled(set_count, List.filled(max_units + 1, 0)) })
   for hour in reverse 0..hours_per_day {
     // Every later hour's table is already exact.
     invariant are_exact_from(day, costs, hour)
+    invariant every later in hour..=hours_per_day { is_filled(day, later, costs[later]) }
 
     costs[hour] = costs_from(day, hour, costs[hour + 1])
   }
@@ -68,7 +73,10 @@ fn may_be_done(day: Day, hour: Int) -> ApplianceSet {
 }
 
 fn costs_from(day: Day, hour: Hour, later: Costs) -> Costs {
+  proved require is_filled(day, hour + 1, later)
+  claim never panics
   claim is_exact(day, hour, result, later)
+  claim is_filled(day, hour, result)
 
   var rows = List<List<Int>>()
   for bits in 0..set_count {
@@ -76,7 +84,7 @@ fn costs_from(day: Day, hour: Hour, later: Costs) -> Costs {
     invariant every past in 0..bits {
       spec done = ApplianceSet { bits: u8(past) }
       if done.is_subset_of(may_be_done(day, hour)) {
-        is_exact_row(day, hour, done, rows[past], later)
+        is_exact_row(day, hour, done, rows[past], later) and are_bounded(hour, rows[past])
       }
     }
 
@@ -89,7 +97,10 @@ fn costs_from(day: Day, hour: Hour, later: Costs) -> Costs {
 }
 
 fn costs_by_charge(day: Day, hour: Hour, done: ApplianceSet, later: Costs) -> List<Int> {
+  proved require is_filled(day, hour + 1, later)
+  claim never panics
   claim is_exact_row(day, hour, done, result, later)
+  claim are_bounded(hour, result)
 
   var row = List<Int>()
   for charge in 0..day.household.battery.capacity + 1 {
@@ -101,6 +112,9 @@ fn costs_by_charge(day: Day, hour: Hour, done: ApplianceSet, later: Costs) -> Li
 
 // Of moves that cost the same, this prefers leaving the generator off, and then doing chores early.
 fn cheapest_choice(day: Day, hour: Hour, position: Position, later: Costs) -> Choice {
+  proved require is_filled(day, hour + 1, later)
+  claim never panics
+  claim 0 <= result.cost <= most_from(hour)
   claim is_priced(day, hour, position, later, result)
   claim is_least(day, hour, position, later, result.cost)
 
@@ -120,6 +134,11 @@ fn cheapest_with(
   later: Costs,
   runs_generator: Bool,
 ) -> Choice? {
+  proved require is_filled(day, hour + 1, later)
+  claim never panics
+  claim terminates
+  claim if not runs_generator { result is not none }
+  claim if result is some(choice) { 0 <= choice.cost <= most_from(hour) }
   claim if result is some(choice) { is_priced(day, hour, position, later, choice) }
   claim every set: ApplianceSet {
     if cost_via(day, hour, position, later, Move { runs_generator, running: set }) is some(cost) {
@@ -130,6 +149,8 @@ fn cheapest_with(
   pending = day.pending(hour, position)
   var best: Choice? = none, running = pending
   loop {
+    decreases running.bits
+    invariant running.is_subset_of(pending)
     invariant every tried: ApplianceSet {
       if tried.bits > running.bits
           and cost_via(day, hour, position, later, Move { runs_generator, running: tried })

@@ -51,6 +51,10 @@ fn draw(job: jobs.Job<Wanted>) -> Outcome {
 }
 
 fn outcome_of(home: Household, seed: u32) -> Outcome {
+  // A round that got no outcome would never be published.
+  claim never panics
+  claim terminates
+
   day = Day(home, outages.draw(home.outage_patterns, seed))
   best = hindsight.cheapest_plan(day)
   Outcome { seed, outages: day.outages, hindsight: best, score: plan.score(day, best) }
@@ -68,6 +72,11 @@ fn publish(edit state: State, edit _tx: Tx, wanted: Wanted, outcome: Outcome) {
 }
 
 fn result_of(day: Day, chosen: Priorities) -> Result {
+  // A player who couldn't be scored would hold up everyone's round. That can only happen here, if
+  // their priorities don't fit the household.
+  claim never panics except [result_of]
+  claim terminates
+
   ranking = priorities.rank(day.household.appliances, chosen)
     else panic("an entry fitted its household, which never changes")
   played = priorities.follow(day, ranking)

@@ -111,17 +111,28 @@ pub spec fn is_score_of(home: Household, plan: Plan, scored: Score) -> Bool {
     and scored.cost == scored.fuel_spent + scored.penalties
 }
 
-fn steps_of(day: Day, plan: Plan) -> List<Step> {
-  claim result.size == hours_per_day and result.sum(step => step.cost) == cost_of(day, plan)
-  claim every hour: Hour { step_at(day, plan, hour) == result[hour] }
+// Returns none if one of the moves can't be made.
+fn steps_of(day: Day, plan: Plan) -> List<Step>? {
+  claim never panics
+  claim (result is not none) == is_possible(day, plan)
+  claim if result is some(steps) {
+    steps.size == hours_per_day
+      and steps.sum(step => step.cost) == cost_of(day, plan)
+      and every hour: Hour {
+        step_at(day, plan, hour) == steps[hour] and steps[hour].cost <= 1 << 33
+      }
+  }
 
   var steps = List<Step>(), position = day.start()
   for hour, move in plan {
     invariant position_after(day, plan[..hour]) == position
     invariant steps.size == hour and steps.sum(step => step.cost) == cost_of(day, plan[..hour])
-    invariant every past in 0..hour { step_at(day, plan, past) == steps[past] }
+    invariant every past in 0..hour {
+      step_at(day, plan, past) == steps[past] and steps[past].cost <= 1 << 33
+    }
 
-    step = day.step(hour, position, move) else panic("a plan is made for the day that it's run on")
+    proof beginning_is_possible(day, plan, hour + 1)
+    step = try day.step(hour, position, move)
     steps.push(step)
     position = step.next
   }
@@ -129,11 +140,14 @@ fn steps_of(day: Day, plan: Plan) -> List<Step> {
   steps
 }
 
+fn wrong_day() -> never { panic("a plan is made for the day that it's run on") }
+
 pub fn score(day: Day, plan: Plan) -> Score {
+  claim never panics except [wrong_day]
   claim result.cost == cost_of(day, plan)
   claim is_score_of(day.household, plan, result)
 
-  steps = steps_of(day, plan)
+  steps = steps_of(day, plan) else wrong_day()
   proof steps_add_up(day, plan, steps, hours_per_day)
   Score {
     fuel_spent: plan.count(move => move.runs_generator) * day.household.generator.fuel_per_hour,
@@ -167,7 +181,7 @@ pub fn report_hours(day: Day, plan: Plan) -> List<HourReport> {
   claim result.size == hours_per_day
   claim every hour: Hour { is_report_of(day, plan, hour, result[hour]) }
 
-  steps = steps_of(day, plan)
+  steps = steps_of(day, plan) else wrong_day()
   prove every hour: Hour {
     every place: Place {
       steps[hour].missed.has(place) == misses(day.household, place, plan, hour)

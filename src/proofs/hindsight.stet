@@ -64,3 +64,19 @@ proof fn nothing_is_cheaper(day: Day, costs: [Costs], moves: [Move]) {
 
   if moves.size > 0 { nothing_is_cheaper(day, costs, moves[..moves.size - 1]) }
 }
+
+// The search can't panic, because each table has a figure for every position that a step can lead
+// to, and the figures are too small to overflow. An hour's fuel and penalties each fit in 32 bits.
+spec fn most_from(hour: Int) -> Int { (hours_per_day - hour) * (1 << 33) }
+
+spec fn are_bounded(hour: Int, row: [Int]) -> Bool {
+  every cost in row { 0 <= cost <= most_from(hour) }
+}
+
+spec fn is_filled(day: Day, hour: Int, costs: Costs) -> Bool {
+  costs.rows.size == set_count and every bits: u8 {
+    if ApplianceSet { bits }.is_subset_of(may_be_done(day, hour)) {
+      costs.rows[bits].size > day.household.battery.capacity and are_bounded(hour, costs.rows[bits])
+    }
+  }
+}

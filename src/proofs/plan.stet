@@ -157,3 +157,11 @@ proof fn subset_by_places(set: ApplianceSet, other: ApplianceSet) {
   claim set.is_subset_of(other)
     == every place in 0..8 { other.has(place) or not set.has(place) } by bits
 }
+
+proof fn beginning_is_possible(day: Day, moves: [Move], count: Int) {
+  require 0 <= count <= moves.size
+
+  claim if is_possible(day, moves) { is_possible(day, moves[..count]) }
+
+  if count < moves.size { beginning_is_possible(day, moves[..moves.size - 1], count) }
+}
