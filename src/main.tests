@@ -3,7 +3,7 @@ import tasks
 import server/access_test { Customer }
 import server/request_search
 import server/scenarios {
-  Reply, TestClient, becomes_true, checkpoint, move_clock, anonymous, as_user, day, kill,
+  Reply, TestClient, becomes_true, checkpoint, main_host, move_clock, anonymous, as_user, day, kill,
   power_loss, start, stored_rows, wait,
 }
 import server/two_worlds
@@ -237,6 +237,45 @@ test "everyone's day is what the published seed gives for their priorities" with
         expect real.json_at(part) == replayed.json_at(part)
       }
     }
+  })
+}
+
+test "no two rounds share a seed, on the same day or in the same household" with scenarios {
+  with_server(() => {
+    ann = sign_up("ann")
+    flats = [host_flat(ann), host_flat(ann)]
+    var seeds = Set<Int>()
+    for date in ["2027-03-02", "2027-03-03", "2027-03-04"] {
+      for flat in flats { _ = enter(ann, "{flat}/days/{date}", careful_json) }
+      move_clock(day)
+      wait(5s)
+      for flat in flats { seeds.add(ann.get("{flat}/days/{date}").int_at("seed")) }
+    }
+
+    expect seeds.size == 6
+  })
+}
+
+test "even a copy of all the server's data doesn't foretell a round's seed" with scenarios {
+  with_server(() => {
+    ann = sign_up("ann")
+    round = tomorrow_at(host_flat(ann))
+    _ = enter(ann, round, careful_json)
+    kill()
+    backup = main_host().edit_disk(disk => copy disk.files)
+
+    var seeds = Set<Int>()
+    for _ in 0..2 {
+      main_host().edit_disk(disk => { disk.files = backup })
+      start([])
+      expect ann.get(round).text_at("error") == "not_played"
+      pass_midnight()
+      seeds.add(ann.get(round).int_at("seed"))
+      kill()
+      move_clock(-14h)
+    }
+
+    expect seeds.size == 2
   })
 }
 

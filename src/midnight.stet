@@ -45,6 +45,13 @@ fn close(edit state: State, edit tx: Tx, key: RoundKey) {
 
 // A try that's cut short has published nothing, so the next is free to draw another seed.
 fn draw(job: jobs.Job<Wanted>) -> Outcome {
+  // The seed is a fresh draw from all 2^32, so nothing that's known beforehand says what it is.
+  claim before outcome_of(_, used) {
+    last Random.below(count) returned drawn and count == 1 << 32 and used == drawn
+  }
+
+  claim if succeeds { outcome_of called }
+
   home = database.state().listing_of_round(job.value.household).household
   seed = u32(Random.below(1 << 32))
   cores.compute(() => outcome_of(home, seed)) else fail error.unavailable("the search was stopped")
@@ -54,6 +61,7 @@ fn outcome_of(home: Household, seed: u32) -> Outcome {
   // A round that got no outcome would never be published.
   claim never panics
   claim terminates
+  claim result.seed == seed and result.outages == outages.draw(home.outage_patterns, seed)
 
   day = Day(home, outages.draw(home.outage_patterns, seed))
   best = hindsight.cheapest_plan(day)
