@@ -2,7 +2,7 @@
 import error
 import time { Date }
 import server/http { SignedIn }
-import server/private_rows
+import server/private_rows { Private }
 import server/saved_state { Tx }
 import ./priorities { Priorities }
 import ./state { Listing, State }
@@ -24,12 +24,23 @@ pub fn own_entry(state: State, caller: SignedIn<Text>, id: Str, date: Date) -> P
 // Each player's id and priorities, for scoring a round that has closed.
 pub fn closed_entries(state: State, id: Str, date: Date) -> List<(Text, Priorities)> {
   require state.rounds.get((id, date)) is some(:closed)
+  claim every (player, chosen) in result {
+    state.entries.row((id, date, player)) == Private(player, chosen)
+  }
 
   var entries = List<(Text, Priorities)>()
   for row in state.entries.all().under((id, date)) {
-    stored = row.value()
-    chosen = stored.read(private_rows.read_as(stored.owner)) else panic("its owner can read a row")
-    entries.push((stored.owner, chosen))
+    invariant every (earlier, chosen) in entries {
+      state.entries.row((id, date, earlier)) == Private(earlier, chosen)
+    }
+
+    (_, _, player) = row.key()
+    prove row.key() == (id, date, player)
+    prove state.entries.row((id, date, player)) == row.value()
+    chosen = row.value().read(private_rows.read_as(player))
+      else panic("an entry is stored under its owner's id")
+    prove row.value() == Private<Priorities>(player, chosen)
+    entries.push((player, chosen))
   }
 
   entries

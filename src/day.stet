@@ -67,6 +67,9 @@ pub spec fn is_timetable(appliances: [Appliance], by_hour: [Chores; hours_per_da
 }
 
 pub fn Day.new(take household: Household, outages: Outages) -> Day {
+  claim never panics
+  claim terminates
+
   var totals = [Totals {}; set_count]
   for bits in 0..set_count {
     totals[bits] = totals_of(household.appliances, ApplianceSet { bits: u8(bits) })

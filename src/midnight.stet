@@ -9,6 +9,7 @@ import json { Json }
 import time { Date }
 import server/http
 import server/jobs
+import server/private_rows { Private }
 import server/saved_state { Tx }
 import ./access
 import ./day { Day }
@@ -17,7 +18,7 @@ import ./household { Household }
 import ./outages
 import ./plan
 import ./priorities { Priorities }
-import ./state { Outcome, Result, RoundKey, State, database }
+import ./state { Outcome, PlayerKey, Result, RoundKey, State, database }
 
 data Wanted { household: Text, date: Date }
 Wanted is Json { is_saved = true }
@@ -72,6 +73,14 @@ fn publish(edit state: State, edit _tx: Tx, wanted: Wanted, outcome: Outcome) {
   Wanted { household: id, date } = wanted
   day = Day(state.listing_of_round(id).household, outcome.outages)
   for (player, chosen) in access.closed_entries(state, id, date) {
+    invariant every key: PlayerKey {
+      state.results.row(key) == (old state).results.row(key)
+        or (state.results.row(key) is some(scored)
+          and key == (id, date, key.2)
+          and (old state).entries.row(key) == Private(key.2, scored.priorities)
+          and scored.is_played_out(day))
+    }
+
     state.entries.remove((id, date, player))
     state.results.insert((id, date, player), result_of(day, chosen))
   }
@@ -84,6 +93,7 @@ fn result_of(day: Day, chosen: Priorities) -> Result {
   // their priorities don't fit the household.
   claim never panics except [result_of]
   claim terminates
+  claim result.priorities == chosen and result.is_played_out(day)
 
   ranking = priorities.rank(day.household.appliances, chosen)
     else panic("an entry fitted its household, which never changes")

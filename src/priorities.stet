@@ -44,6 +44,7 @@ pub spec fn names_each_once(appliances: [Appliance], priorities: [Priority]) -> 
 // Returns none unless the priorities name each of the appliances exactly once.
 pub fn rank(appliances: Appliances, priorities: Priorities) -> List<Ranked>? {
   claim never panics
+  claim terminates
   claim (result is not none) == names_each_once(appliances, priorities)
   claim if result is some(ranking) {
     ranking.size == priorities.size and every at, ranked in ranking {
@@ -133,6 +134,7 @@ spec fn runs_one_allowed_fuel(ranking: [Ranked], move: Move) -> Bool {
 
 pub fn follow(day: Day, ranking: [Ranked]) -> Plan {
   claim never panics
+  claim terminates
   claim plan.is_possible(day, result)
   claim every hour: Hour {
     plan.position_after(day, result[..hour]) is some(position)

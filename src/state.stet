@@ -4,6 +4,7 @@ import time { Date }
 import server/private_rows { Private }
 import server/saved_state { Tx }
 import server/store
+import ./day { Day }
 import ./household { Household }
 import ./lagos
 import ./outages { Outages }
@@ -62,6 +63,14 @@ pub EntryIndexes is store.Indexes<PlayerKey, Private<Priorities>> {
 // What an entry becomes when its round is played. Any member may see it.
 pub data Result { priorities: Priorities, plan: Plan, score: Score }
 
+// It has the plan and the score that its priorities give on this day.
+pub spec fn Result.is_played_out(self, day: Day) -> Bool {
+  opaque
+
+  ranking = priorities.rank(day.household.appliances, @priorities) else return false
+  @plan == priorities.follow(day, ranking) and plan.is_score_of(day.household, @plan, @score)
+}
+
 pub data ResultIndexes { player: store.Index<Text>, cost: store.Index<(Text, Date, Int)> }
 
 pub ResultIndexes is store.Indexes<PlayerKey, Result> {
@@ -114,6 +123,28 @@ pub State is saved_state.Stored {
     guard_entries(before, after, edit tx)
     guard_rounds(before, after, edit tx)
     guard_results(before, after, edit tx)
+
+    is_as_entered = after.results.all_changes(before.results, (key, _, now) => {
+      scored = now else return true
+      (_, _, player) = key
+      before.entries.get(key) == Private(player, scored.priorities)
+    })
+
+    kept_as_entered =
+      tx.keeps_rule("a result has the priorities that its player left", is_as_entered)
+    proved require kept_as_entered
+
+    // This is proved and never run, so that other writers don't wait while a round is scored twice.
+    if not tx.skips_proof {
+      proved require every key: PlayerKey {
+        if after.results.row(key) is some(scored) and before.results.row(key) != scored {
+          (id, date, _) = key
+          after.listings.row(id) is some(listing)
+            and after.rounds.row((id, date)) is some(:played(outcome))
+            and scored.is_played_out(Day(listing.household, outcome.outages))
+        }
+      }
+    }
   }
 }
 
@@ -185,6 +216,16 @@ fn guard_rounds(before: State, after: State, edit tx: Tx) {
   })
 
   tx.guard_rule("a played round leaves no entry unplayed", none_left)
+
+  // An outcome comes from a job, which the proofs can't follow.
+  is_true = after.rounds.all_changes(before.rounds, ((id, _), _, now) => {
+    some(:played(outcome)) = now else return true
+    home = after.listing_of_round(id).household
+    outcome.outages == outages.draw(home.outage_patterns, outcome.seed)
+      and outcome.score == plan.score(Day(home, outcome.outages), outcome.hindsight)
+  })
+
+  tx.guard_rule("a round has its seed's outages, and its hindsight plan's score", is_true)
 }
 
 fn guard_results(before: State, after: State, edit tx: Tx) {

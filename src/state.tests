@@ -56,10 +56,21 @@ fn costing(cost: Int) -> Score {
 
 fn idle() -> Plan { List.filled(24, day.Move {}) }
 
-// The hindsight plan costs 900.
+// What it costs to miss all of the flat's chores.
+const idle_cost = 15_200
+
+// Its hindsight plan runs nothing, which the rules allow, since they don't search for a better one.
+fn outcome_for(seed: u32) -> Outcome {
+  Outcome {
+    seed,
+    outages: outages.draw(flat().outage_patterns, seed),
+    hindsight: idle(),
+    score: Score { fuel_spent: 0, chores_missed: 13, penalties: idle_cost, cost: idle_cost },
+  }
+}
+
 fn add_outcome(edit state: State, seed: u32 = 1) {
-  outcome = Outcome { seed, outages: [false; 24], hindsight: idle(), score: costing(900) }
-  state.rounds.put(("flat", date), :played(outcome))
+  state.rounds.put(("flat", date), :played(outcome_for(seed)))
 }
 
 fn add_result(edit state: State, key: PlayerKey, cost: Int) {
@@ -74,7 +85,7 @@ fn play(edit state: State, bos_cost: Int) {
 
 fn played() -> State {
   var state = closed()
-  play(edit state, 1000)
+  play(edit state, idle_cost + 100)
   state
 }
 
@@ -154,7 +165,7 @@ test "a removed member's entries are deleted, and nobody else's are" {
 test "a round closes when its day begins, and is then played once" {
   expect is_allowed(entered(), "", close, now: midnight)
   expect not is_allowed(entered(), "", close)
-  expect not is_allowed(entered(), "", state => play(edit state, 900))
+  expect not is_allowed(entered(), "", state => play(edit state, idle_cost))
   expect not is_allowed(closed(), "", state => state.rounds.put(("flat", date), :open))
   expect not is_allowed(played(), "", state => add_outcome(edit state, seed: 2))
   expect not is_allowed(played(), "ann", state => state.rounds.clear())
@@ -169,15 +180,43 @@ test "a played round leaves no entry unplayed" {
 }
 
 test "a result comes from an entry, never changes, and is its player's to remove" {
-  expect not is_allowed(played(), "bo", state => add_result(edit state, ("flat", date, "bo"), 950))
-  expect not is_allowed(played(), "cy", state => add_result(edit state, ("flat", date, "cy"), 950))
+  expect not is_allowed(
+    played(),
+    "bo",
+    state => add_result(edit state, ("flat", date, "bo"), idle_cost + 50),
+  )
+  expect not is_allowed(
+    played(),
+    "cy",
+    state => add_result(edit state, ("flat", date, "cy"), idle_cost + 50),
+  )
   expect not is_allowed(played(), "ann", state => state.results.clear())
   expect is_allowed(played(), "bo", state => state.results.clear())
 }
 
 test "no result beats its round's hindsight plan" {
-  expect is_allowed(closed(), "", state => play(edit state, 900))
-  expect not is_allowed(closed(), "", state => play(edit state, 899))
+  expect is_allowed(closed(), "", state => play(edit state, idle_cost))
+  expect not is_allowed(closed(), "", state => play(edit state, idle_cost - 1))
+}
+
+test "a result has the priorities that its player left" {
+  expect not is_allowed(closed(), "", state => {
+    play(edit state, idle_cost)
+    _ = state.results.update(("flat", date, "bo"), scored => scored.priorities.reverse())
+  })
+}
+
+test "a round has its seed's outages, and its hindsight plan's score" {
+  fair = outcome_for(1)
+  other_outages = Outcome { ..fair, outages: [false; 24] }
+  other_seed = Outcome { ..fair, seed: 2 }
+  understated = Outcome { ..fair, score: costing(0) }
+  for outcome in [fair, other_outages, other_seed, understated] {
+    expect (outcome == fair) == is_allowed(closed(), "", state => {
+      play(edit state, idle_cost)
+      state.rounds.put(("flat", date), :played(outcome))
+    })
+  }
 }
 
 test "a removed member's results are deleted in batches, and nobody else's are" {
