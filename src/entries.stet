@@ -4,11 +4,12 @@ import json { Json }
 import time { Date }
 import server/http { Request, Response, SignedIn }
 import server/private_rows { Private }
+import server/saved_state { Tx }
 import server/verbs { Verbs }
 import ./access
 import ./lagos
 import ./priorities { Priorities }
-import ./state { database }
+import ./state { State, database }
 
 pub fn add_routes(edit router: http.Router<Text>) {
   // allow(mass-assignment): every field of a Priority is the player's to set.
@@ -22,25 +23,41 @@ data Entry is Json { priorities: Priorities }
 // taken for the day after.
 fn enter(caller: SignedIn<Text>, request: Request, id: Str, date: Date, entry: Entry) -> Response {
   database.write(request, caller, (state, tx) => {
-    listing = error.found(state.listings.get(id))
-    if listing.is_retired {
-      fail error.conflict("This household is retired.", code: "retired")
-    }
-
-    // A round that has closed stays closed, even if the clock is set back.
-    round = state.rounds.get((id, date)) else :open
-    if date != lagos.coming_day(tx.now) or round is not :open {
-      fail error.conflict(
-        "Priorities are only taken for the coming day in Lagos.",
-        code: "not_open",
-      )
-    }
-
-    _ = priorities.rank_or_refuse(listing.household.appliances, entry.priorities)
-    state.rounds.put((id, date), :open)
-    state.entries.put((id, date, tx.user_id), Private(tx.user_id, entry.priorities))
+    leave_priorities(edit state, tx, id, date, entry.priorities)
     http.json_of(200, entry)
   })
+}
+
+fn leave_priorities(edit state: State, tx: Tx, id: Str, date: Date, chosen: Priorities) {
+  // Priorities that fit a household in play are always taken for the coming day, and no others are.
+  claim succeeds
+    == ((old state).listings.row(id) is some(listing)
+      and not listing.is_retired
+      and priorities.names_each_once(listing.household.appliances, chosen)
+      and date == lagos.coming_day(tx.now)
+      and ((old state).rounds.row((id, date)) else :open) is :open)
+
+  // They replace any that the player left before, and no other entry changes.
+  claim if succeeds {
+    state.entries.row((id, date, tx.user_id)) == Private(tx.user_id, chosen)
+  }
+
+  claim state.entries.differs_only_at((old state).entries, (id, date, tx.user_id))
+
+  listing = error.found(state.listings.get(id))
+  if listing.is_retired {
+    fail error.conflict("This household is retired.", code: "retired")
+  }
+
+  // A round that has closed stays closed, even if the clock is set back.
+  round = state.rounds.get((id, date)) else :open
+  if date != lagos.coming_day(tx.now) or round is not :open {
+    fail error.conflict("Priorities are only taken for the coming day in Lagos.", code: "not_open")
+  }
+
+  _ = priorities.rank_or_refuse(listing.household.appliances, chosen)
+  state.rounds.put((id, date), :open)
+  state.entries.put((id, date, tx.user_id), Private(tx.user_id, chosen))
 }
 
 fn show(caller: SignedIn<Text>, request: Request, id: Str, date: Date) -> Entry {

@@ -134,8 +134,21 @@ pub State is saved_state.Stored {
       tx.keeps_rule("a result has the priorities that its player left", is_as_entered)
     proved require kept_as_entered
 
-    // This is proved and never run, so that other writers don't wait while a round is scored twice.
+    // These are proved and never run, so that nothing here reads a player's private entry, and
+    // other writers don't wait while a round is scored twice.
     if not tx.skips_proof {
+      // An entry fits its household, so its player can be scored.
+      proved require every key: PlayerKey {
+        if after.entries.row(key) is some(entry) and before.entries.row(key) != entry {
+          (id, _, player) = key
+          after.listings.row(id) is some(listing) and any chosen: Priorities {
+            entry == Private(player, chosen)
+              and priorities.names_each_once(listing.household.appliances, chosen)
+          }
+        }
+      }
+
+      // A result is what its priorities give against its round's outages.
       proved require every key: PlayerKey {
         if after.results.row(key) is some(scored) and before.results.row(key) != scored {
           (id, date, _) = key
