@@ -106,8 +106,13 @@ pub fn State.remove_member(edit self, edit tx: Tx, _member_id: Str) -> Bool {
     _ = @listings.update(id, listing => { listing.is_retired = true })
   }
 
-  _ = @entries.remove_range_by(it => it.player, :under(tx.user_id))
-  not @results.remove_range_by(it => it.player, :exactly(tx.user_id), limit: 1_000).is_empty()
+  // A proof can follow these loops, but not `remove_range_by`.
+  for key in @entries.all_by(it => it.player).under(tx.user_id).keys() { @entries.remove(key) }
+
+  batch = @results.all_with_key(it => it.player, tx.user_id).limit(1_000).keys()
+  for key in batch { @results.remove(key) }
+
+  not batch.is_empty()
 }
 
 pub State is saved_state.Stored {
@@ -119,20 +124,39 @@ pub State is saved_state.Stored {
   fn rules(before: State, after: State, edit tx: Tx) {
     // A new table won't compile until it's listed here.
     State { listings: _, rounds: _, entries: _, results: _ } = after
-    guard_listings(before, after, edit tx)
-    guard_entries(before, after, edit tx)
-    guard_rounds(before, after, edit tx)
-    guard_results(before, after, edit tx)
 
-    is_as_entered = after.results.all_changes(before.results, (key, _, now) => {
-      scored = now else return true
-      (_, _, player) = key
-      before.entries.get(key) == Private(player, scored.priorities)
-    })
+    kept_only_host = tx.keeps_rule(
+      "only its host can list or retire a household",
+      only_host_lists(before, after, tx.user_id),
+    )
+    proved require kept_only_host
 
-    kept_as_entered =
-      tx.keeps_rule("a result has the priorities that its player left", is_as_entered)
+    kept_fixed = tx.keeps_rule(
+      "a household never changes, except to be retired",
+      households_are_fixed(before, after),
+    )
+    proved require kept_fixed
+
+    kept_only_own = tx.keeps_rule(
+      "only its player can change an entry",
+      only_player_enters(before, after, tx.user_id),
+    )
+    proved require kept_only_own
+
+    kept_final = tx.keeps_rule(
+      "a result comes from an entry, never changes, and is its player's to remove",
+      results_are_final(before, after, tx.user_id),
+    )
+    proved require kept_final
+
+    kept_as_entered = tx.keeps_rule(
+      "a result has the priorities that its player left",
+      results_are_as_entered(before, after),
+    )
     proved require kept_as_entered
+
+    guard_quotas(before, after, edit tx)
+    guard_midnight(before, after, edit tx)
 
     // These are proved and never run, so that nothing here reads a player's private entry, and
     // other writers don't wait while a round is scored twice.
@@ -161,37 +185,46 @@ pub State is saved_state.Stored {
   }
 }
 
-fn guard_listings(before: State, after: State, edit tx: Tx) {
-  only_host = after.listings.all_changes(before.listings, (_, _, now) => now?.host == tx.user_id)
-  tx.guard_rule("only its host can list or retire a household", only_host)
+fn only_host_lists(before: State, after: State, user_id: Str) -> Bool {
+  after.listings.all_changes(before.listings, (_, _, now) => now?.host == user_id)
+}
 
-  is_fixed = after.listings.all_changes(before.listings, (_, was, now) => {
+fn households_are_fixed(before: State, after: State) -> Bool {
+  after.listings.all_changes(before.listings, (_, was, now) => {
     listing = was else return true
     now == Listing { ..listing, is_retired: true }
   })
+}
 
-  tx.guard_rule("a household never changes, except to be retired", is_fixed)
+fn only_player_enters(before: State, after: State, user_id: Str) -> Bool {
+  after.entries.all_changes(before.entries, ((id, date, player), _, now) => {
+    if now is none and after.results.has((id, date, player)) { return true }  // It was played.
+    player == user_id and (now is none or now?.owner == player)
+  })
+}
 
+fn results_are_final(before: State, after: State, user_id: Str) -> Bool {
+  after.results.all_changes(before.results, (key, was, now) => {
+    (_, _, player) = key
+    if now is none { player == user_id } else { was is none and before.entries.has(key) }
+  })
+}
+
+fn results_are_as_entered(before: State, after: State) -> Bool {
+  after.results.all_changes(before.results, (key, _, now) => {
+    scored = now else return true
+    (_, _, player) = key
+    before.entries.get(key) == Private(player, scored.priorities)
+  })
+}
+
+// The routes leave these refusals to the rules.
+fn guard_quotas(before: State, after: State, edit tx: Tx) {
   tx.guard_rule(
     "a host has at most 200 households",
     after.listings.count_by(it => it.host, tx.user_id) <= max_households_per_host,
     message: "You have listed too many households.",
   )
-}
-
-fn guard_entries(before: State, after: State, edit tx: Tx) {
-  only_own = after.entries.all_changes(before.entries, ((id, date, player), _, now) => {
-    if now is none and after.results.has((id, date, player)) { return true }  // It was played.
-    player == tx.user_id and (now is none or now?.owner == player)
-  })
-
-  tx.guard_rule("only its player can change an entry", only_own)
-
-  in_time = after.entries.all_changes(before.entries, ((id, date, _), _, now) => {
-    now is none or (tx.now < lagos.start_of(date) and after.rounds.get((id, date)) is some(:open))
-  })
-
-  tx.guard_rule("priorities are left in an open round, before its day begins", in_time)
 
   player_has_room = after.entries.all_changes(before.entries, ((_, date, player), was, _) => {
     was is not none
@@ -215,7 +248,15 @@ fn guard_entries(before: State, after: State, edit tx: Tx) {
   )
 }
 
-fn guard_rounds(before: State, after: State, edit tx: Tx) {
+// These are checked on every write, but not proved. Most depend on the time, or on the outcome that
+// a job saves, which a proof can't follow.
+fn guard_midnight(before: State, after: State, edit tx: Tx) {
+  in_time = after.entries.all_changes(before.entries, ((id, date, _), _, now) => {
+    now is none or (tx.now < lagos.start_of(date) and after.rounds.get((id, date)) is some(:open))
+  })
+
+  tx.guard_rule("priorities are left in an open round, before its day begins", in_time)
+
   in_order = after.rounds.all_changes(before.rounds, ((_, date), was, now) => match (was, now) {
     (none, some(:open)) | (some(:closed), some(:played(_))) => true
     (some(:open), some(:closed)) => tx.now >= lagos.start_of(date)
@@ -230,7 +271,6 @@ fn guard_rounds(before: State, after: State, edit tx: Tx) {
 
   tx.guard_rule("a played round leaves no entry unplayed", none_left)
 
-  // An outcome comes from a job, which the proofs can't follow.
   is_true = after.rounds.all_changes(before.rounds, ((id, _), _, now) => {
     some(:played(outcome)) = now else return true
     home = after.listing_of_round(id).household
@@ -239,18 +279,6 @@ fn guard_rounds(before: State, after: State, edit tx: Tx) {
   })
 
   tx.guard_rule("a round has its seed's outages, and its hindsight plan's score", is_true)
-}
-
-fn guard_results(before: State, after: State, edit tx: Tx) {
-  is_final = after.results.all_changes(before.results, (key, was, now) => {
-    (_, _, player) = key
-    if now is none { player == tx.user_id } else { was is none and before.entries.has(key) }
-  })
-
-  tx.guard_rule(
-    "a result comes from an entry, never changes, and is its player's to remove",
-    is_final,
-  )
 
   unbeaten = after.results.all_changes(before.results, ((id, date, _), _, now) => {
     scored = now else return true
