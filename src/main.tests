@@ -159,6 +159,45 @@ test "before midnight, not even the host can tell which priorities Bo left" with
   })
 }
 
+// Everything that a player can ask about a round, with practice days and entries that would confirm
+// a guess at someone else's priorities.
+fn probe(player: TestClient, flat: Str) -> List<(Int, Text)> {
+  round = tomorrow_at(flat)
+  var replies = List<Reply>()
+  for guess in [careful_json, frugal_json] {
+    practiced = player.post("{flat}/practice", trial_json(1, guess))
+    entered = enter(player, round, guess)
+    expect practiced.status() == 200 and entered.status() == 200
+    replies += [practiced, entered]
+    for path in [
+      "/households",
+      flat,
+      "{flat}/days",
+      round,
+      "{round}/priorities",
+      "{round}/players/bo",
+    ] {
+      replies.push(player.get(path))
+    }
+  }
+
+  replies.map(reply => (reply.status(), reply.body))
+}
+
+test "before midnight, practice days and guesses don't show which priorities Bo left"
+    with scenarios {
+  with_server(() => {
+    (ann, bo) = (sign_up("ann"), sign_up("bo"))
+    flat = host_flat(ann)
+    expect enter(bo, tomorrow_at(flat), careful_json).status() == 200
+    seen = probe(ann, flat)
+    for secret in [frugal_json, careful_json.replace(`"min_charge": 1`, `"min_charge": 2`)] {
+      expect enter(bo, tomorrow_at(flat), secret).status() == 200
+      expect probe(ann, flat) == seen
+    }
+  })
+}
+
 fn pass_midnight() {
   move_clock(14h)
   wait(5s)
