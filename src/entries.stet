@@ -17,7 +17,7 @@ pub fn add_routes(edit router: http.Router<Text>) {
   router.read("GET /households/:id/days/:date/priorities", show)
 }
 
-data Entry is Json { priorities: Priorities }
+pub data Entry is Json { priorities: Priorities }
 
 // The path names the date, so that a request which arrives after midnight is refused, and isn't
 // taken for the day after.
@@ -61,8 +61,10 @@ fn leave_priorities(edit state: State, tx: Tx, id: Str, date: Date, chosen: Prio
 }
 
 fn show(caller: SignedIn<Text>, request: Request, id: Str, date: Date) -> Entry {
-  database.read(request, state => {
-    played = state.results.get((id, date, caller.id))?.priorities
-    Entry { priorities: error.found(access.own_entry(state, caller, id, date) else played) }
-  })
+  database.read(request, state => entry_reply(state, caller, id, date))
+}
+
+pub fn entry_reply(state: State, caller: SignedIn<Text>, id: Str, date: Date) -> Entry {
+  played = state.results.get((id, date, caller.id))?.priorities
+  Entry { priorities: error.found(access.own_entry(state, caller, id, date) else played) }
 }

@@ -16,6 +16,7 @@ import ./entries
 import ./hosting
 import ./midnight
 import ./practice
+import ./privacy
 import ./results
 import ./state { database }
 

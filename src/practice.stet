@@ -5,10 +5,11 @@ import server/http { Request, SignedIn }
 import server/verbs { Verbs }
 import ./day { Day }
 import ./hindsight
+import ./household { Household }
 import ./outages
 import ./plan { Report }
-import ./priorities { Priorities }
-import ./state { database }
+import ./priorities { Priorities, Ranked }
+import ./state { State, database }
 
 pub fn add_routes(edit router: http.Router<Text>) {
   // allow(mass-assignment): nothing is saved.
@@ -19,8 +20,7 @@ data Trial is Json { seed: u32, priorities: Priorities }
 data TrialReply is Json { outage_hours: List<Int>, player: Report, hindsight: Report }
 
 fn practice(_: SignedIn<Text>, request: Request, id: Str, trial: Trial) -> TrialReply {
-  home = error.found(database.state().listings.get(id)).household
-  ranking = priorities.rank_or_refuse(home.appliances, trial.priorities)
+  (home, ranking) = set_up(database.state(), id, trial.priorities)
   request.compute(() => {
     day = Day(home, outages.draw(home.outage_patterns, trial.seed))
     TrialReply {
@@ -29,4 +29,11 @@ fn practice(_: SignedIn<Text>, request: Request, id: Str, trial: Trial) -> Trial
       hindsight: plan.report(day, hindsight.cheapest_plan(day)),
     }
   })
+}
+
+// All that a practice day takes from the stored data.
+pub fn set_up(state: State, id: Str, chosen: Priorities) -> (Household, List<Ranked>) {
+  home = error.found(state.listings.get(id)).household
+  ranking = priorities.rank_or_refuse(home.appliances, chosen)
+  (home, ranking)
 }

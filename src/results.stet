@@ -3,6 +3,7 @@ import error
 import json { Json }
 import time { Date }
 import server/http { Request, SignedIn }
+import server/members { Members }
 import server/verbs { Verbs }
 import ./day { Day }
 import ./outages
@@ -18,29 +19,35 @@ pub fn add_routes(edit router: http.Router<Text>) {
 }
 
 // `hindsight` is there once the day has been played.
-data DaySummary { date: Date, players: Int, hindsight: Score? }
-data DaysReply is Json { days: List<DaySummary>, next: Text? }
+pub data DaySummary { date: Date, players: Int, hindsight: Score? }
+pub data DaysReply is Json { days: List<DaySummary>, next: Text? }
 
 // Lists the days that anyone has entered, from the latest back.
 fn list_days(_: SignedIn<Text>, request: Request, id: Str, wanted: Page) -> DaysReply {
-  database.read(request, state => {
-    if not state.listings.has(id) { fail error.not_found() }
+  database.read(request, state => days_reply(state, id, wanted))
+}
 
-    rounds = state.rounds.all().under(id).reversed()
-    page = rounds.page(wanted.from, wanted.limit, ((_, date), round) => {
-      players = state.entries.count_under((id, date)) + state.results.count_under((id, date))
-      hindsight = if round is :played(outcome) { some(outcome.score) } else { none }
-      some(DaySummary { date, players, hindsight })
-    })
+pub fn days_reply(state: State, id: Str, wanted: Page) -> DaysReply {
+  if not state.listings.has(id) { fail error.not_found() }
 
-    DaysReply { days: page.items, next: page.next }
+  rounds = state.rounds.all().under(id).reversed()
+  page = rounds.page(wanted.from, wanted.limit, ((_, date), round) => {
+    some((date, if round is :played(outcome) { some(outcome.score) } else { none }))
   })
+
+  // The proof in privacy.stet couldn't follow a count of entries inside `page`.
+  days = page.items.map(((date, hindsight)) => {
+    players = state.entries.count_under((id, date)) + state.results.count_under((id, date))
+    DaySummary { date, players, hindsight }
+  })
+
+  DaysReply { days, next: page.next }
 }
 
 // `regret` is how much more the player's day cost than the hindsight plan.
-data Standing { rank: Int, name: Text, score: Score, regret: Int }
+pub data Standing { rank: Int, name: Text, score: Score, regret: Int }
 
-data DayReply is Json {
+pub data DayReply is Json {
   seed: u32,
   outage_hours: List<Int>,
   hindsight: Report,
@@ -50,31 +57,33 @@ data DayReply is Json {
 
 fn show_day(_: SignedIn<Text>, request: Request, id: Str, date: Date, wanted: Page) -> DayReply {
   people = database.members()
-  database.read(request, state => {
-    outcome = outcome_of(state, id, date)
-    day = Day(state.listing_of_round(id).household, outcome.outages)
-    cheapest_first = state.results.all_by(it => it.cost).under((id, date))
-    page = cheapest_first.page(wanted.from, wanted.limit, ((_, _, player), scored) => {
-      member = try people.get(player)  // They've just left, and their rows are about to go.
-      some(Standing {
-        rank: rank_of(state, id, date, scored),
-        name: member.name,
-        score: scored.score,
-        regret: scored.score.cost - outcome.score.cost,
-      })
-    })
-
-    DayReply {
-      seed: outcome.seed,
-      outage_hours: outages.hours_off(outcome.outages),
-      hindsight: plan.report(day, outcome.hindsight),
-      standings: page.items,
-      next: page.next,
-    }
-  })
+  database.read(request, state => day_reply(state, people, id, date, wanted))
 }
 
-data PlayerReply is Json {
+pub fn day_reply(state: State, people: Members, id: Str, date: Date, wanted: Page) -> DayReply {
+  outcome = outcome_of(state, id, date)
+  day = Day(state.listing_of_round(id).household, outcome.outages)
+  cheapest_first = state.results.all_by(it => it.cost).under((id, date))
+  page = cheapest_first.page(wanted.from, wanted.limit, ((_, _, player), scored) => {
+    member = try people.get(player)  // They've just left, and their rows are about to go.
+    some(Standing {
+      rank: rank_of(state, id, date, scored),
+      name: member.name,
+      score: scored.score,
+      regret: scored.score.cost - outcome.score.cost,
+    })
+  })
+
+  DayReply {
+    seed: outcome.seed,
+    outage_hours: outages.hours_off(outcome.outages),
+    hindsight: plan.report(day, outcome.hindsight),
+    standings: page.items,
+    next: page.next,
+  }
+}
+
+pub data PlayerReply is Json {
   rank: Int,
   regret: Int,
   priorities: Priorities,
@@ -85,20 +94,22 @@ data PlayerReply is Json {
 
 fn show_player(_: SignedIn<Text>, request: Request, id: Str, date: Date, name: Str) -> PlayerReply {
   people = database.members()
-  database.read(request, state => {
-    outcome = outcome_of(state, id, date)
-    member = error.found(people.by_name(name))
-    scored = error.found(state.results.get((id, date, member.id)))
-    day = Day(state.listing_of_round(id).household, outcome.outages)
-    PlayerReply {
-      rank: rank_of(state, id, date, scored),
-      regret: scored.score.cost - outcome.score.cost,
-      priorities: scored.priorities,
-      outage_hours: outages.hours_off(outcome.outages),
-      player: plan.report(day, scored.plan),
-      hindsight: plan.report(day, outcome.hindsight),
-    }
-  })
+  database.read(request, state => player_reply(state, people, id, date, name))
+}
+
+pub fn player_reply(state: State, people: Members, id: Str, date: Date, name: Str) -> PlayerReply {
+  outcome = outcome_of(state, id, date)
+  member = error.found(people.by_name(name))
+  scored = error.found(state.results.get((id, date, member.id)))
+  day = Day(state.listing_of_round(id).household, outcome.outages)
+  PlayerReply {
+    rank: rank_of(state, id, date, scored),
+    regret: scored.score.cost - outcome.score.cost,
+    priorities: scored.priorities,
+    outage_hours: outages.hours_off(outcome.outages),
+    player: plan.report(day, scored.plan),
+    hindsight: plan.report(day, outcome.hindsight),
+  }
 }
 
 fn outcome_of(state: State, id: Str, date: Date) -> Outcome {
