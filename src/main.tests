@@ -1,4 +1,5 @@
 // These tests run the real server on a simulated network, disk and clock.
+import json
 import tasks
 import server/access_test { Customer }
 import server/request_search
@@ -7,6 +8,7 @@ import server/scenarios {
   power_loss, start, stored_rows, wait,
 }
 import server/two_worlds
+import ./priorities { Priorities }
 import ./samples { careful_json, flat_json, frugal_json }
 
 fn with_server(scenario: fn()) { scenarios.run(main, scenario) }
@@ -275,6 +277,63 @@ test "everyone's day is what the published seed gives for their priorities" with
       for part in ["outage_hours", "player", "hindsight"] {
         expect real.json_at(part) == replayed.json_at(part)
       }
+    }
+  })
+}
+
+type Player = ann | bo
+type Flat = first | second
+type Style = careful | frugal | misnamed
+type Action = leave_priorities(Player, Flat, Style) | next_day | power_cut
+type Actions = List<Action> where it.size <= 12
+
+fn Style.json(self) -> Text {
+  match self {
+    :careful => careful_json
+    :frugal => frugal_json
+    :misnamed => careful_json.replace("pump", "kettle")
+  }
+}
+
+fn march(date: Int) -> Text { "2027-03-{date.zero_pad(2)}" }
+
+test "on every day, just the last priorities that each player left are played" (actions: Actions)
+    with scenarios {
+  set_time_limit(5m)
+  with_server(() => {
+    players = Player.all.map(player => sign_up(player.name))
+    flats = Flat.all.map(_ => host_flat(players[0]))
+
+    // By the date in March, the household and the player.
+    var left = Map<(Int, Flat, Player), Style>(), coming = 2
+    for action in actions + [Action.next_day] {
+      match action {
+        :leave_priorities(player, flat, style) => {
+          round = "{flats[Int(flat)]}/days/{march(coming)}"
+          reply = enter(players[Int(player)], round, style.json())
+          expect reply.status() == if style is :misnamed { 400 } else { 200 }
+          if style is not :misnamed { left[(coming, flat, player)] = style }
+        }
+        :next_day => {
+          move_clock(day)
+          wait(5s)
+          coming += 1
+        }
+        :power_cut => {
+          power_loss()
+          start([])
+        }
+      }
+    }
+
+    expect stored_rows("entries").is_empty() and stored_rows("results").size == left.size
+    for (date, flat, player), style in left {
+      round = "{flats[Int(flat)]}/days/{march(date)}"
+      seed = players[0].get(round).int_at("seed")
+      real = players[0].get("{round}/players/{player.name}")
+      replayed = players[0].post("{flats[Int(flat)]}/practice", trial_json(seed, style.json()))
+      expect real.json_at("priorities") == json.encode(json.decode<Priorities>(style.json()))
+      expect real.json_at("player") == replayed.json_at("player")
     }
   })
 }
