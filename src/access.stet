@@ -30,13 +30,8 @@ pub fn closed_entries(state: State, id: Str, date: Date) -> List<(Text, Prioriti
 
   var entries = List<(Text, Priorities)>()
   for row in state.entries.all().under((id, date)) {
-    invariant every (earlier, chosen) in entries {
-      state.entries.row((id, date, earlier)) == Private(earlier, chosen)
-    }
-
     (_, _, player) = row.key()
     prove row.key() == (id, date, player)
-    prove state.entries.row((id, date, player)) == row.value()
     chosen = row.value().read(private_rows.read_as(player))
       else panic("an entry is stored under its owner's id")
     prove row.value() == Private<Priorities>(player, chosen)

@@ -150,7 +150,6 @@ fn cheapest_with(
   var best: Choice? = none, running = pending
   loop {
     decreases running.bits
-    invariant running.is_subset_of(pending)
     invariant every tried: ApplianceSet {
       if tried.bits > running.bits
           and cost_via(day, hour, position, later, Move { runs_generator, running: tried })

@@ -85,8 +85,6 @@ pub proof fn possible_moves(day: Day, moves: [Move], hour: Hour, position: Posit
   } by {
     pending_is_waiting(day, moves, hour, place)
   }
-
-  subset_by_places(move.running, day.pending(hour, position))
 }
 
 spec fn misses_in(home: Household, plan: Plan, hour: Hour) -> Int {

@@ -57,9 +57,7 @@ pub fn rank(appliances: Appliances, priorities: Priorities) -> List<Ranked>? {
   if priorities.size != appliances.size { return none }
 
   var ranking = List<Ranked>()
-  for at, priority in priorities {
-    invariant priorities[..at].all_distinct(earlier => earlier.appliance)
-
+  for priority in priorities {
     place = try appliances.find_where(appliance => appliance.name == priority.appliance)
     if ranking.any(earlier => earlier.place == place) { return none }
     ranking.push(Ranked { place, priority })
@@ -154,10 +152,6 @@ pub fn follow(day: Day, ranking: [Ranked]) -> Plan {
       plan.position_after(day, moves[..past]) is some(then)
         and drops_in_order(day, past, then, ranking, moves[past])
         and starts_generator_to_save(day, past, then, ranking, moves[past])
-    }
-
-    invariant every past in 0..hour {
-      if moves[past].runs_generator { runs_one_allowed_fuel(ranking, moves[past]) }
     }
 
     move = choose_move(day, hour, position, ranking)

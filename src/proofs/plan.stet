@@ -153,11 +153,6 @@ proof fn steps_add_up(day: Day, plan: Plan, steps: [Step], count: Int) {
   }
 }
 
-proof fn subset_by_places(set: ApplianceSet, other: ApplianceSet) {
-  claim set.is_subset_of(other)
-    == every place in 0..8 { other.has(place) or not set.has(place) } by bits
-}
-
 proof fn beginning_is_possible(day: Day, moves: [Move], count: Int) {
   require 0 <= count <= moves.size
 

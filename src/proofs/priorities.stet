@@ -17,7 +17,6 @@ proof fn same_names_same_size(appliances: Appliances, priorities: [Priority]) {
       and priorities.all_distinct(priority => priority.appliance)
       and are_known)
 
-  prove appliances.all_distinct(appliance => appliance.name)
   if priorities.all_distinct(priority => priority.appliance) and are_known {
     pigeonhole(
       priorities,
