@@ -87,23 +87,46 @@ which is the `next` of the page before.
 
 ## What's proved, and what isn't
 
-**Proved,** for every household, seed and set of priorities:
+**Proved of the game,** for every household, seed and set of priorities:
 - No player's cost is below the hindsight plan's. That plan can be followed, and no plan that can be
-  followed costs less. Both are priced by the same rule for an hour. That this rule finds the right
-  chores and penalties is only tested, and so is that the search always finishes.
+  followed costs less. A plan can be followed just when each appliance that it runs has a chore
+  waiting, the energy is there, and the generator runs only in an outage.
+- The search always ends with a plan, and priorities that fit the household can always be scored.
+  That this takes no more time or memory than the server allows is only tested.
+- A score's fuel, missed chores and penalties are what the host's figures give, and its cost is fuel
+  plus penalties. A chore is missed just when its appliance ran in none of its hours. Each hour of a
+  report has the right source, appliances, missed chores and charge.
 - After each hour, the battery is between empty and full, and holds just what it had, plus what came
   in, less what the appliances used, as far as there's room.
 - Following priorities always gives a plan that can be followed. In each hour, the appliances that
-  run are the first of those that ask, in the player's order, and dropping stops as soon as they
-  fit. Which ones ask in an outage, and when the generator starts, are only tested.
-- Stored priorities that are waiting to be played are read in just two places: for the player who
-  left them, and to score a round. That the round has closed by then is checked on every call.
+  ask for power and the start of the generator are as the table above says. Those that run are the
+  first of those that ask, in the player's order, and dropping stops as soon as they fit. Fuel is
+  only bought in an hour that runs an appliance which may start the generator.
+- Priorities fit a household just when they name each of its appliances once, and nothing else.
 
-**Checked on every write:** only a player changes their priorities, and only before midnight; a round
-is played once, and leaves no entry unplayed; a result never changes, and never beats hindsight; a
-household never changes, except to be retired.
+**Proved of the server,** taking the store's and the other libraries' word for what they do:
+- No route or job lets anyone but its player change an entry, or anyone but its host list or retire
+  a household. A household never changes otherwise, and every entry that's saved fits its household.
+- A result that's saved has the priorities of that player's entry, and the plan and score that those
+  give against its round's outages. It never changes, and only its player can remove it.
+- Priorities that fit a household in play are taken for the coming day while its round is open,
+  unless a quota refuses them. They replace that player's earlier ones, and no other entry changes.
+  Which date is the coming day, and that the route passes on what was sent, are only tested.
+- The seed that the midnight job searches with is a fresh draw from the system's 2^32 random numbers.
+  That this search's seed and plan are the ones that get published is only tested.
+- Priorities that are waiting to be played are read in just two places: for the player who left
+  them, and to score a round. That the round has closed by then is checked on every call.
+- Changing a player's waiting priorities makes no difference to anyone else's replies or refusals
+  about their own entry, a household's days, a day or a player, or to what a practice day takes from
+  the stored data. This trusts each handler to send what its function in src/privacy.stet returns.
+  The other routes, including the writes, are only tested, and nothing checks how long a reply takes.
 
-**Only tested:** the outages that a seed gives, and that all players get the same ones; the fuel,
-missed chores and hours in a report; the standings; and what happens in a crash, on a failing disk or
-in a race with midnight. Generated households are compared with a plain model of the game, and
-test/run.py runs the largest household through the built server.
+**Checked on every write,** and not proved: priorities are left only before midnight; a round closes
+when its day begins, is played once, and leaves no entry unplayed; its outages are its seed's, and
+its hindsight score is its plan's; no stored result beats that score; and the quotas.
+
+**Only tested:** the outages that a seed gives; the ranks, regrets and JSON that the routes make from
+stored results; deleting an account; and what happens in a crash, on a failing disk or in a race with
+midnight. A plain model of the game works out each player's day in generated households up to the
+limits, and the least cost in small ones. Generated days of entries and power cuts are run through
+the server, and test/run.py runs the largest household through the built program.
