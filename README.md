@@ -112,21 +112,21 @@ which is the `next` of the page before.
 - Priorities that fit a household in play are taken for the coming day while its round is open,
   unless a quota refuses them. They replace that player's earlier ones, and no other entry changes.
   Which date is the coming day, and that the route passes on what was sent, are only tested.
-- The seed that the midnight job searches with is a fresh draw from the system's 2^32 random numbers.
+- The seed that the midnight job searches with is a fresh random draw, out of all 2^32.
   That this search's seed and plan are the ones that get published is only tested.
 - Priorities that are waiting to be played are read in just two places: for the player who left
   them, and to score a round. That the round has closed by then is checked on every call.
 - Changing a player's waiting priorities makes no difference to anyone else's replies or refusals
   about their own entry, a household's days, a day or a player, or to what a practice day takes from
   the stored data. This trusts each handler to send what its function in src/privacy.stet returns.
-  The other routes, including the writes, are only tested, and nothing checks how long a reply takes.
+  The other routes, including the writes, are only tested, and nothing checks replies' timing.
 
 **Checked on every write,** and not proved: priorities are left only before midnight; a round closes
 when its day begins, is played once, and leaves no entry unplayed; its outages are its seed's, and
 its hindsight score is its plan's; no stored result beats that score; and the quotas.
 
-**Only tested:** the outages that a seed gives; the ranks, regrets and JSON that the routes make from
-stored results; deleting an account; and what happens in a crash, on a failing disk or in a race with
-midnight. A plain model of the game works out each player's day in generated households up to the
-limits, and the least cost in small ones. Generated days of entries and power cuts are run through
-the server, and test/run.py runs the largest household through the built program.
+**Only tested:** the outages that a seed gives; the ranks, regrets and JSON that the routes make
+from stored results; deleting an account; and what happens in a crash, on a failing disk or in a
+race with midnight. A plain model of the game works out each player's day in generated households up
+to the limits, and the least cost in small ones. Generated days of entries and power cuts are run
+through the server, and test/run.py runs the largest household through the built program.
