@@ -5,10 +5,12 @@ import os
 import subprocess
 import time
 import urllib.request
+from concurrent.futures import ThreadPoolExecutor
 
 
 def start():
-    server = subprocess.Popen([os.environ["PROGRAM"]], stdout=subprocess.PIPE)
+    small_machine = {**os.environ, "STET_MEMORY": "96M"}
+    server = subprocess.Popen([os.environ["PROGRAM"]], stdout=subprocess.PIPE, env=small_machine)
     assert server.stdout.readline(), "the server didn't start"
     return server
 
@@ -21,6 +23,10 @@ def call(method, path, body=None, token=None):
     request = urllib.request.Request(os.environ["URL"] + path, data, headers, method=method)
     with urllib.request.urlopen(request, timeout=30) as reply:
         return json.load(reply)
+
+
+def join(name):
+    return call("POST", "/join", {"name": name, "password": "a long password"})["token"]
 
 
 # Every chore is open all day, there's never public power, and every move is affordable on a full
@@ -39,16 +45,34 @@ largest = {
 }
 priorities = [{"appliance": name} for name in names]
 
+# Its search takes as much memory as the largest's, but less time, since nothing can ever run.
+powerless = {
+    **largest,
+    "public_units_per_hour": 0,
+    "appliances": [{**each, "units_per_hour": 100} for each in largest["appliances"]],
+    "outage_patterns": [],
+}
+
 server = start()
 try:
-    token = call("POST", "/join", {"name": "ann", "password": "a long password"})["token"]
+    token = join("ann")
     path = "/households/" + call("POST", "/households", largest, token)["id"]
 
+    def practice(path, token):
+        return call("POST", path + "/practice", {"seed": 0, "priorities": priorities}, token)
+
     began = time.monotonic()
-    trial = call("POST", path + "/practice", {"seed": 0, "priorities": priorities}, token)
+    trial = practice(path, token)
     print(f"the largest household took {time.monotonic() - began:.3f} s")
     assert trial["player"]["score"]["cost"] == 8_000_000
     assert trial["hindsight"]["score"]["cost"] == 1_000_000
+
+    # Everyone in a crowd gets their practice day, though memory wouldn't hold all their searches.
+    crowded = "/households/" + call("POST", "/households", powerless, token)["id"]
+    crowd = [join(f"player {number}") for number in range(32)]
+    with ThreadPoolExecutor(len(crowd)) as pool:
+        trials = list(pool.map(lambda member: practice(crowded, member), crowd))
+    assert [each["hindsight"]["score"]["cost"] for each in trials] == [8_000_000] * len(crowd)
 
     # What was saved is really on the disk.
     server.kill()
