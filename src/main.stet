@@ -10,9 +10,11 @@ import server/http
 import server/members
 import server/private_rows
 import server/saved_state
+import server/slots
 import ./access
 import ./accounts
 import ./entries
+import ./hindsight
 import ./hosting
 import ./midnight
 import ./practice
@@ -22,6 +24,9 @@ import ./state { database }
 
 // Until their round has closed, priorities can be read only for the player who left them.
 claim never uses private_rows.read_as except [access.own_entry, access.closed_entries]
+
+// A search can take 5 MB, so each one waits its turn, for a slot or in midnight's queue.
+claim before hindsight.cheapest_plan inside slots.run_when_free, midnight.draw { true }
 
 fn add_routes(edit router: http.Router<Text>) {
   accounts.add_routes(edit router)
