@@ -38,3 +38,5 @@
   households are retired, and kept for the others' results.
 - A member may list 200 households in all, counting retired ones, and enter 50 a day. A household
   takes 2,000 players a day.
+- Four practice days are worked out at a time, and members take turns. One that has waited 25 seconds
+  gets 503.

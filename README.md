@@ -112,6 +112,8 @@ which is the `next` of the page before.
 - Priorities that fit a household in play are taken for the coming day while its round is open,
   unless a quota refuses them. They replace that player's earlier ones, and no other entry changes.
   Which date is the coming day, and that the route passes on what was sent, are only tested.
+- Every search for a hindsight plan waits its turn, among the practice days or the midnight jobs.
+  That few enough run at once to fit in memory is only tested.
 - The seed that the midnight job searches with is a fresh random draw, out of all 2^32.
   That this search's seed and plan are the ones that get published is only tested.
 - Priorities that are waiting to be played are read in just two places: for the player who left
@@ -129,4 +131,5 @@ its hindsight score is its plan's; no stored result beats that score; and the qu
 from stored results; deleting an account; and what happens in a crash, on a failing disk or in a
 race with midnight. A plain model of the game works out each player's day in generated households up
 to the limits, and the least cost in small ones. Generated days of entries and power cuts are run
-through the server, and test/run.py runs the largest household through the built program.
+through the server. test/run.py runs the largest household, and a crowd of practice days, through the
+built program.
