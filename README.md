@@ -88,16 +88,18 @@ which is the `next` of the page before.
 ## What's proved, and what isn't
 
 **Proved of the game,** for every household, seed and set of priorities:
-- No player's cost is below the hindsight plan's. That plan can be followed, and no plan that can be
-  followed costs less. A plan can be followed just when each appliance that it runs has a chore
-  waiting, the energy is there, and the generator runs only in an outage.
+- No player's cost is below the hindsight plan's, in a round or on a practice day. That plan can be
+  followed, and no plan that can be followed costs less. A plan can be followed just when each
+  appliance that it runs has a chore waiting, the energy is there, and the generator runs only in an
+  outage.
 - The search always ends with a plan, and priorities that fit the household can always be scored.
   That this takes no more time or memory than the server allows is only tested.
 - A score's fuel, missed chores and penalties are what the host's figures give, and its cost is fuel
   plus penalties. A chore is missed just when its appliance ran in none of its hours. Each hour of a
   report has the right source, appliances, missed chores and charge.
-- After each hour, the battery is between empty and full, and holds just what it had, plus what came
-  in, less what the appliances used, as far as there's room.
+- The battery begins with the household's starting charge. After each hour it's between empty and
+  full, and holds just what it had, plus what came in, less what the appliances used, as far as
+  there's room.
 - Following priorities always gives a plan that can be followed. In each hour, the appliances that
   ask for power and the start of the generator are as the table above says. Those that run are the
   first of those that ask, in the player's order, and dropping stops as soon as they fit. Fuel is

@@ -69,6 +69,7 @@ pub spec fn is_timetable(appliances: [Appliance], by_hour: [Chores; hours_per_da
 pub fn Day.new(take household: Household, outages: Outages) -> Day {
   claim never panics
   claim terminates
+  claim result.household == household and result.outages == outages
 
   var totals = [Totals {}; set_count]
   for bits in 0..set_count {
@@ -183,8 +184,9 @@ pub inline fn Day.step(self, hour: Hour, position: Position, move: Move) -> Step
   Step { next, missed, cost: fuel + @penalty(missed) }
 }
 
-// The battery stays between empty and full. It gains just what came in and wasn't used, unless that
-// would overfill it, and nothing comes over the wires in an outage.
+// The battery begins with the host's starting charge, and stays between empty and full. It gains
+// just what came in and wasn't used, unless that would overfill it, and nothing comes over the
+// wires in an outage.
 pub proof fn energy_is_accounted_for(day: Day, hour: Hour, position: Position, move: Move) {
   spec home = day.household
   spec from_wires = if day.outages[hour] { 0 } else { home.public_units_per_hour }
@@ -192,6 +194,7 @@ pub proof fn energy_is_accounted_for(day: Day, hour: Hour, position: Position, m
   spec left =
     position.charge + from_wires + from_generator - units_used(home.appliances, move.running)
 
+  claim day.start().charge == home.battery.starting_charge
   claim 0 <= day.start().charge <= home.battery.capacity
   claim if day.step(hour, position, move) is some(step) {
     0 <= step.next.charge <= home.battery.capacity

@@ -63,6 +63,11 @@ fn outcome_of(home: Household, seed: u32) -> Outcome {
   claim never panics
   claim terminates
   claim result.seed == seed and result.outages == outages.draw(home.outage_patterns, seed)
+  claim plan.is_score_of(home, result.hindsight, result.score)
+  claim every other: plan.Plan {
+    spec that_day = Day(home, result.outages)
+    if plan.is_possible(that_day, other) { result.score.cost <= plan.cost_of(that_day, other) }
+  }
 
   day = Day(home, outages.draw(home.outage_patterns, seed))
   best = hindsight.cheapest_plan(day)

@@ -156,6 +156,11 @@ pub fn score(day: Day, plan: Plan) -> Score {
 }
 
 pub fn report(day: Day, plan: Plan) -> Report {
+  claim result.score.cost == cost_of(day, plan)
+  claim is_score_of(day.household, plan, result.score)
+  claim result.hours.size == hours_per_day
+  claim every hour: Hour { is_report_of(day, plan, hour, result.hours[hour]) }
+
   Report { score: score(day, plan), hours: report_hours(day, plan) }
 }
 

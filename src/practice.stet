@@ -36,6 +36,8 @@ fn practice(_: SignedIn<Text>, request: Request, id: Str, trial: Trial) -> Trial
 }
 
 fn play(home: Household, ranking: [Ranked], seed: u32) -> TrialReply {
+  claim result.player.score.cost >= result.hindsight.score.cost
+
   day = Day(home, outages.draw(home.outage_patterns, seed))
   TrialReply {
     outage_hours: outages.hours_off(day.outages),
