@@ -119,7 +119,8 @@ which is the `next` of the page before.
 - The seed that the midnight job searches with is a fresh random draw, out of all 2^32.
   That this search's seed and plan are the ones that get published is only tested.
 - Priorities that are waiting to be played are read in just two places: for the player who left
-  them, and to score a round. That the round has closed by then is checked on every call.
+  them, and to score a round. That the round has closed by then is checked on every call. Other
+  code could still compare them with a guess, which the next point rules out for the routes it names.
 - Changing a player's waiting priorities makes no difference to anyone else's replies or refusals
   about their own entry, a household's days, a day or a player, or to what a practice day takes from
   the stored data. This trusts each handler to send what its function in src/privacy.stet returns.

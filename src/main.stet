@@ -25,6 +25,9 @@ import ./state { database }
 // Until their round has closed, priorities can be read only for the player who left them.
 claim never uses private_rows.read_as except [access.own_entry, access.closed_entries]
 
+// Nor are they put in an index, which any code could search.
+claim never uses private_rows.Private.read_for_index
+
 // A search can take 5 MB, so each one waits its turn, for a slot or in midnight's queue.
 claim before hindsight.cheapest_plan inside slots.run_when_free, midnight.draw { true }
 
