@@ -1,13 +1,23 @@
 # Notes
 
 ## Open questions about the spec
+- **Should anything expire?** Nothing does. Households and rounds stay in memory for good, even once
+  their host has left and nobody has a result in them. An account can store about 2 MB of households,
+  and one address may open 600 accounts an hour. When memory is full, new entries get 507 until the
+  operator raises `STET_MEMORY`. We could remove retired households that nobody played, expire old
+  rounds, or limit who may join or host.
+- **May one person have many accounts?** Yes, so one person can take all 2,000 of a household's
+  places for a day. Invitations or confirmed addresses would make that harder.
+- **Should deleting an account always need its password?** For ten minutes after a login it doesn't,
+  and even a wrong one is ignored. The alternative is to check it every time.
 - **How large may a household be?** The hindsight plan is exact, and its search triples with each
   appliance. So a household has at most 8 appliances, and a battery of at most 100 units.
 - **When is a day played?** At the midnight in Lagos that begins it, when its entries close. Players
   can then read the result while they choose priorities for the next day.
 - **Who may play?** Any member may see and play any household, and any member may host one.
 - **Is the order strict?** Yes. If a large appliance is dropped, everything below it has been dropped
-  too, even one that's small enough to have fitted.
+  too, even one that's small enough to have fitted. So one that can never fit keeps those below it
+  off while its chore waits, even on public power. The alternative is to skip it and go on.
 - **Does public power cost anything?** No. A cost is fuel plus the penalties for missed chores.
 
 ## Rules that must always hold
@@ -28,14 +38,14 @@
 - An appliance's needs have to be in order of time, and may not overlap or pass midnight.
 - Energy figures are 0 to 100 units, prices 0 to 1,000,000 naira, and names 1 to 60 characters. A
   household has at most 48 outage patterns.
-- A household can't be edited. A retired one takes no more entries, but those it has are played, and
-  its results and practice days stay available.
+- A household can't be edited. A retired one takes no more entries or changes to them, but those it
+  has are played, and its description, results and practice days stay available.
 - Before a day is played, others can see how many have entered, but not who. Afterward, every member
   can see each player's name, priorities and hours.
 - Players with the same cost share a rank.
 - A day that nobody entered isn't played. One that the server was down for is played when it starts.
-- Deleting an account deletes its entries and results, so other players' ranks close up. Its
-  households are retired, and kept for the others' results.
+- Deleting an account deletes its entries and results a moment later, and other players' ranks then
+  close up. Its households are retired and kept.
 - A member may list 200 households in all, counting retired ones, and enter 50 a day. A household
   takes 2,000 players a day.
 - Four practice days are worked out at a time, and members take turns. One that has waited 25 seconds

@@ -74,7 +74,7 @@ which is the `next` of the page before.
 | Route | What it does |
 |-|-|
 | `POST /join`, `POST /login` | Take `name` and `password`, and return a `token` |
-| `POST /logout`, `DELETE /me` | End the session, or the account. The second takes `password` |
+| `POST /logout`, `DELETE /me` | End the session, or the account. The second needs `password` once the login is ten minutes old |
 | `POST /households` | Lists a household |
 | `GET /households`, `GET /households/:id` | The households in play, or one with its `coming_day` |
 | `DELETE /households/:id` | Lets its host retire it |
@@ -131,8 +131,8 @@ when its day begins, is played once, and leaves no entry unplayed; its outages a
 its hindsight score is its plan's; no stored result beats that score; and the quotas.
 
 **Only tested:** the outages that a seed gives; the ranks, regrets and JSON that the routes make
-from stored results; deleting an account; and what happens in a crash, on a failing disk or in a
-race with midnight. A plain model of the game works out each player's day in generated households up
-to the limits, and the least cost in small ones. Generated days of entries and power cuts are run
-through the server. test/run.py runs the largest household, and a crowd of practice days, through the
-built program.
+from stored results; that a practice day plays the seed and priorities that were sent; deleting an
+account; and what happens in a crash, on a failing disk or in a race with midnight. A plain model of
+the game works out each player's day in generated households up to the limits, and the least cost in
+small ones. Generated days of entries and power cuts are run through the server. test/run.py runs
+the largest household, and a crowd of practice days, through the built program.
