@@ -527,3 +527,17 @@ test "an old session needs the password to delete the account" with scenarios {
     expect ann.call("DELETE", "/me", `{"password":"ann password"}`).status() == 204
   })
 }
+
+test "a wrong or missing password doesn't delete an account, however fresh the login"
+    with scenarios {
+  with_server(() => {
+    ann = sign_up("ann")
+    round = tomorrow_at(host_flat(ann))
+    expect enter(ann, round, careful_json).status() == 200
+    expect ann.call("DELETE", "/me", `{"password":"not my password"}`).status() == 403
+    expect ann.delete("/me").status() == 403
+    wait(5s)
+    expect ann.get("{round}/priorities").status() == 200
+    expect ann.call("DELETE", "/me", `{"password":"ann password"}`).status() == 204
+  })
+}
