@@ -31,6 +31,10 @@ claim never uses private_rows.Private.read_for_index
 // A search can take 5 MB, so each one waits its turn, for a slot or in midnight's queue.
 claim before hindsight.cheapest_plan inside slots.run_when_free, midnight.draw { true }
 
+// An account is removed only by a call that checks its password, however fresh the login.
+claim before members.remove_account inside members.delete_account { true }
+claim before members.delete_account(password_grace: grace) { grace == 0s }
+
 fn add_routes(edit router: http.Router<Text>) {
   accounts.add_routes(edit router)
   hosting.add_routes(edit router)

@@ -541,3 +541,19 @@ test "a wrong or missing password doesn't delete an account, however fresh the l
     expect ann.call("DELETE", "/me", `{"password":"ann password"}`).status() == 204
   })
 }
+
+test "an account is deleted just when its own password is sent, whenever that is" with scenarios {
+  // The last of these is a clock that has been set back.
+  since_login = each(0s, 599s, 601s, day, -1h)
+  with_server(() => {
+    (ann, _) = (sign_up("ann"), sign_up("bo"))
+    move_clock(since_login)
+    for wrong in ["", "\{}", `{"password":null}`, `{"password":""}`, `{"password":"bo password"}`] {
+      expect ann.call("DELETE", "/me", wrong).status() == 403
+      expect ann.get("/households").status() == 200
+    }
+
+    expect ann.call("DELETE", "/me", `{"password":"ann password"}`).status() == 204
+    expect ann.get("/households").status() == 401
+  })
+}
