@@ -8,8 +8,6 @@
   rounds, or limit who may join or host.
 - **May one person have many accounts?** Yes, so one person can take all 2,000 of a household's
   places for a day. Invitations or confirmed addresses would make that harder.
-- **Should deleting an account always need its password?** For ten minutes after a login it doesn't,
-  and even a wrong one is ignored. The alternative is to check it every time.
 - **How large may a household be?** The hindsight plan is exact, and its search triples with each
   appliance. So a household has at most 8 appliances, and a battery of at most 100 units.
 - **When is a day played?** At the midnight in Lagos that begins it, when its entries close. Players
@@ -29,6 +27,7 @@
    priorities can still be changed.
 5. Nobody else can change my priorities, or see them before the day is played.
 6. The last priorities that I left for a day are played exactly once, and the result never changes.
+7. My account is deleted only with my right password.
 
 ## Other rules
 - Every day begins with the household's `starting_charge`. Charge that's left at midnight is worth

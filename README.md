@@ -74,7 +74,7 @@ which is the `next` of the page before.
 | Route | What it does |
 |-|-|
 | `POST /join`, `POST /login` | Take `name` and `password`, and return a `token` |
-| `POST /logout`, `DELETE /me` | End the session, or the account. The second needs `password` once the login is ten minutes old |
+| `POST /logout`, `DELETE /me` | End the session, or the account. The second needs the right `password`, or gets 403 |
 | `POST /households` | Lists a household |
 | `GET /households`, `GET /households/:id` | The households in play, or one with its `coming_day` |
 | `DELETE /households/:id` | Lets its host retire it |
@@ -118,6 +118,8 @@ which is the `next` of the page before.
   That few enough run at once to fit in memory is only tested.
 - The seed that the midnight job searches with is a fresh random draw, out of all 2^32.
   That this search's seed and plan are the ones that get published is only tested.
+- An account is removed only by the library's call that checks its password, and never with a grace
+  for a fresh login. That the check refuses a wrong or missing password is only tested.
 - Priorities that are waiting to be played are read in just two places: for the player who left
   them, and to score a round. That the round has closed by then is checked on every call. Other
   code could still compare them with a guess, which the next point rules out for the routes it names.
@@ -131,8 +133,8 @@ when its day begins, is played once, and leaves no entry unplayed; its outages a
 its hindsight score is its plan's; no stored result beats that score; and the quotas.
 
 **Only tested:** the outages that a seed gives; the ranks, regrets and JSON that the routes make
-from stored results; that a practice day plays the seed and priorities that were sent; deleting an
-account; and what happens in a crash, on a failing disk or in a race with midnight. A plain model of
+from stored results; that a practice day plays the seed and priorities that were sent; that a
+deleted account's rows go; and what happens in a crash, on a failing disk or in a race with midnight. A plain model of
 the game works out each player's day in generated households up to the limits, and the least cost in
 small ones. Generated days of entries and power cuts are run through the server. test/run.py runs
 the largest household, and a crowd of practice days, through the built program.

@@ -22,6 +22,10 @@ fn log_in(name: Str) -> TestClient {
     .with_login(anonymous().post("/login", "name={name}&password={name}+password", :form))
 }
 
+fn delete_account(member: TestClient, name: Str) {
+  expect member.call("DELETE", "/me", "\{\"password\": \"{name} password\"}").status() == 204
+}
+
 // Lists the sample household, and returns its path.
 fn host_flat(host: TestClient) -> Text {
   "/households/{host.post("/households", flat_json).text_at("id")}"
@@ -385,7 +389,7 @@ test "when a host leaves, their own results go and the other players' stay" with
     _ = enter(bo, tomorrow_at(flat), frugal_json)
     pass_midnight()
     for player in [ann, bo] { _ = enter(player, "{flat}/days/2027-03-03", careful_json) }
-    expect ann.call("DELETE", "/me", `{"password":"ann password"}`).status() == 204
+    delete_account(ann, "ann")
     wait(1m)
     expect bo.get(flat).json_at("is_retired") == "true"
 
@@ -405,7 +409,7 @@ test "a round whose only player left before midnight is played with no standings
     (ann, bo) = (sign_up("ann"), sign_up("bo"))
     flat = host_flat(ann)
     _ = enter(ann, tomorrow_at(flat), careful_json)
-    expect ann.delete("/me").status() == 204
+    delete_account(ann, "ann")
     wait(1m)
     expect stored_rows("entries").is_empty() and bo.get(flat).json_at("is_retired") == "true"
 
@@ -480,6 +484,7 @@ test "a round whose midnight the server slept through is played when it starts" 
 
 // Creates one member, with a working request for each route that the next tests can't guess.
 fn set_up_customer(name: Str) -> Customer {
+  delete_account(sign_up(name), name)  // This frees the name, and shows the tests its password.
   (owner, spare) = (sign_up(name), log_in(name))
   flat = host_flat(owner)
   _ = owner.post("{flat}/practice", trial_json(1, careful_json))
@@ -524,7 +529,7 @@ test "an old session needs the password to delete the account" with scenarios {
     ann = sign_up("ann")
     wait(day)
     expect ann.delete("/me").status() == 403
-    expect ann.call("DELETE", "/me", `{"password":"ann password"}`).status() == 204
+    delete_account(ann, "ann")
   })
 }
 
@@ -538,7 +543,7 @@ test "a wrong or missing password doesn't delete an account, however fresh the l
     expect ann.delete("/me").status() == 403
     wait(5s)
     expect ann.get("{round}/priorities").status() == 200
-    expect ann.call("DELETE", "/me", `{"password":"ann password"}`).status() == 204
+    delete_account(ann, "ann")
   })
 }
 
@@ -553,7 +558,7 @@ test "an account is deleted just when its own password is sent, whenever that is
       expect ann.get("/households").status() == 200
     }
 
-    expect ann.call("DELETE", "/me", `{"password":"ann password"}`).status() == 204
+    delete_account(ann, "ann")
     expect ann.get("/households").status() == 401
   })
 }
