@@ -562,3 +562,87 @@ test "an account is deleted just when its own password is sent, whenever that is
     expect ann.get("/households").status() == 401
   })
 }
+
+// What each route that names a household answers.
+fn answers_about(member: TestClient, flat: Str) -> List<(Int, Text)> {
+  round = tomorrow_at(flat)
+  paths: List<Text> = [flat, "{flat}/days", round, "{round}/priorities", "{round}/players/bo"]
+  replies = paths.map(path => member.get(path)) + [
+    member.post("{flat}/practice", trial_json(1, careful_json)),
+    enter(member, round, careful_json),
+    member.delete(flat),
+  ]
+
+  replies.map(reply => (reply.status(), reply.body))
+}
+
+// Expects every route to answer as it does for a household that never was.
+fn expect_removed(member: TestClient, flat: Str) {
+  answers = answers_about(member, flat)
+  expect answers.all(((status, _)) => status == 404)
+  expect answers == answers_about(member, "/households/none")
+}
+
+test "a household that nobody entered is removed as it's retired" with scenarios {
+  with_server(() => {
+    ann = sign_up("ann")
+    flat = host_flat(ann)
+    expect ann.delete(flat).status() == 204
+    expect_removed(ann, flat)
+    kill()
+    start([])
+    expect_removed(ann, flat)
+  })
+}
+
+test "a retired household is kept until the last player who has a result in it leaves"
+    with scenarios {
+  with_server(() => {
+    (ann, bo, cy) = (sign_up("ann"), sign_up("bo"), sign_up("cy"))
+    flat = host_flat(ann)
+    _ = enter(bo, tomorrow_at(flat), careful_json)
+    expect ann.delete(flat).status() == 204
+    expect bo.get(flat).json_at("is_retired") == "true"
+
+    pass_midnight()
+    bos_day = bo.get("{tomorrow_at(flat)}/players/bo")
+    expect bos_day.status() == 200
+    delete_account(ann, "ann")
+    wait(5s)
+    expect bo.get("{tomorrow_at(flat)}/players/bo").body == bos_day.body
+
+    delete_account(bo, "bo")
+    wait(5s)
+    expect_removed(cy, flat)
+    expect stored_rows("listings").is_empty() and stored_rows("rounds").is_empty()
+  })
+}
+
+test "a day that was due for a removed household isn't played, and holds up no other"
+    with scenarios {
+  with_server(() => {
+    (ann, bo, cy) = (sign_up("ann"), sign_up("bo"), sign_up("cy"))
+    (first, second) = (host_flat(ann), host_flat(ann))
+    _ = enter(bo, tomorrow_at(first), careful_json)
+    _ = enter(cy, tomorrow_at(second), careful_json)
+    expect ann.delete(first).status() == 204
+    delete_account(bo, "bo")
+    wait(5s)
+    expect_removed(cy, first)
+
+    pass_midnight()
+    expect cy.get("{tomorrow_at(second)}/players/cy").status() == 200
+    expect stored_rows("rounds").size == 1 and stored_rows("kit_jobs").is_empty()
+  })
+}
+
+test "a removed household no longer counts toward its host's 200" with scenarios {
+  with_server(() => {
+    ann = sign_up("ann")
+    flats = List.filled_by(200, _ => host_flat(ann))
+    refusal = ann.post("/households", flat_json)
+    expect refusal.status() == 409 and refusal.contains("You have listed too many households.")
+    expect ann.delete(flats[0]).status() == 204
+    expect ann.post("/households", flat_json).status() == 201
+  })
+}
