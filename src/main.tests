@@ -646,3 +646,54 @@ test "a removed household no longer counts toward its host's 200" with scenarios
     expect ann.post("/households", flat_json).status() == 201
   })
 }
+
+type Event = enters(Player, Flat) | is_retired(Flat) | leaves(Player) | day_passes | power_fails
+type Events = List<Event> where it.size <= 12
+
+test "a household is there just while it's in play, or someone has something in it" (events: Events)
+    with scenarios {
+  set_time_limit(5m)
+  with_server(() => {
+    // Ann hosts the first household, and Bo the second. Whoever leaves joins again as a newcomer.
+    var players = Player.all.map(player => sign_up(player.name))
+    flats = players.map(host_flat)
+    var in_play = Set.of(Flat.all), entered = Set<(Player, Flat)>(), coming = 2
+    for event in events {
+      match event {
+        :enters(player, flat) => {
+          round = "{flats[Int(flat)]}/days/{march(coming)}"
+          is_taken = enter(players[Int(player)], round, careful_json).status() == 200
+          expect is_taken == in_play.has(flat)
+          if is_taken { entered.add((player, flat)) }
+        }
+        :is_retired(flat) => {
+          _ = players[Int(flat)].delete(flats[Int(flat)])
+          in_play.swap_remove(flat)
+        }
+        :leaves(player) => {
+          delete_account(players[Int(player)], player.name)
+          players[Int(player)] = sign_up(player.name)
+          wait(5s)
+          in_play.swap_remove(Flat.all[Int(player)])
+          entered.retain(((who, _)) => who != player)
+        }
+        :day_passes => {
+          move_clock(day)
+          wait(5s)
+          coming += 1
+        }
+        :power_fails => {
+          power_loss()
+          start([])
+        }
+      }
+
+      for flat in Flat.all {
+        is_kept = in_play.has(flat) or entered.any(((_, where_in)) => where_in == flat)
+        expect players[0].get(flats[Int(flat)]).status() == if is_kept { 200 } else { 404 }
+      }
+    }
+
+    expect stored_rows("kit_jobs").is_empty()
+  })
+}

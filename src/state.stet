@@ -97,6 +97,15 @@ pub fn State.listing_of_round(self, id: Str) -> Listing {
   @listings.get(id) else panic("a round's household is never removed")
 }
 
+// A household is abandoned if it's retired, and nobody has waiting priorities or a result in it.
+pub fn State.is_abandoned(self, id: Str) -> Bool {
+  @listings.get(id)?.is_retired == true and not @has_players(id)
+}
+
+fn State.has_players(self, id: Str) -> Bool {
+  @entries.count_under(id) > 0 or @results.count_under(id) > 0
+}
+
 // Retires a removed member's households, and deletes their entries and a batch of their results.
 // The library calls it as that member, until it returns false.
 pub fn State.remove_member(edit self, edit tx: Tx, _member_id: Str) -> Bool {
@@ -136,6 +145,12 @@ pub State is saved_state.Stored {
       households_are_fixed(before, after),
     )
     proved require kept_fixed
+
+    kept_none_abandoned = tx.keeps_rule(
+      "a retired household goes once nobody has anything in it",
+      leaves_none_abandoned(before, after),
+    )
+    proved require kept_none_abandoned
 
     kept_only_own = tx.keeps_rule(
       "only its player can change an entry",
@@ -194,6 +209,12 @@ fn households_are_fixed(before: State, after: State) -> Bool {
     listing = was else return true
     now == Listing { ..listing, is_retired: true }
   })
+}
+
+fn leaves_none_abandoned(before: State, after: State) -> Bool {
+  after.listings.all_changes(before.listings, (id, _, _) => not after.is_abandoned(id))
+    and after.entries.all_changes(before.entries, ((id, _, _), _, _) => not after.is_abandoned(id))
+    and after.results.all_changes(before.results, ((id, _, _), _, _) => not after.is_abandoned(id))
 }
 
 fn only_player_enters(before: State, after: State, user_id: Str) -> Bool {
