@@ -28,6 +28,8 @@
 5. Nobody else can change my priorities, or see them before the day is played.
 6. The last priorities that I left for a day are played exactly once, and the result never changes.
 7. My account is deleted only with my right password.
+8. A household is never removed while it's in play, or while anyone has waiting priorities or a
+   result in it.
 
 ## Other rules
 - Every day begins with the household's `starting_charge`. Charge that's left at midnight is worth
@@ -38,14 +40,14 @@
 - Energy figures are 0 to 100 units, prices 0 to 1,000,000 naira, and names 1 to 60 characters. A
   household has at most 48 outage patterns.
 - A household can't be edited. A retired one takes no more entries or changes to them, but those it
-  has are played, and its description, results and practice days stay available.
+  has are played, and its description, results and practice days stay available while it's kept.
 - Before a day is played, others can see how many have entered, but not who. Afterward, every member
   can see each player's name, priorities and hours.
 - Players with the same cost share a rank.
 - A day that nobody entered isn't played. One that the server was down for is played when it starts.
 - Deleting an account deletes its entries and results a moment later, and other players' ranks then
-  close up. Its households are retired and kept.
-- A member may list 200 households in all, counting retired ones, and enter 50 a day. A household
-  takes 2,000 players a day.
+  close up. Its households are retired.
+- A member may have 200 households, counting retired ones that are still kept, and enter 50 a day. A
+  household takes 2,000 players a day.
 - Four practice days are worked out at a time, and members take turns. One that has waited 25 seconds
   gets 503.

@@ -85,6 +85,12 @@ which is the `next` of the page before.
 | `GET /households/:id/days/:date/players/:name` | One player's priorities and hours, beside hindsight's |
 | `GET /healthz` | Whether the server is up |
 
+## What's kept
+
+A retired household is removed, with its days, once nobody has waiting priorities or a result in it.
+That's at once if it's so when its host retires it, or a moment after the account is deleted that
+makes it so. Every route then answers as if it had never been, and a day that was due isn't played.
+
 ## What's proved, and what isn't
 
 **Proved of the game,** for every household, seed and set of priorities:
@@ -108,7 +114,12 @@ which is the `next` of the page before.
 
 **Proved of the server,** taking the store's and the other libraries' word for what they do:
 - No route or job lets anyone but its player change an entry, or anyone but its host list or retire
-  a household. A household never changes otherwise, and every entry that's saved fits its household.
+  a household. A household is never edited otherwise, and every entry that's saved fits its household.
+- No route or job removes a household in which anyone has waiting priorities or a result, nor one
+  that's in play, except in a change by its own host. That such a change is always one that retires
+  it is only tested.
+- No change leaves behind a retired household that it has emptied, or an empty one that it has
+  retired.
 - A result that's saved has the priorities of that player's entry, and the plan and score that those
   give against its round's outages. It never changes, and only its player can remove it.
 - Priorities that fit a household in play are taken for the coming day while its round is open,
@@ -130,7 +141,8 @@ which is the `next` of the page before.
 
 **Checked on every write,** and not proved: priorities are left only before midnight; a round closes
 when its day begins, is played once, and leaves no entry unplayed; its outages are its seed's, and
-its hindsight score is its plan's; no stored result beats that score; and the quotas.
+its hindsight score is its plan's; no stored result beats that score; a household's days go just
+when it does; and the quotas.
 
 **Only tested:** the outages that a seed gives; the ranks, regrets and JSON that the routes make
 from stored results; that a practice day plays the seed and priorities that were sent; that a

@@ -58,9 +58,8 @@ fn show(_: SignedIn<Text>, id: Str) -> ListingReply {
 
 fn retire(caller: SignedIn<Text>, request: Request, id: Str) -> Response {
   database.write(request, caller, (state, tx) => {
-    listing = error.found(state.listings.get(id))
-    access.require_host(tx, listing)
-    state.listings.put(id, Listing { ..listing, is_retired: true })
+    access.require_host(tx, error.found(state.listings.get(id)))
+    state.retire(id)
     http.empty(204)
   })
 }

@@ -5,7 +5,7 @@ import server/access_test { Customer }
 import server/request_search
 import server/scenarios {
   Reply, TestClient, becomes_true, checkpoint, main_host, move_clock, anonymous, as_user, day, kill,
-  power_loss, start, stored_rows, wait,
+  power_loss, set_disk_fault, start, stored_rows, wait,
 }
 import server/two_worlds
 import ./priorities { Priorities }
@@ -55,6 +55,7 @@ test "only its host can retire a household, which then leaves the list" with sce
   with_server(() => {
     (ann, bo) = (sign_up("ann"), sign_up("bo"))
     flat = host_flat(ann)
+    _ = enter(bo, tomorrow_at(flat), careful_json)
     expect bo.delete(flat).status() == 403
     expect bo.get("/households").int_at("households.size") == 1
     expect ann.delete(flat).status() == 204
@@ -134,6 +135,7 @@ test "priorities are refused for any other day, and for a retired household" wit
     }
 
     expect enter(ann, tomorrow_at("/households/none"), careful_json).status() == 404
+    expect enter(ann, tomorrow_at(flat), frugal_json).status() == 200
     expect ann.delete(flat).status() == 204
     expect enter(ann, tomorrow_at(flat), careful_json).text_at("error") == "retired"
   })
@@ -407,11 +409,11 @@ test "when a host leaves, their own results go and the other players' stay" with
 test "a round whose only player left before midnight is played with no standings" with scenarios {
   with_server(() => {
     (ann, bo) = (sign_up("ann"), sign_up("bo"))
-    flat = host_flat(ann)
+    flat = host_flat(bo)
     _ = enter(ann, tomorrow_at(flat), careful_json)
     delete_account(ann, "ann")
     wait(1m)
-    expect stored_rows("entries").is_empty() and bo.get(flat).json_at("is_retired") == "true"
+    expect stored_rows("entries").is_empty() and bo.get(flat).json_at("is_retired") == "false"
 
     pass_midnight()
     expect bo.get(tomorrow_at(flat)).int_at("standings.size") == 0
@@ -695,5 +697,47 @@ test "a household is there just while it's in play, or someone has something in 
     }
 
     expect stored_rows("kit_jobs").is_empty()
+  })
+}
+
+// On a slow disk, the household goes before its round closes, while its job waits, or after it's
+// published. A scene's searches take no time, so midnight.tests has a removal during one.
+test "a household that's removed around midnight leaves no round and no job" with scenarios {
+  leaves_at = Duration.from_ms(500 * each(0..20))
+  with_server(() => {
+    (ann, bo, cy) = (sign_up("ann"), sign_up("bo"), sign_up("cy"))
+    (first, second) = (host_flat(ann), host_flat(ann))
+    _ = enter(bo, tomorrow_at(first), careful_json)
+    _ = enter(cy, tomorrow_at(second), careful_json)
+    expect ann.delete(first).status() == 204
+
+    move_clock(14h - Duration.from_ms(checkpoint().at % 3_600_000) - 6s)
+    set_disk_fault(:slow(1s))
+    wait(leaves_at)
+    delete_account(bo, "bo")
+    wait(30s)
+    expect_removed(cy, first)
+    expect cy.get("{tomorrow_at(second)}/players/cy").status() == 200
+    expect stored_rows("rounds").size == 1 and stored_rows("kit_jobs").is_empty()
+  })
+}
+
+test "an entry that races with retiring is either kept with its household, or refused"
+    with scenarios {
+  with_server(() => {
+    (ann, bo) = (sign_up("ann"), sign_up("bo"))
+    flat = host_flat(ann)
+    (retired, entered) = simulate(only: [], () => {
+      tasks.all(() => ann.delete(flat), () => enter(bo, tomorrow_at(flat), careful_json))
+    })
+
+    expect retired.status() == 204
+    if entered.status() == 200 {
+      pass_midnight()
+      expect bo.get("{tomorrow_at(flat)}/players/bo").status() == 200
+    } else {
+      expect entered.status() == 404
+      expect_removed(bo, flat)
+    }
   })
 }

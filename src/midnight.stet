@@ -2,7 +2,8 @@
 //
 // One change closes the round. A job then draws the seed, so that there's nothing to leak while
 // priorities can still change, and finds the hindsight plan, which is too slow to do while other
-// writers wait. A last change scores every player and publishes the outcome.
+// writers wait. A last change scores every player and publishes the outcome. If the household is
+// removed at any point in between, the job ends without playing it.
 import cores
 import error
 import json { Json }
@@ -45,17 +46,19 @@ fn close(edit state: State, edit tx: Tx, key: RoundKey) {
 }
 
 // A try that's cut short has published nothing, so the next is free to draw another seed.
-fn draw(job: jobs.Job<Wanted>) -> Outcome {
+fn draw(job: jobs.Job<Wanted>) -> Outcome? {
   // The seed is a fresh draw from all 2^32, so nothing that's known beforehand says what it is.
   claim before outcome_of(_, used) {
     last Random.below(count) returned drawn and count == 1 << 32 and used == drawn
   }
 
-  claim if succeeds { outcome_of called }
+  claim if succeeds and result is not none { outcome_of called }
 
-  home = database.state().listing_of_round(job.value.household).household
+  home = try database.state().listings.get(job.value.household)?.household
   seed = u32(Random.below(1 << 32))
-  cores.compute(() => outcome_of(home, seed)) else fail error.unavailable("the search was stopped")
+  outcome = cores.compute(() => outcome_of(home, seed))
+    else fail error.unavailable("the search was stopped")
+  some(outcome)
 }
 
 fn outcome_of(home: Household, seed: u32) -> Outcome {
@@ -74,9 +77,11 @@ fn outcome_of(home: Household, seed: u32) -> Outcome {
   Outcome { seed, outages: day.outages, hindsight: best, score: plan.score(day, best) }
 }
 
-fn publish(edit state: State, edit _tx: Tx, wanted: Wanted, outcome: Outcome) {
+fn publish(edit state: State, edit _tx: Tx, wanted: Wanted, drawn: Outcome?) {
   Wanted { household: id, date } = wanted
-  day = Day(state.listing_of_round(id).household, outcome.outages)
+  listing = state.listings.get(id) else return
+  outcome = drawn else panic("a household that was removed never comes back")
+  day = Day(listing.household, outcome.outages)
   for (player, chosen) in access.closed_entries(state, id, date) {
     invariant every key: PlayerKey {
       state.results.row(key) == (old state).results.row(key)
@@ -84,6 +89,11 @@ fn publish(edit state: State, edit _tx: Tx, wanted: Wanted, outcome: Outcome) {
           and key == (id, date, key.2)
           and (old state).entries.row(key) == Private(key.2, scored.priorities)
           and scored.is_played_out(day))
+    }
+
+    invariant every key: PlayerKey {
+      state.entries.row(key) == (old state).entries.row(key)
+        or (key.0 == id and state.results.count_under(id) > 0)
     }
 
     state.entries.remove((id, date, player))

@@ -23,3 +23,10 @@ test "publishing a full round turns each of its entries into a result, and leave
   expect state.entries.all().keys() == [("flat", next_day, "0")]
   expect state.rounds.get(("flat", date)) == :played(outcome)
 }
+
+test "nothing is published for a household that was removed before or during its search" {
+  var state = State {}, tx = saved_state.fake_tx("", Moment.epoch())
+  drawn = each(none, some(outcome_of(flat(), 1)))
+  publish(edit state, edit tx, Wanted { household: "flat", date }, drawn)
+  expect state.rounds.size() == 0
+}

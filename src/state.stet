@@ -17,8 +17,11 @@ const max_entries_per_day = 50
 // A day's players are all scored in one change, which other writers wait for.
 pub const max_players = 2_000
 
+// About how many rows of one table a background change removes, since other writers wait for it.
+const batch_size = 1_000
+
 // A household that a host has put up for play. Once it's retired it takes no more entries, but it's
-// kept, because other players' results depend on it.
+// kept for as long as anyone's entry or result depends on it.
 pub data Listing { host: Text, household: Household, is_retired: Bool = false }
 
 pub data ListingIndexes { host: store.Index<Text>, is_retired: store.Index<Bool> }
@@ -94,7 +97,7 @@ pub State is store.Tables
 pub const database = saved_state.Database<State>.new()
 
 pub fn State.listing_of_round(self, id: Str) -> Listing {
-  @listings.get(id) else panic("a round's household is never removed")
+  @listings.get(id) else panic("a household's rounds are removed with it")
 }
 
 // A household is abandoned if it's retired, and nobody has waiting priorities or a result in it.
@@ -103,23 +106,90 @@ pub fn State.is_abandoned(self, id: Str) -> Bool {
 }
 
 fn State.has_players(self, id: Str) -> Bool {
+  claim result == not @is_unused(id)
+
   @entries.count_under(id) > 0 or @results.count_under(id) > 0
 }
 
-// Retires a removed member's households, and deletes their entries and a batch of their results.
-// The library calls it as that member, until it returns false.
+pub fn State.retire(edit self, id: Str) {
+  _ = @listings.update(id, listing => { listing.is_retired = true })
+  @remove_if_abandoned(id)
+}
+
+fn State.remove_if_abandoned(edit self, id: Str) {
+  spec was = (old @listings).row(id)
+  claim @listings.row(id)
+    == if was?.is_retired == true and (old self).is_unused(id) { none } else { was }
+  claim @listings.differs_only_at(old @listings, id)
+  claim identical(@entries, old @entries) and identical(@results, old @results)
+
+  if not @is_abandoned(id) { return }
+
+  for key in @rounds.all().under(id).keys() { @rounds.remove(key) }
+  @listings.remove(id)
+}
+
+// Nobody has waiting priorities or a result in this household.
+spec fn State.is_unused(self, id: Str) -> Bool {
+  every key: PlayerKey {
+    if key.0 == id { @entries.row(key) is none and @results.row(key) is none }
+  }
+}
+
+// Since `before`, no household has gone that's in play or in use, and none has been left abandoned.
+spec fn State.is_tidy_since(self, before: State, user_id: Str) -> Bool {
+  every id: Text {
+    match (before.listings.row(id), @listings.row(id)) {
+      (none, now) => now is none
+      (some(was), none) => (was.is_retired or was.host == user_id) and @is_unused(id)
+      (some(was), some(now)) => (now == was
+          or (was.host == user_id and now == Listing { ..was, is_retired: true }))
+        and if now.is_retired and @is_unused(id) { was.is_retired and before.is_unused(id) }
+    }
+  }
+}
+
+// Retires a removed member's households, deletes their entries and results, and removes the
+// households that this abandons. The library calls it as that member, for one batch at a time,
+// until it returns false.
 pub fn State.remove_member(edit self, edit tx: Tx, _member_id: Str) -> Bool {
   // A new table won't compile until it's listed here.
   State { listings: _, rounds: _, entries: _, results: _ } = self
+
+  // Each household may take years of rounds with it, so those end a batch too.
+  rounds_before = @rounds.size()
   for id in @listings.all_with_key(it => it.host, tx.user_id).keys() {
-    _ = @listings.update(id, listing => { listing.is_retired = true })
+    invariant @is_tidy_since(old self, tx.user_id)
+
+    @retire(id)
+    if rounds_before - @rounds.size() >= batch_size { return true }
   }
 
   // A proof can follow these loops, but not `remove_range_by`.
-  for key in @entries.all_by(it => it.player).under(tx.user_id).keys() { @entries.remove(key) }
+  for key in @entries.all_by(it => it.player).under(tx.user_id).keys() {
+    invariant @is_tidy_since(old self, tx.user_id)
+    invariant every other: PlayerKey {
+      @entries.row(other) == (old @entries).row(other)
+        or (other.2 == tx.user_id and @entries.row(other) is none)
+    }
 
-  batch = @results.all_with_key(it => it.player, tx.user_id).limit(1_000).keys()
-  for key in batch { @results.remove(key) }
+    @entries.remove(key)
+    @remove_if_abandoned(key.0)
+    if rounds_before - @rounds.size() >= batch_size { return true }
+  }
+
+  batch = @results.all_with_key(it => it.player, tx.user_id).limit(batch_size).keys()
+  for key in batch {
+    invariant @is_tidy_since(old self, tx.user_id)
+    invariant every other: PlayerKey {
+      @results.row(other) == (old @results).row(other)
+        or (other.2 == tx.user_id and @results.row(other) is none)
+    }
+
+    @results.remove(key)
+    @remove_if_abandoned(key.0)
+    if rounds_before - @rounds.size() >= batch_size { return true }
+  }
 
   not batch.is_empty()
 }
@@ -141,10 +211,16 @@ pub State is saved_state.Stored {
     proved require kept_only_host
 
     kept_fixed = tx.keeps_rule(
-      "a household never changes, except to be retired",
+      "a household never changes, except to be retired or removed",
       households_are_fixed(before, after),
     )
     proved require kept_fixed
+
+    kept_while_used = tx.keeps_rule(
+      "a household stays while it's in play, or anyone has something in it",
+      used_households_stay(before, after, tx.user_id),
+    )
+    proved require kept_while_used
 
     kept_none_abandoned = tx.keeps_rule(
       "a retired household goes once nobody has anything in it",
@@ -172,6 +248,7 @@ pub State is saved_state.Stored {
 
     guard_quotas(before, after, edit tx)
     guard_midnight(before, after, edit tx)
+    tx.guard_rule("a household's rounds are removed with it", leaves_no_rounds(before, after))
 
     // These are proved and never run, so that nothing here reads a player's private entry, and
     // other writers don't wait while a round is scored twice.
@@ -201,13 +278,27 @@ pub State is saved_state.Stored {
 }
 
 fn only_host_lists(before: State, after: State, user_id: Str) -> Bool {
-  after.listings.all_changes(before.listings, (_, _, now) => now?.host == user_id)
+  after.listings.all_changes(before.listings, (_, _, now) => now is none or now?.host == user_id)
 }
 
 fn households_are_fixed(before: State, after: State) -> Bool {
   after.listings.all_changes(before.listings, (_, was, now) => {
     listing = was else return true
-    now == Listing { ..listing, is_retired: true }
+    now is none or now == Listing { ..listing, is_retired: true }
+  })
+}
+
+// Its host may retire and remove it in one change.
+fn used_households_stay(before: State, after: State, user_id: Str) -> Bool {
+  after.listings.all_changes(before.listings, (id, was, now) => {
+    now is not none
+      or ((was?.is_retired == true or was?.host == user_id) and not after.has_players(id))
+  })
+}
+
+fn leaves_no_rounds(before: State, after: State) -> Bool {
+  after.listings.all_changes(before.listings, (id, _, now) => {
+    now is not none or after.rounds.count_under(id) == 0
   })
 }
 
@@ -278,9 +369,10 @@ fn guard_midnight(before: State, after: State, edit tx: Tx) {
 
   tx.guard_rule("priorities are left in an open round, before its day begins", in_time)
 
-  in_order = after.rounds.all_changes(before.rounds, ((_, date), was, now) => match (was, now) {
+  in_order = after.rounds.all_changes(before.rounds, ((id, date), was, now) => match (was, now) {
     (none, some(:open)) | (some(:closed), some(:played(_))) => true
     (some(:open), some(:closed)) => tx.now >= lagos.start_of(date)
+    (some(_), none) => not after.listings.has(id)
     else => was == now
   })
 

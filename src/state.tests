@@ -94,13 +94,45 @@ fn retire(edit state: State) {
 }
 
 test "only its host can list or retire a household" {
-  expect is_allowed(listed(), "ann", retire)
-  expect not is_allowed(listed(), "bo", retire)
+  expect is_allowed(entered(), "ann", retire)
+  expect not is_allowed(entered(), "bo", retire)
   expect not is_allowed(listed(), "bo", state => add_listing(edit state, "other", "ann"))
 }
 
-test "a household never changes, except to be retired" {
-  expect not is_allowed(listed(), "ann", state => state.listings.remove("flat"))
+fn retired(take state: State) -> State {
+  retire(edit state)
+  state
+}
+
+fn remove(edit state: State) {
+  state.listings.remove("flat")
+  state.rounds.clear()
+}
+
+test "a household stays while it's in play, or anyone has something in it" {
+  expect is_allowed(listed(), "ann", remove)
+  expect not is_allowed(listed(), each("bo", ""), remove)
+  expect is_allowed(retired(listed()), "", remove)
+  expect not is_allowed(retired(each(entered(), played())), each("ann", "bo", ""), remove)
+}
+
+test "a retired household goes once nobody has anything in it" {
+  expect not is_allowed(listed(), "ann", retire)
+  expect not is_allowed(retired(entered()), "bo", state => state.entries.clear())
+  expect not is_allowed(retired(played()), "bo", state => state.results.clear())
+}
+
+test "a household's rounds are removed with it" {
+  for removes_rounds in [true, false] {
+    expect removes_rounds == is_allowed(retired(played()), "bo", state => {
+      state.results.clear()
+      state.listings.remove("flat")
+      if removes_rounds { state.rounds.clear() }
+    })
+  }
+}
+
+test "a household never changes, except to be retired or removed" {
   expect not is_allowed(listed(), "bo", state => add_listing(edit state, "flat", "bo"))
   expect not is_allowed(listed(), "ann", state => {
     _ = state.listings.update("flat", listing => { listing.household.generator.fuel_per_hour = 1 })
@@ -116,7 +148,7 @@ test "a host has at most 200 households" {
 }
 
 test "a removed member's households are retired, and nobody else's are" {
-  var state = listed(), tx = saved_state.fake_tx("ann", Moment.epoch())
+  var state = entered(), tx = saved_state.fake_tx("ann", Moment.epoch())
   add_listing(edit state, "other", "bo")
   _ = state.remove_member(edit tx, "ann")
   expect state.listings.all().values().map(listing => listing.is_retired) == [true, false]
@@ -224,4 +256,23 @@ test "a removed member's results are deleted in batches, and nobody else's are" 
   for number in 0..1500 { add_result(edit state, ("{number}", date, "ann"), 900) }
   while state.remove_member(edit tx, "ann") {}
   expect state.results.all().keys() == [("flat", date, "bo")]
+}
+
+test "the households that a removed member abandons go in batches, however many rounds they have" {
+  var state = State {}, tx = saved_state.fake_tx("ann", Moment.epoch())
+  for number in 0..9 {
+    // Ann hosts three of them, has an entry in three, and has a result in three.
+    id = "{number}"
+    state.listings.put(id, Listing { host: "bo", household: flat(), is_retired: true })
+    if number < 3 { add_listing(edit state, id, "ann") }
+    if 3 <= number < 6 { add_entry(edit state, id, "ann") }
+    if number >= 6 { add_result(edit state, (id, date, "ann"), 900) }
+    for year in 0..batch_size { state.rounds.put((id, Date { ..date, year }), :closed) }
+  }
+
+  for left in reverse 0..9 {
+    expect state.remove_member(edit tx, "ann") and state.listings.size() == left
+  }
+
+  expect not state.remove_member(edit tx, "ann") and state.rounds.size() == 0
 }
