@@ -90,6 +90,7 @@ which is the `next` of the page before.
 A retired household is removed, with its days, once nobody has waiting priorities or a result in it.
 That's at once if it's so when its host retires it, or a moment after the account is deleted that
 makes it so. Every route then answers as if it had never been, and a day that was due isn't played.
+Such households in an earlier release's data go a moment after the start.
 
 ## What's proved, and what isn't
 

@@ -3,6 +3,7 @@ import error
 import json { Json }
 import time { Date }
 import server/http { Created, Reply, Request, Response, SignedIn }
+import server/rules
 import server/verbs { Verbs }
 import ./access
 import ./household { Household }
@@ -15,6 +16,7 @@ pub fn add_routes(edit router: http.Router<Text>) {
   router.read("GET /households", list)
   router.read("GET /households/:id", show)
   router.write("DELETE /households/:id", retire)
+  router.background(remove_abandoned)
 }
 
 data ListingReply is Json { id: Text, is_retired: Bool, coming_day: Date, household: Household }
@@ -62,4 +64,20 @@ fn retire(caller: SignedIn<Text>, request: Request, id: Str) -> Response {
     state.retire(id)
     http.empty(204)
   })
+}
+
+// No change leaves an abandoned household, but data from an earlier release may have some. This
+// runs at each start, and again if it fails.
+fn remove_abandoned() {
+  for batch in database.state().abandoned_ids().chunks(50) {
+    database.change(rules.no_caller(), (state, tx) => {
+      tx.allow_when_full()
+      spec before = state
+      for id in batch {
+        invariant state.is_tidy_since(before, tx.user_id)
+
+        state.remove_if_abandoned(id)
+      }
+    })
+  }
 }

@@ -5,7 +5,7 @@ import server/access_test { Customer }
 import server/request_search
 import server/scenarios {
   Reply, TestClient, becomes_true, checkpoint, main_host, move_clock, anonymous, as_user, day, kill,
-  power_loss, set_disk_fault, start, stored_rows, wait,
+  power_loss, set_disk_fault, start, stored_rows, wait, write_file,
 }
 import server/two_worlds
 import ./priorities { Priorities }
@@ -738,6 +738,38 @@ test "an entry that races with retiring is either kept with its household, or re
     } else {
       expect entered.status() == 404
       expect_removed(bo, flat)
+    }
+  })
+}
+
+// The release before households were removed wrote this, in a scene. Ann listed five households,
+// and retired all but the first. Bo has a result in the second and an entry in the third. Nobody
+// entered the fourth, and the fifth has two days, whose only player has left.
+const old_data = embed "../test/old_data/"
+
+const old_ids: List<Text> = [
+  "0668a13e096f488ceb196a66be2c0da7",
+  "0668a13e099270d144c9bb0eaab62e7a",
+  "0668a13e09adc8eae96b26232284459c",
+  "0668a13e09c9205029d77d9a318de4a7",
+  "0668a13e09e4786dcdc1944477c6f98d",
+]
+
+test "of an earlier release's households, just the abandoned ones go after the start"
+    with scenarios {
+  scenarios.run(main, autostart: false, () => {
+    for (name, bytes) in old_data { write_file("data/{name}", bytes) }
+    start([])
+    wait(5s)
+    bo = log_in("bo")
+    flats = old_ids.map(id => "/households/{id}")
+    for flat in flats[..3] { expect bo.get(flat).status() == 200 }
+    for flat in flats[3..] { expect_removed(bo, flat) }
+    expect stored_rows("listings").size == 3 and stored_rows("rounds").size == 2
+
+    pass_midnight()
+    for round in ["{flats[1]}/days/2027-03-01", tomorrow_at(flats[2])] {
+      expect bo.get("{round}/players/bo").status() == 200
     }
   })
 }

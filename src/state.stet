@@ -101,7 +101,7 @@ pub fn State.listing_of_round(self, id: Str) -> Listing {
 }
 
 // A household is abandoned if it's retired, and nobody has waiting priorities or a result in it.
-pub fn State.is_abandoned(self, id: Str) -> Bool {
+fn State.is_abandoned(self, id: Str) -> Bool {
   @listings.get(id)?.is_retired == true and not @has_players(id)
 }
 
@@ -111,12 +111,16 @@ fn State.has_players(self, id: Str) -> Bool {
   @entries.count_under(id) > 0 or @results.count_under(id) > 0
 }
 
+pub fn State.abandoned_ids(self) -> List<Text> {
+  @listings.all_with_key(it => it.is_retired, true).keys().filter(id => @is_abandoned(id))
+}
+
 pub fn State.retire(edit self, id: Str) {
   _ = @listings.update(id, listing => { listing.is_retired = true })
   @remove_if_abandoned(id)
 }
 
-fn State.remove_if_abandoned(edit self, id: Str) {
+pub fn State.remove_if_abandoned(edit self, id: Str) {
   spec was = (old @listings).row(id)
   claim @listings.row(id)
     == if was?.is_retired == true and (old self).is_unused(id) { none } else { was }
@@ -137,7 +141,7 @@ spec fn State.is_unused(self, id: Str) -> Bool {
 }
 
 // Since `before`, no household has gone that's in play or in use, and none has been left abandoned.
-spec fn State.is_tidy_since(self, before: State, user_id: Str) -> Bool {
+pub spec fn State.is_tidy_since(self, before: State, user_id: Str) -> Bool {
   every id: Text {
     match (before.listings.row(id), @listings.row(id)) {
       (none, now) => now is none
