@@ -5,7 +5,7 @@ import server/access_test { Customer }
 import server/request_search
 import server/scenarios {
   Reply, TestClient, becomes_true, checkpoint, main_host, move_clock, anonymous, as_user, day, kill,
-  power_loss, set_disk_fault, start, stored_rows, wait, write_file,
+  power_loss, run_command, set_disk_fault, start, stored_rows, wait, write_file,
 }
 import server/two_worlds
 import ./priorities { Priorities }
@@ -771,5 +771,67 @@ test "of an earlier release's households, just the abandoned ones go after the s
     for round in ["{flats[1]}/days/2027-03-01", tomorrow_at(flats[2])] {
       expect bo.get("{round}/players/bo").status() == 200
     }
+  })
+}
+
+fn is_server_full(reply: Reply) -> Bool {
+  reply.status() == 409 and reply.text_at("error") == "server_full"
+}
+
+test "a full server takes no listing until a household is removed, and its games go on"
+    with scenarios {
+  scenarios.run(main, settings: ["MAX_HOUSEHOLDS=2"], () => {
+    (ann, bo) = (sign_up("ann"), sign_up("bo"))
+    (first, second) = (host_flat(ann), host_flat(ann))
+    expect is_server_full(bo.post("/households", flat_json))
+    expect stored_rows("listings").size == 2
+    expect enter(bo, tomorrow_at(first), careful_json).status() == 200
+
+    expect ann.delete(first).status() == 204
+    expect is_server_full(bo.post("/households", flat_json))
+    expect ann.delete(second).status() == 204
+    expect bo.post("/households", flat_json).status() == 201
+  })
+}
+
+test "data with more households than the limit opens, and all of them can be played"
+    with scenarios {
+  with_server(() => {
+    ann = sign_up("ann")
+    flats = List.filled_by(3, _ => host_flat(ann))
+    start(["MAX_HOUSEHOLDS=2"])
+    expect ann.get("/households").int_at("households.size") == 3
+    for flat in flats {
+      expect enter(ann, tomorrow_at(flat), careful_json).status() == 200
+    }
+
+    expect is_server_full(ann.post("/households", flat_json))
+    expect ann.delete(flats[0]).status() == 204
+
+    pass_midnight()
+    for flat in flats {
+      expect ann.get("{tomorrow_at(flat)}/players/ann").status() == 200
+    }
+  })
+}
+
+test "the server doesn't start unless its limit is a whole number, 1 or more" with scenarios {
+  setting = "MAX_HOUSEHOLDS={each("0", "-1", "2.5", "many", "")}"
+  scenarios.run(main, autostart: false, settings: [setting], () => {
+    ended = run_command("")
+    expect ended.exit_code == 2 and ended.stderr.contains("MAX_HOUSEHOLDS")
+  })
+}
+
+test "of listings that arrive at once, just those that fit are taken" with scenarios {
+  scenarios.run(main, settings: ["MAX_HOUSEHOLDS=3"], () => {
+    hosts = [sign_up("ann"), sign_up("bo")]
+    _ = host_flat(hosts[0])
+    replies = simulate(only: [], () => {
+      tasks.map_index(6, at => hosts[at % 2].post("/households", flat_json))
+    })
+
+    expect replies.count(reply => reply.status() == 201) == 2 and replies.count(is_server_full) == 4
+    expect stored_rows("listings").size == 3
   })
 }
