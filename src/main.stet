@@ -20,7 +20,7 @@ import ./midnight
 import ./practice
 import ./privacy
 import ./results
-import ./state { database }
+import ./state { Limits, database }
 
 // Until their round has closed, priorities can be read only for the player who left them.
 claim never uses private_rows.read_as except [access.own_entry, access.closed_entries]
@@ -49,11 +49,13 @@ fn sign_in(request: http.SignInRequest) -> auth.SignIn<Text> {
   members.identify_caller(request, database.members())
 }
 
-// HOSTS lists the names that the server answers to, and DATA is the folder for its data.
+// HOSTS lists the names that the server answers to, DATA is the folder for its data, and
+// MAX_HOUSEHOLDS is the most households that it keeps.
 fn main() {
   system.private_file_modes()  // so that this machine's other users can't read what it saves
   host = settings.host("HOST") else "127.0.0.1"
   port = settings.port("PORT") else 8080
+  limits = Limits { max_households: settings.int("MAX_HOUSEHOLDS", min: 1) else 5_000 }
 
   http_config = http.Config {
     max_body: 65_536,
@@ -62,7 +64,7 @@ fn main() {
 
   // Check the settings first, since opening the data may upgrade it, and that can't be undone.
   http_config.validate(host)
-  with saved_state.Store = database.open() {
+  with settings.Given = settings.give(limits), saved_state.Store = database.open() {
     // Up to four cores serve requests. They share what's provided above, and each has its own
     // copy of anything that's created inside this call.
     cores.each(config.core_count(port), _ => {

@@ -1,5 +1,6 @@
 // The stored data, and the rules that it follows. Rows are kept in memory, and each change is
 // synced to a log on disk before its response is sent.
+import settings
 import time { Date }
 import server/private_rows { Private }
 import server/saved_state { Tx }
@@ -10,6 +11,9 @@ import ./lagos
 import ./outages { Outages }
 import ./plan { Plan, Score }
 import ./priorities { Priorities }
+
+// What the operator allows, which main reads from its settings.
+pub data Limits { max_households: Int }
 
 const max_households_per_host = 200
 const max_entries_per_day = 50
@@ -232,6 +236,12 @@ pub State is saved_state.Stored {
     )
     proved require kept_none_abandoned
 
+    kept_in_limit = tx.keeps_rule(
+      "no listing takes the server beyond its limit of households",
+      listings_fit(before, after),
+    )
+    proved require kept_in_limit
+
     kept_only_own = tx.keeps_rule(
       "only its player can change an entry",
       only_player_enters(before, after, tx.user_id),
@@ -310,6 +320,12 @@ fn leaves_none_abandoned(before: State, after: State) -> Bool {
   after.listings.all_changes(before.listings, (id, _, _) => not after.is_abandoned(id))
     and after.entries.all_changes(before.entries, ((id, _, _), _, _) => not after.is_abandoned(id))
     and after.results.all_changes(before.results, ((id, _, _), _, _) => not after.is_abandoned(id))
+}
+
+// Data that's already beyond the limit may stay so.
+fn listings_fit(before: State, after: State) -> Bool {
+  after.listings.size() <= settings.Given<Limits>.get().max_households
+    or after.listings.all_changes(before.listings, (_, was, _) => was is not none)
 }
 
 fn only_player_enters(before: State, after: State, user_id: Str) -> Bool {

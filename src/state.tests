@@ -6,6 +6,10 @@ import ./samples { careful, flat }
 const date = Date { year: 2027, month: 3, day: 2 }
 const midnight = lagos.start_of(date)
 
+const max_households = 300
+
+with settings.Given = settings.give(Limits { max_households })
+
 // Ann hosts the household "flat".
 fn listed() -> State {
   var state = State {}
@@ -144,6 +148,15 @@ test "a host has at most 200 households" {
     expect fits == is_allowed(listed(), "ann", state => {
       for number in 0..more { add_listing(edit state, "{number}", "ann") }
     })
+  }
+}
+
+test "no listing takes the server beyond its limit of households" {
+  for (kept, has_room) in [(max_households - 1, true), (max_households, false), (400, false)] {
+    var before = entered()
+    for number in 1..kept { add_listing(edit before, "{number}", "host {number}") }
+    expect has_room == is_allowed(before, "cy", state => add_listing(edit state, "new", "cy"))
+    expect is_allowed(before, "ann", retire)
   }
 }
 
