@@ -1,11 +1,6 @@
 # Notes
 
 ## Open questions about the spec
-- **Should anything expire?** Nothing does. Households and rounds stay in memory for good, even once
-  their host has left and nobody has a result in them. An account can store about 2 MB of households,
-  and one address may open 600 accounts an hour. When memory is full, new entries get 507 until the
-  operator raises `STET_MEMORY`. We could remove retired households that nobody played, expire old
-  rounds, or limit who may join or host.
 - **May one person have many accounts?** Yes, so one person can take all 2,000 of a household's
   places for a day. Invitations or confirmed addresses would make that harder.
 - **How large may a household be?** The hindsight plan is exact, and its search triples with each
@@ -30,6 +25,7 @@
 7. My account is deleted only with my right password.
 8. A household is never removed while it's in play, or while anyone has waiting priorities or a
    result in it.
+9. No listing takes the server beyond its limit of households, even when several arrive at once.
 
 ## Other rules
 - Every day begins with the household's `starting_charge`. Charge that's left at midnight is worth

@@ -10,7 +10,8 @@ fuel and missed chores beside the cheapest plan that hindsight could have found.
     stet build    # writes tmp/main
     tmp/main
 
-It listens on 127.0.0.1:8080 and saves its data in data/. Set HOST, PORT or DATA to change those.
+It listens on 127.0.0.1:8080 and saves its data in data/. Set HOST, PORT or DATA to change those,
+and MAX_HOUSEHOLDS to change [how many households it keeps](#whats-kept).
 From another shell, with curl and jq:
 
     URL=http://127.0.0.1:8080
@@ -75,7 +76,7 @@ which is the `next` of the page before.
 |-|-|
 | `POST /join`, `POST /login` | Take `name` and `password`, and return a `token` |
 | `POST /logout`, `DELETE /me` | End the session, or the account. The second needs the right `password`, or gets 403 |
-| `POST /households` | Lists a household |
+| `POST /households` | Lists a household, or gets 409 `server_full` |
 | `GET /households`, `GET /households/:id` | The households in play, or one with its `coming_day` |
 | `DELETE /households/:id` | Lets its host retire it |
 | `POST /households/:id/practice` | Plays `priorities` against a `seed` at once, and saves nothing |
@@ -87,10 +88,23 @@ which is the `next` of the page before.
 
 ## What's kept
 
+The server keeps at most 5,000 households, counting retired ones that it still keeps, and refuses a
+listing beyond that. MAX_HOUSEHOLDS may be another whole number, 1 or more, and any other value stops
+the server at the start. Data that already holds more still opens, and all of it can be played.
+
 A retired household is removed, with its days, once nobody has waiting priorities or a result in it.
 That's at once if it's so when its host retires it, or a moment after the account is deleted that
 makes it so. Every route then answers as if it had never been, and a day that was due isn't played.
 Such households in an earlier release's data go a moment after the start.
+
+Entries and results take room too, and they don't expire. An entry becomes a result, which stays
+until its player deletes their account. All of it is kept in memory, and once three quarters of
+`STET_MEMORY` is in use, new entries get 507.
+
+| Each | Like the example | The largest allowed |
+|-|-|-|
+| Household | under 1 KB | about 10 KB, so 50 MB for 5,000 |
+| Entry or result | about 0.6 KB | about 2.7 KB |
 
 ## What's proved, and what isn't
 
@@ -119,6 +133,8 @@ Such households in an earlier release's data go a moment after the start.
 - No route or job removes a household in which anyone has waiting priorities or a result, nor one
   that's in play, except in a change by its own host. That such a change is always one that retires
   it is only tested.
+- No route or job adds a household that takes the server beyond its limit. That the limit is the
+  operator's, and that a listing which fits is taken, are only tested.
 - No change leaves behind a retired household that it has emptied, or an empty one that it has
   retired.
 - A result that's saved has the priorities of that player's entry, and the plan and score that those
@@ -150,4 +166,5 @@ from stored results; that a practice day plays the seed and priorities that were
 deleted account's rows go; and what happens in a crash, on a failing disk or in a race with midnight. A plain model of
 the game works out each player's day in generated households up to the limits, and the least cost in
 small ones. Generated days of entries and power cuts are run through the server. test/run.py runs
-the largest household, and a crowd of practice days, through the built program.
+the largest household, and a crowd of practice days, through the built program, and test/full.py
+fills it with 5,000 of the largest in 128 MB, and empties it again.

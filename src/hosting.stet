@@ -1,6 +1,7 @@
 // The routes that put households up for play, show them and retire them.
 import error
 import json { Json }
+import settings
 import time { Date }
 import server/http { Created, Reply, Request, Response, SignedIn }
 import server/rules
@@ -9,7 +10,7 @@ import ./access
 import ./household { Household }
 import ./lagos
 import ./paging { Page }
-import ./state { database, Listing }
+import ./state { database, Limits, Listing }
 
 pub fn add_routes(edit router: http.Router<Text>) {
   router.write("POST /households", create)
@@ -32,6 +33,10 @@ fn reply_for(id: Str, listing: Listing, now: Moment) -> ListingReply {
 
 fn create(caller: SignedIn<Text>, request: Request, described: Household) -> Response {
   database.write(request, caller, (state, tx) => {
+    if state.listings.size() >= settings.Given<Limits>.get().max_households {
+      fail error.conflict("This server has no room for another household.", code: "server_full")
+    }
+
     id = tx.new_id()
     listing = Listing { host: tx.user_id, household: described }
     state.listings.insert(id, listing)

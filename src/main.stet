@@ -49,13 +49,22 @@ fn sign_in(request: http.SignInRequest) -> auth.SignIn<Text> {
   members.identify_caller(request, database.members())
 }
 
+fn read_limits() -> Limits {
+  if Env.get("MAX_HOUSEHOLDS") is none { return Limits { max_households: 5_000 } }
+
+  // `settings.int` gives none for an empty value.
+  max_households = settings.int("MAX_HOUSEHOLDS", min: 1)
+    else fail settings.invalid("MAX_HOUSEHOLDS", "it's empty")
+  Limits { max_households }
+}
+
 // HOSTS lists the names that the server answers to, DATA is the folder for its data, and
 // MAX_HOUSEHOLDS is the most households that it keeps.
 fn main() {
   system.private_file_modes()  // so that this machine's other users can't read what it saves
   host = settings.host("HOST") else "127.0.0.1"
   port = settings.port("PORT") else 8080
-  limits = Limits { max_households: settings.int("MAX_HOUSEHOLDS", min: 1) else 5_000 }
+  limits = read_limits()
 
   http_config = http.Config {
     max_body: 65_536,

@@ -816,7 +816,7 @@ test "data with more households than the limit opens, and all of them can be pla
 }
 
 test "the server doesn't start unless its limit is a whole number, 1 or more" with scenarios {
-  setting = "MAX_HOUSEHOLDS={each("0", "-1", "2.5", "many", "")}"
+  setting = "MAX_HOUSEHOLDS={each("0", "-1", "2.5", "many", " ")}"
   scenarios.run(main, autostart: false, settings: [setting], () => {
     ended = run_command("")
     expect ended.exit_code == 2 and ended.stderr.contains("MAX_HOUSEHOLDS")

@@ -53,6 +53,11 @@ def list_until_refused(host):
     return listed
 
 
+# A scene takes an empty variable for one that isn't set, so this case is here.
+empty_limit = {**os.environ, "MAX_HOUSEHOLDS": ""}
+refused = subprocess.run([os.environ["PROGRAM"]], capture_output=True, env=empty_limit, timeout=30)
+assert refused.returncode == 2 and b"MAX_HOUSEHOLDS" in refused.stderr
+
 small_machine = {**os.environ, "STET_MEMORY": "128M"}
 server = subprocess.Popen([os.environ["PROGRAM"]], stdout=subprocess.PIPE, env=small_machine)
 try:
