@@ -106,7 +106,7 @@ pub fn State.listing_of_round(self, id: Str) -> Listing {
 
 // A household is abandoned if it's retired, and nobody has waiting priorities or a result in it.
 fn State.is_abandoned(self, id: Str) -> Bool {
-  @listings.get(id)?.is_retired == true and not @has_players(id)
+  not @has_players(id) and @listings.get(id)?.is_retired == true
 }
 
 fn State.has_players(self, id: Str) -> Bool {
@@ -318,8 +318,13 @@ fn leaves_no_rounds(before: State, after: State) -> Bool {
 
 fn leaves_none_abandoned(before: State, after: State) -> Bool {
   after.listings.all_changes(before.listings, (id, _, _) => not after.is_abandoned(id))
-    and after.entries.all_changes(before.entries, ((id, _, _), _, _) => not after.is_abandoned(id))
-    and after.results.all_changes(before.results, ((id, _, _), _, _) => not after.is_abandoned(id))
+    and after.entries.all_changes(before.entries, (key, _, now) => {
+      (id, _, _) = key
+      now is not none or after.results.has(key) or not after.is_abandoned(id)
+    })
+    and after.results.all_changes(before.results, ((id, _, _), _, now) => {
+      now is not none or not after.is_abandoned(id)
+    })
 }
 
 // Data that's already beyond the limit may stay so.
