@@ -6,6 +6,7 @@ import os
 import subprocess
 import time
 from concurrent.futures import ThreadPoolExecutor
+from contextlib import contextmanager
 
 PASSWORD = "a long password"
 
@@ -41,16 +42,50 @@ largest = {
 }
 
 
-def list_until_refused(host):
+def list_until(refusal, host):
     """Returns the households that it listed, which are at most a host's 200."""
     listed = []
     while len(listed) < 200:
         status, reply = call("POST", "/households", largest, host)
         if status != 201:
-            assert (status, reply["error"]) == (409, "server_full"), (status, reply)
+            assert (status, reply["error"]) == refusal, (status, reply)
             break
         listed.append(reply["id"])
     return listed
+
+
+def fill_to_the_limit(hosts):
+    with ThreadPoolExecutor(8) as pool:
+        return list(pool.map(lambda host: list_until((409, "server_full"), host), hosts))
+
+
+def enter(player, id):
+    path = f"/households/{id}"
+    entry = {"priorities": [{"appliance": name} for name in names]}
+    day = call("GET", path, token=player)[1]["coming_day"]
+    assert call("PUT", f"{path}/days/{day}/priorities", entry, player)[0] == 200
+
+
+def delete_account(member):
+    assert call("DELETE", "/me", {"password": PASSWORD}, member)[0] == 204
+
+
+def wait_for(is_done):
+    deadline = time.monotonic() + 30
+    while not is_done():
+        assert time.monotonic() < deadline, "a host has left, but their households are in play"
+        time.sleep(0.1)
+
+
+@contextmanager
+def server_with(**settings):
+    server = subprocess.Popen([os.environ["PROGRAM"]], stdout=subprocess.PIPE, env=os.environ | settings)
+    try:
+        assert server.stdout.readline(), "the server didn't start"
+        yield
+    finally:
+        server.kill()
+        server.wait()
 
 
 # A scene takes an empty variable for one that isn't set, so this case is here.
@@ -58,33 +93,29 @@ empty_limit = {**os.environ, "MAX_HOUSEHOLDS": ""}
 refused = subprocess.run([os.environ["PROGRAM"]], capture_output=True, env=empty_limit, timeout=30)
 assert refused.returncode == 2 and b"MAX_HOUSEHOLDS" in refused.stderr
 
-small_machine = {**os.environ, "STET_MEMORY": "128M"}
-server = subprocess.Popen([os.environ["PROGRAM"]], stdout=subprocess.PIPE, env=small_machine)
-try:
-    assert server.stdout.readline(), "the server didn't start"
+with server_with(STET_MEMORY="128M"):
     hosts = [join(f"host {number}") for number in range(26)]
-    with ThreadPoolExecutor(8) as pool:
-        listed = [id for ids in pool.map(list_until_refused, hosts) for id in ids]
+    listed = [id for ids in fill_to_the_limit(hosts) for id in ids]
     assert len(listed) == 5_000, len(listed)
 
     newcomer = join("newcomer")
-    path = f"/households/{listed[0]}"
-    entry = {"priorities": [{"appliance": name} for name in names]}
-    day = call("GET", path, token=newcomer)[1]["coming_day"]
-    assert call("PUT", f"{path}/days/{day}/priorities", entry, newcomer)[0] == 200
-
+    enter(newcomer, listed[0])
     for host in hosts:
-        assert call("DELETE", "/me", {"password": PASSWORD}, host)[0] == 204
-    deadline = time.monotonic() + 30
-    while call("GET", "/households", token=newcomer)[1]["households"]:
-        assert time.monotonic() < deadline, "the hosts' households are still listed"
-        time.sleep(0.1)
+        delete_account(host)
+    wait_for(lambda: not call("GET", "/households", token=newcomer)[1]["households"])
 
     # All of the room has come back, but for the household that the newcomer entered.
-    hosts = [newcomer] + [join(f"host {number}") for number in range(25)]
-    with ThreadPoolExecutor(8) as pool:
-        listed = list(pool.map(list_until_refused, hosts))
-    assert len(listed[0]) == 200 and sum(map(len, listed)) == 4_999
-    assert call("GET", path, token=newcomer)[1]["is_retired"]
-finally:
-    server.kill()
+    again = fill_to_the_limit([newcomer] + [join(f"host {number}") for number in range(25)])
+    assert len(again[0]) == 200 and sum(map(len, again)) == 4_999
+    assert call("GET", f"/households/{listed[0]}", token=newcomer)[1]["is_retired"]
+
+# A host's households are retired when they leave, even if memory is full and all have to be kept.
+with server_with(STET_MEMORY="128M", MAX_HOUSEHOLDS="100000", DATA="out of memory"):
+    host, *others = [join(f"member {number}") for number in range(60)]
+    [listed] = fill_to_the_limit([host])
+    for number, id in enumerate(listed):
+        enter(others[number % 4], id)
+    assert any(len(list_until((507, "memory"), other)) < 200 for other in others)
+
+    delete_account(host)
+    wait_for(lambda: all(call("GET", f"/households/{id}", token=others[0])[1]["is_retired"] for id in listed))
