@@ -289,3 +289,23 @@ test "the households that a removed member abandons go in batches, however many 
 
   expect not state.remove_member(edit tx, "ann") and state.rounds.size() == 0
 }
+
+// When memory is full, a task may use under 2 MB, and a household's row takes up to 10 KB.
+test "one batch of a removed member's clean-up retires at most 50 households, and none is missed" {
+  var state = State {}, tx = saved_state.fake_tx("ann", Moment.epoch())
+  hosted = each(0, 1, 50, 51, max_households_per_host)
+  for number in 0..hosted {
+    add_listing(edit state, "{number}", "ann")
+    add_entry(edit state, "{number}", "bo")
+  }
+
+  var retired_so_far = 0, has_more = true
+  while has_more {
+    has_more = state.remove_member(edit tx, "ann")
+    retired_now = state.listings.count_by(it => it.is_retired, true)
+    expect retired_now - retired_so_far <= 50
+    retired_so_far = retired_now
+  }
+
+  expect retired_so_far == hosted
+}
