@@ -99,7 +99,8 @@ Such households in an earlier release's data go a moment after the start.
 
 Entries and results take room too, and they don't expire. An entry becomes a result, which stays
 until its player deletes their account. All of it is kept in memory, and once three quarters of
-`STET_MEMORY` is in use, new entries get 507.
+`STET_MEMORY` is in use, new entries get 507. Give it at least 112M, or a full server has no room to
+check a password, and so can't delete an account.
 
 | Each | Like the example | The largest allowed |
 |-|-|-|

@@ -10,7 +10,7 @@ import ./access
 import ./household { Household }
 import ./lagos
 import ./paging { Page }
-import ./state { database, Limits, Listing }
+import ./state { database, households_per_batch, Limits, Listing }
 
 pub fn add_routes(edit router: http.Router<Text>) {
   router.write("POST /households", create)
@@ -74,7 +74,7 @@ fn retire(caller: SignedIn<Text>, request: Request, id: Str) -> Response {
 // No change leaves an abandoned household, but data from an earlier release may have some. This
 // runs at each start, and again if it fails.
 fn remove_abandoned() {
-  for batch in database.state().abandoned_ids().chunks(50) {
+  for batch in database.state().abandoned_ids().chunks(households_per_batch) {
     database.change(rules.no_caller(), (state, tx) => {
       tx.allow_when_full()
       spec before = state

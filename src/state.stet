@@ -24,6 +24,9 @@ pub const max_players = 2_000
 // About how many rows of one table a background change removes, since other writers wait for it.
 const batch_size = 1_000
 
+// Households are large, and a background change has under 2 MB to work in when memory is full.
+pub const households_per_batch = 50
+
 // A household that a host has put up for play. Once it's retired it takes no more entries, but it's
 // kept for as long as anyone's entry or result depends on it.
 pub data Listing { host: Text, household: Household, is_retired: Bool = false }
@@ -157,17 +160,33 @@ pub spec fn State.is_tidy_since(self, before: State, user_id: Str) -> Bool {
   }
 }
 
+// Since `before`, no entry or result has changed, except that some of this player's have gone.
+spec fn State.has_lost_only_rows_of(self, player: Str, before: State) -> Bool {
+  every key: PlayerKey {
+    (@entries.row(key) == before.entries.row(key)
+        or (key.2 == player and @entries.row(key) is none))
+      and (@results.row(key) == before.results.row(key)
+        or (key.2 == player and @results.row(key) is none))
+  }
+}
+
 // Retires a removed member's households, deletes their entries and results, and removes the
 // households that this abandons. The library calls it as that member, for one batch at a time,
 // until it returns false.
 pub fn State.remove_member(edit self, edit tx: Tx, _member_id: Str) -> Bool {
+  claim @is_tidy_since(old self, tx.user_id)
+  claim @has_lost_only_rows_of(tx.user_id, old self)
+
   // A new table won't compile until it's listed here.
   State { listings: _, rounds: _, entries: _, results: _ } = self
 
   // Each household may take years of rounds with it, so those end a batch too.
   rounds_before = @rounds.size()
-  for id in @listings.all_with_key(it => it.host, tx.user_id).keys() {
+  hosted = @listings.all_with_key(it => it.host, tx.user_id).keys()
+  in_play = hosted.filter(id => @listings.get(id)?.is_retired == false)
+  for id in in_play.first_items(households_per_batch) {
     invariant @is_tidy_since(old self, tx.user_id)
+    invariant @has_lost_only_rows_of(tx.user_id, old self)
 
     @retire(id)
     if rounds_before - @rounds.size() >= batch_size { return true }
@@ -176,11 +195,9 @@ pub fn State.remove_member(edit self, edit tx: Tx, _member_id: Str) -> Bool {
   // A proof can follow these loops, but not `remove_range_by`.
   for key in @entries.all_by(it => it.player).under(tx.user_id).keys() {
     invariant @is_tidy_since(old self, tx.user_id)
-    invariant every other: PlayerKey {
-      @entries.row(other) == (old @entries).row(other)
-        or (other.2 == tx.user_id and @entries.row(other) is none)
-    }
+    invariant @has_lost_only_rows_of(tx.user_id, old self)
 
+    prove key.2 == tx.user_id
     @entries.remove(key)
     @remove_if_abandoned(key.0)
     if rounds_before - @rounds.size() >= batch_size { return true }
@@ -189,17 +206,14 @@ pub fn State.remove_member(edit self, edit tx: Tx, _member_id: Str) -> Bool {
   batch = @results.all_with_key(it => it.player, tx.user_id).limit(batch_size).keys()
   for key in batch {
     invariant @is_tidy_since(old self, tx.user_id)
-    invariant every other: PlayerKey {
-      @results.row(other) == (old @results).row(other)
-        or (other.2 == tx.user_id and @results.row(other) is none)
-    }
+    invariant @has_lost_only_rows_of(tx.user_id, old self)
 
     @results.remove(key)
     @remove_if_abandoned(key.0)
     if rounds_before - @rounds.size() >= batch_size { return true }
   }
 
-  not batch.is_empty()
+  in_play.size > households_per_batch or not batch.is_empty()
 }
 
 pub State is saved_state.Stored {
