@@ -1,18 +1,5 @@
 # Notes
 
-## Open questions about the spec
-- **May one person have many accounts?** Yes, so one person can take all 2,000 of a household's
-  places for a day. Invitations or confirmed addresses would make that harder.
-- **How large may a household be?** The hindsight plan is exact, and its search triples with each
-  appliance. So a household has at most 8 appliances, and a battery of at most 100 units.
-- **When is a day played?** At the midnight in Lagos that begins it, when its entries close. Players
-  can then read the result while they choose priorities for the next day.
-- **Who may play?** Any member may see and play any household, and any member may host one.
-- **Is the order strict?** Yes. If a large appliance is dropped, everything below it has been dropped
-  too, even one that's small enough to have fitted. So one that can never fit keeps those below it
-  off while its chore waits, even on public power. The alternative is to skip it and go on.
-- **Does public power cost anything?** No. A cost is fuel plus the penalties for missed chores.
-
 ## Rules that must always hold
 1. Nobody's cost is lower than the hindsight plan's, and that plan could really have been followed.
 2. The battery never goes below empty or above full, and no energy comes from nowhere.
@@ -28,6 +15,14 @@
 9. No listing takes the server beyond its limit of households, even when several arrive at once.
 
 ## Other rules
+- One person may have many accounts. Any member may host a household, and see or play any household.
+- A household has at most 8 appliances, and a battery of at most 100 units, since the search for the
+  hindsight plan is exact, and triples with each appliance.
+- A day is played at the midnight in Lagos that begins it, when its entries close.
+- The order is strict. If an appliance is dropped, so is everything below it, even one that would
+  have fitted. So one that can never fit keeps those below it off while its chore waits, even on
+  public power.
+- Public power is free.
 - Every day begins with the household's `starting_charge`. Charge that's left at midnight is worth
   nothing, and priorities don't carry over to the next day.
 - The generator runs only in an outage, and an appliance runs only for a chore that's waiting. Both
@@ -42,8 +37,10 @@
 - Players with the same cost share a rank.
 - A day that nobody entered isn't played. One that the server was down for is played when it starts.
 - Deleting an account deletes its entries and results a moment later, and other players' ranks then
-  close up. Its households are retired.
+  close up. Its households are retired. After five wrong passwords, a further try has to wait, or
+  gets 429.
 - A member may have 200 households, counting retired ones that are still kept, and enter 50 a day. A
-  household takes 2,000 players a day.
+  household takes 2,000 players a day. A listing that's over both its host's limit and the server's
+  gets `server_full`.
 - Four practice days are worked out at a time, and members take turns. One that has waited 25 seconds
   gets 503.

@@ -89,8 +89,8 @@ which is the `next` of the page before.
 ## What's kept
 
 The server keeps at most 5,000 households, counting retired ones that it still keeps, and refuses a
-listing beyond that. MAX_HOUSEHOLDS may be another whole number, 1 or more, and any other value stops
-the server at the start. Data that already holds more still opens, and all of it can be played.
+listing beyond that. MAX_HOUSEHOLDS may be another whole number, 1 or more, and any other value
+stops the server at the start. Data that already holds more still opens, and all can be played.
 
 A retired household is removed, with its days, once nobody has waiting priorities or a result in it.
 That's at once if it's so when its host retires it, or a moment after the account is deleted that
@@ -130,7 +130,8 @@ check a password, and so can't delete an account.
 
 **Proved of the server,** taking the store's and the other libraries' word for what they do:
 - No route or job lets anyone but its player change an entry, or anyone but its host list or retire
-  a household. A household is never edited otherwise, and every entry that's saved fits its household.
+  a household. A household is never edited otherwise, and every entry that's saved fits its
+  household.
 - No route or job removes a household in which anyone has waiting priorities or a result, nor one
   that's in play, except in a change by its own host. That such a change is always one that retires
   it is only tested.
@@ -164,8 +165,9 @@ when it does; and the quotas.
 
 **Only tested:** the outages that a seed gives; the ranks, regrets and JSON that the routes make
 from stored results; that a practice day plays the seed and priorities that were sent; that a
-deleted account's rows go; and what happens in a crash, on a failing disk or in a race with midnight. A plain model of
-the game works out each player's day in generated households up to the limits, and the least cost in
-small ones. Generated days of entries and power cuts are run through the server. test/run.py runs
-the largest household, and a crowd of practice days, through the built program, and test/full.py
-fills it with 5,000 of the largest in 128 MB, and empties it again.
+deleted account's rows go; that old data's empty retired households go, and a removed one's day
+isn't played; and what happens in a crash, on a failing disk or in a race with midnight. A plain
+model of the game works out each player's day in generated households up to the limits, and the
+least cost in small ones. Generated days of entries and power cuts are run through the server.
+test/run.py runs the largest household, and a crowd of practice days, through the built program, and
+test/full.py fills it with 5,000 of the largest in 128 MB, and empties it again.
