@@ -7,12 +7,17 @@
    rest fit.
 4. Everyone who plays a household on a day gets the same outages, and nobody can know them while
    priorities can still be changed.
-5. Nobody else can change my priorities, or see them before the day is played.
-6. The last priorities that I left for a day are played exactly once, and the result never changes.
+5. Nobody else can change my priorities, for a day or a season, or see them before a day plays them.
+6. The last priorities that I left for a day before its midnight, for that day alone or for its
+   season, are played exactly once, and the result never changes.
 7. My account is deleted only with my right password.
 8. A household is never removed while it's in play, or while anyone has waiting priorities or a
    result in it.
 9. No listing takes the server beyond its limit of households, even when several arrive at once.
+10. My season cost counts each counted day exactly once, at my published cost or the charge for
+    missing it, and is never below the season's `hindsight_cost`.
+11. Only its host opens a household's season. It never changes, shares no day with another there,
+    and goes just when the household does.
 
 ## Other rules
 - One person may have many accounts. Any member may host a household, and see or play any household.
@@ -24,23 +29,34 @@
   public power.
 - Public power is free.
 - Every day begins with the household's `starting_charge`. Charge that's left at midnight is worth
-  nothing, and priorities don't carry over to the next day.
+  nothing, and priorities that were left for one day don't carry over to the next.
 - The generator runs only in an outage, and an appliance runs only for a chore that's waiting. Both
   bind the hindsight plan too.
 - An appliance's needs have to be in order of time, and may not overlap or pass midnight.
 - Energy figures are 0 to 100 units, prices 0 to 1,000,000 naira, and names 1 to 60 characters. A
   household has at most 48 outage patterns.
-- A household can't be edited. A retired one takes no more entries or changes to them, but those it
-  has are played, and its description, results and practice days stay available while it's kept.
+- A household can't be edited. A retired one takes no more seasons, entries or changes to them, but
+  the entries it has are played, to a season's end. Its description, results, seasons and practice
+  days stay available while it's kept.
 - Before a day is played, others can see how many have entered, but not who. Afterward, every member
   can see each player's name, priorities and hours.
 - Players with the same cost share a rank.
 - A day that nobody entered isn't played. One that the server was down for is played when it starts.
-- Deleting an account deletes its entries and results a moment later, and other players' ranks then
-  close up. Its households are retired. After five wrong passwords, a further try has to wait, or
-  gets 429.
+  One whose players have all deleted their accounts is played with no standings, and doesn't count
+  in its season.
+- Deleting an account deletes its entries, season priorities and results a moment later, and other
+  players' ranks then close up. Its households are retired. After five wrong passwords, a further
+  try has to wait, or gets 429.
 - A member may have 200 households, counting retired ones that are still kept, and enter 50 a day. A
   household takes 2,000 players a day. A listing that's over both its host's limit and the server's
   gets `server_full`.
 - Four practice days are worked out at a time, and members take turns. One that has waited 25 seconds
   gets 503.
+- Season priorities are an entry on each day that they cover, so each of those days has its limits,
+  and its page answers `not_played` even while the list of days leaves it out.
+- A day that has closed has begun, even if the clock is then set back. But the next season can only
+  be opened once the clock says that the last one's days have all begun.
+- A season that's refused for several reasons gets the first of these: 400 for a body that can't be
+  read or a bad `name` or `days`, 404, `not_host`, 400 for `first_day`, `retired`, `season_open`.
+- A page of a season's table goes on from the cost at which the page before ended. So if the counted
+  days change between two pages, a row may be on both, or on neither.
