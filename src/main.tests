@@ -4,27 +4,15 @@ import tasks
 import server/access_test { Customer }
 import server/request_search
 import server/scenarios {
-  Reply, TestClient, becomes_true, checkpoint, main_host, move_clock, anonymous, as_user, day, kill,
+  Reply, TestClient, becomes_true, checkpoint, main_host, move_clock, anonymous, day, kill,
   power_loss, run_command, set_disk_fault, start, stored_rows, wait, write_file,
 }
 import server/two_worlds
+import ./clients { delete_account, enter, log_in, sign_up }
 import ./priorities { Priorities }
 import ./samples { careful_json, flat_json, frugal_json }
 
 fn with_server(scenario: fn()) { scenarios.run(main, scenario) }
-
-fn sign_up(name: Str) -> TestClient {
-  as_user(name).with_login(anonymous().post("/join", "name={name}&password={name}+password", :form))
-}
-
-fn log_in(name: Str) -> TestClient {
-  as_user(name)
-    .with_login(anonymous().post("/login", "name={name}&password={name}+password", :form))
-}
-
-fn delete_account(member: TestClient, name: Str) {
-  expect member.call("DELETE", "/me", "\{\"password\": \"{name} password\"}").status() == 204
-}
 
 // Lists the sample household, and returns its path.
 fn host_flat(host: TestClient) -> Text {
@@ -103,10 +91,6 @@ test "priorities that don't fit the household are refused" with scenarios {
 
 // A scene begins just after 10:00 in Lagos on 1 March, so the coming day is 2 March.
 fn tomorrow_at(household: Str) -> Text { "{household}/days/2027-03-02" }
-
-fn enter(player: TestClient, round: Str, priorities: Str) -> Reply {
-  player.put("{round}/priorities", "\{\"priorities\": {priorities}}")
-}
 
 test "a player can change their priorities until midnight in Lagos" with scenarios {
   with_server(() => {

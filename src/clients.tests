@@ -1,0 +1,19 @@
+// What a client does in the scenes of several modules.
+import server/scenarios { Reply, TestClient, anonymous, as_user }
+
+pub fn sign_up(name: Str) -> TestClient {
+  as_user(name).with_login(anonymous().post("/join", "name={name}&password={name}+password", :form))
+}
+
+pub fn log_in(name: Str) -> TestClient {
+  as_user(name)
+    .with_login(anonymous().post("/login", "name={name}&password={name}+password", :form))
+}
+
+pub fn delete_account(member: TestClient, name: Str) {
+  expect member.call("DELETE", "/me", "\{\"password\": \"{name} password\"}").status() == 204
+}
+
+pub fn enter(player: TestClient, round: Str, priorities: Str) -> Reply {
+  player.put("{round}/priorities", "\{\"priorities\": {priorities}}")
+}
