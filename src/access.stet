@@ -7,10 +7,8 @@ import server/saved_state { Tx }
 import ./priorities { Priorities }
 import ./state { Listing, State }
 
-pub fn require_host(tx: Tx, listing: Listing) {
-  if listing.host != tx.user_id {
-    fail error.forbidden("Only its host can retire a household.", code: "not_host")
-  }
+pub fn require_host(tx: Tx, listing: Listing, refusal: error.Sentence) {
+  if listing.host != tx.user_id { fail error.forbidden(refusal, code: "not_host") }
 }
 
 // The priorities that the caller has left for a day which hasn't been played yet.

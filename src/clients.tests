@@ -1,4 +1,5 @@
 // What a client does in the scenes of several modules.
+import json
 import server/scenarios { Reply, TestClient, anonymous, as_user }
 
 pub fn sign_up(name: Str) -> TestClient {
@@ -16,4 +17,15 @@ pub fn delete_account(member: TestClient, name: Str) {
 
 pub fn enter(player: TestClient, round: Str, priorities: Str) -> Reply {
   player.put("{round}/priorities", "\{\"priorities\": {priorities}}")
+}
+
+pub fn open_season(
+  host: TestClient,
+  home: Str,
+  first_day: Str,
+  days: Int,
+  name: Str = "Harmattan",
+) -> Reply {
+  wanted = json.object().put("name", name).put("first_day", first_day).put("days", days)
+  host.post("{home}/seasons", wanted.finish())
 }

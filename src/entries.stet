@@ -45,13 +45,8 @@ fn leave_priorities(edit state: State, tx: Tx, id: Str, date: Date, chosen: Prio
   claim state.entries.differs_only_at((old state).entries, (id, date, tx.user_id))
 
   listing = error.found(state.listings.get(id))
-  if listing.is_retired {
-    fail error.conflict("This household is retired.", code: "retired")
-  }
-
-  // A round that has closed stays closed, even if the clock is set back.
-  round = state.rounds.get((id, date)) else :open
-  if date != lagos.coming_day(tx.now) or round is not :open {
+  listing.require_in_play()
+  if date != lagos.coming_day(tx.now) or state.has_begun(id, date, tx.now) {
     fail error.conflict("Priorities are only taken for the coming day in Lagos.", code: "not_open")
   }
 

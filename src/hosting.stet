@@ -65,7 +65,8 @@ fn show(_: SignedIn<Text>, id: Str) -> ListingReply {
 
 fn retire(caller: SignedIn<Text>, request: Request, id: Str) -> Response {
   database.write(request, caller, (state, tx) => {
-    access.require_host(tx, error.found(state.listings.get(id)))
+    listing = error.found(state.listings.get(id))
+    access.require_host(tx, listing, "Only its host can retire a household.")
     state.retire(id)
     http.empty(204)
   })

@@ -20,6 +20,7 @@ import ./midnight
 import ./practice
 import ./privacy
 import ./results
+import ./seasons
 import ./state { Limits, database }
 
 // Until their round has closed, priorities can be read only for the player who left them.
@@ -41,6 +42,7 @@ fn add_routes(edit router: http.Router<Text>) {
   entries.add_routes(edit router)
   practice.add_routes(edit router)
   results.add_routes(edit router)
+  seasons.add_routes(edit router)
   midnight.add_jobs(edit router)
   router.health("/healthz", () => true)
 }
@@ -60,7 +62,7 @@ fn read_limits() -> Limits {
 
 // HOSTS lists the names that the server answers to, DATA is the folder for its data, and
 // MAX_HOUSEHOLDS is the most households that it keeps.
-fn main() {
+pub fn main() {
   system.private_file_modes()  // so that this machine's other users can't read what it saves
   host = settings.host("HOST") else "127.0.0.1"
   port = settings.port("PORT") else 8080

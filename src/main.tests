@@ -8,7 +8,7 @@ import server/scenarios {
   power_loss, run_command, set_disk_fault, start, stored_rows, wait, write_file,
 }
 import server/two_worlds
-import ./clients { delete_account, enter, log_in, sign_up }
+import ./clients { delete_account, enter, log_in, open_season, sign_up }
 import ./priorities { Priorities }
 import ./samples { careful_json, flat_json, frugal_json }
 
@@ -478,7 +478,9 @@ fn set_up_customer(name: Str) -> Customer {
   // One round is played, and the next is left open. The clock ends where it began, so that
   // setting up a second member doesn't close the first one's round.
   move_clock(-day)
-  played = "{flat}/days/{owner.get(flat).text_at("coming_day")}"
+  first_day = owner.get(flat).text_at("coming_day")
+  _ = open_season(owner, flat, first_day, 3, name)
+  played = "{flat}/days/{first_day}"
   _ = enter(owner, played, careful_json)
   move_clock(day)
   wait(5s)
@@ -500,6 +502,9 @@ test "each route keeps members apart" with scenarios {
     :shared("GET /households/:id/days"),
     :shared("GET /households/:id/days/:date"),
     :shared("GET /households/:id/days/:date/players/:name"),
+
+    // And every season.
+    :shared("GET /households/:id/seasons"),
   ])
 }
 

@@ -1,12 +1,13 @@
 // The stored data, and the rules that it follows. Rows are kept in memory, and each change is
 // synced to a log on disk before its response is sent.
+import error
 import settings
 import time { Date }
 import server/private_rows { Private }
 import server/saved_state { Tx }
 import server/store
 import ./day { Day }
-import ./household { Household }
+import ./household { Household, Name }
 import ./lagos
 import ./outages { Outages }
 import ./plan { Plan, Score }
@@ -30,6 +31,12 @@ pub const households_per_batch = 50
 // A household that a host has put up for play. Once it's retired it takes no more entries, but it's
 // kept for as long as anyone's entry or result depends on it.
 pub data Listing { host: Text, household: Household, is_retired: Bool = false }
+
+pub fn Listing.require_in_play(self) {
+  if @is_retired {
+    fail error.conflict("This household is retired.", code: "retired")
+  }
+}
 
 pub data ListingIndexes { host: store.Index<Text>, is_retired: store.Index<Bool> }
 
@@ -91,12 +98,21 @@ pub ResultIndexes is store.Indexes<PlayerKey, Result> {
   }
 }
 
+// A run of one household's days, whose results are added up.
+pub data Season { name: Name, first_day: Date, last_day: Date }
+
+pub fn Season.dates(self) -> List<Date> { @first_day.through(@last_day) }
+
+// A household's id and a season's. A later season has a later id.
+pub type SeasonKey = (Text, Text)
+
 pub type State {
   pub listings: store.Table<Text, Listing, store.InMemory, ListingIndexes> = store.Table(),
   pub rounds: store.Table<RoundKey, Round, store.InMemory, RoundIndexes> = store.Table(),
   pub entries: store.Table<PlayerKey, Private<Priorities>, store.InMemory, EntryIndexes> =
     store.Table(),
   pub results: store.Table<PlayerKey, Result, store.InMemory, ResultIndexes> = store.Table(),
+  pub seasons: store.Table<SeasonKey, Season> = store.Table(),
 }
 
 pub State is store.Tables
@@ -105,6 +121,11 @@ pub const database = saved_state.Database<State>.new()
 
 pub fn State.listing_of_round(self, id: Str) -> Listing {
   @listings.get(id) else panic("a household's rounds are removed with it")
+}
+
+// A round that has closed stays closed, even if the clock is set back.
+pub fn State.has_begun(self, id: Str, date: Date, now: Moment) -> Bool {
+  date < lagos.coming_day(now) or (@rounds.get((id, date)) else :open) is not :open
 }
 
 // A household is abandoned if it's retired, and nobody has waiting priorities or a result in it.
@@ -137,8 +158,12 @@ pub fn State.remove_if_abandoned(edit self, id: Str) {
   if not @is_abandoned(id) { return }
 
   for key in @rounds.all().under(id).keys() { @rounds.remove(key) }
+  for key in @seasons.all().under(id).keys() { @seasons.remove(key) }
   @listings.remove(id)
 }
+
+// How many rows there are of the kinds that go with their household.
+fn State.calendar_size(self) -> Int { @rounds.size() + @seasons.size() }
 
 // Nobody has waiting priorities or a result in this household.
 spec fn State.is_unused(self, id: Str) -> Bool {
@@ -178,10 +203,10 @@ pub fn State.remove_member(edit self, edit tx: Tx, _member_id: Str) -> Bool {
   claim @has_lost_only_rows_of(tx.user_id, old self)
 
   // A new table won't compile until it's listed here.
-  State { listings: _, rounds: _, entries: _, results: _ } = self
+  State { listings: _, rounds: _, entries: _, results: _, seasons: _ } = self
 
-  // Each household may take years of rounds with it, so those end a batch too.
-  rounds_before = @rounds.size()
+  // Each household may take years of rounds and seasons with it, so those end a batch too.
+  size_before = @calendar_size()
   hosted = @listings.all_with_key(it => it.host, tx.user_id).keys()
   in_play = hosted.filter(id => @listings.get(id)?.is_retired == false)
   for id in in_play.first_items(households_per_batch) {
@@ -189,7 +214,7 @@ pub fn State.remove_member(edit self, edit tx: Tx, _member_id: Str) -> Bool {
     invariant @has_lost_only_rows_of(tx.user_id, old self)
 
     @retire(id)
-    if rounds_before - @rounds.size() >= batch_size { return true }
+    if size_before - @calendar_size() >= batch_size { return true }
   }
 
   // A proof can follow these loops, but not `remove_range_by`.
@@ -200,7 +225,7 @@ pub fn State.remove_member(edit self, edit tx: Tx, _member_id: Str) -> Bool {
     prove key.2 == tx.user_id
     @entries.remove(key)
     @remove_if_abandoned(key.0)
-    if rounds_before - @rounds.size() >= batch_size { return true }
+    if size_before - @calendar_size() >= batch_size { return true }
   }
 
   batch = @results.all_with_key(it => it.player, tx.user_id).limit(batch_size).keys()
@@ -210,7 +235,7 @@ pub fn State.remove_member(edit self, edit tx: Tx, _member_id: Str) -> Bool {
 
     @results.remove(key)
     @remove_if_abandoned(key.0)
-    if rounds_before - @rounds.size() >= batch_size { return true }
+    if size_before - @calendar_size() >= batch_size { return true }
   }
 
   in_play.size > households_per_batch or not batch.is_empty()
@@ -224,7 +249,7 @@ pub State is saved_state.Stored {
   // saved.
   fn rules(before: State, after: State, edit tx: Tx) {
     // A new table won't compile until it's listed here.
-    State { listings: _, rounds: _, entries: _, results: _ } = after
+    State { listings: _, rounds: _, entries: _, results: _, seasons: _ } = after
 
     kept_only_host = tx.keeps_rule(
       "only its host can list or retire a household",
@@ -274,9 +299,23 @@ pub State is saved_state.Stored {
     )
     proved require kept_as_entered
 
+    kept_host_opens = tx.keeps_rule(
+      "only its host can open a season, in a household that's in play",
+      only_host_opens_seasons(before, after, tx.user_id),
+    )
+    proved require kept_host_opens
+
+    tx.guard_rule(
+      "a season never changes, and stays as long as its household",
+      seasons_are_fixed(before, after),
+    )
+    tx.guard_rule("no day is in two of a household's seasons", seasons_are_apart(before, after))
     guard_quotas(before, after, edit tx)
     guard_midnight(before, after, edit tx)
-    tx.guard_rule("a household's rounds are removed with it", leaves_no_rounds(before, after))
+    tx.guard_rule(
+      "a household's rounds and seasons are removed with it",
+      leaves_no_calendar(before, after),
+    )
 
     // These are proved and never run, so that nothing here reads a player's private entry, and
     // other writers don't wait while a round is scored twice.
@@ -324,9 +363,9 @@ fn used_households_stay(before: State, after: State, user_id: Str) -> Bool {
   })
 }
 
-fn leaves_no_rounds(before: State, after: State) -> Bool {
+fn leaves_no_calendar(before: State, after: State) -> Bool {
   after.listings.all_changes(before.listings, (id, _, now) => {
-    now is not none or after.rounds.count_under(id) == 0
+    now is not none or (after.rounds.count_under(id) == 0 and after.seasons.count_under(id) == 0)
   })
 }
 
@@ -366,6 +405,32 @@ fn results_are_as_entered(before: State, after: State) -> Bool {
     scored = now else return true
     (_, _, player) = key
     before.entries.get(key) == Private(player, scored.priorities)
+  })
+}
+
+fn only_host_opens_seasons(before: State, after: State, user_id: Str) -> Bool {
+  after.seasons.all_changes(before.seasons, ((id, _), _, now) => {
+    now is none
+      or (after.listings.get(id) is some(listing)
+        and listing.host == user_id
+        and not listing.is_retired)
+  })
+}
+
+fn seasons_are_fixed(before: State, after: State) -> Bool {
+  after.seasons.all_changes(before.seasons, ((id, _), was, now) => {
+    was is none or (now is none and not after.listings.has(id))
+  })
+}
+
+fn seasons_are_apart(before: State, after: State) -> Bool {
+  after.seasons.all_changes(before.seasons, ((id, _), _, now) => {
+    season = now else return true
+    overlapping = after.seasons.all().under(id).values().count(other => {
+      other.first_day <= season.last_day and season.first_day <= other.last_day
+    })
+
+    overlapping == 1  // It overlaps itself.
   })
 }
 

@@ -309,3 +309,49 @@ test "one batch of a removed member's clean-up retires at most 50 households, an
 
   expect retired_so_far == hosted
 }
+
+// A season that runs between these days of March.
+fn add_season(edit state: State, key: SeasonKey, first: time.Day = 2, last: time.Day = 4) {
+  first_day = Date { ..date, day: first }
+  state.seasons.put(key, Season { name: "March", first_day, last_day: Date { ..date, day: last } })
+}
+
+fn with_season(take state: State) -> State {
+  add_season(edit state, ("flat", "first"))
+  state
+}
+
+test "only its host can open a season, in a household that's in play" {
+  (user_id, id, is_retired) = (each("ann", "bo", ""), each("flat", "none"), each(false, true))
+  before = if is_retired { retired(entered()) } else { entered() }
+  expect is_allowed(before, user_id, state => add_season(edit state, (id, "first")))
+    == (user_id == "ann" and id == "flat" and not is_retired)
+}
+
+test "a season never changes, and goes just when its household does" {
+  before = with_season(listed())
+  expect not is_allowed(before, "ann", state => add_season(edit state, ("flat", "first"), last: 5))
+  expect not is_allowed(before, "ann", state => state.seasons.clear())
+  expect not is_allowed(before, "ann", remove)
+  expect is_allowed(before, "ann", state => state.retire("flat"))
+}
+
+test "no day is in two of a household's seasons" {
+  for (first, last, fits) in [(1, 2, false), (1, 9, false), (4, 5, false), (5, 6, true)] {
+    expect fits == is_allowed(with_season(listed()), "ann", state => {
+      add_season(edit state, ("flat", "second"), first, last)
+    })
+  }
+}
+
+test "a removed member's households go in batches, however many seasons they have" {
+  var state = State {}, tx = saved_state.fake_tx("ann", Moment.epoch())
+  for id in ["a", "b", "c"] {
+    add_listing(edit state, id, "ann")
+    for number in 0..batch_size { add_season(edit state, (id, "{number}")) }
+  }
+
+  for left in reverse 0..3 {
+    expect state.remove_member(edit tx, "ann") and state.seasons.size() == left * batch_size
+  }
+}

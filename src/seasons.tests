@@ -1,0 +1,145 @@
+// These tests run seasons on the real server, with a simulated network, disk and clock.
+import tasks
+import server/scenarios { TestClient, day, kill, move_clock, start, stored_rows, wait }
+import ./clients { delete_account, enter, open_season, sign_up }
+import ./main
+
+with scenarios
+
+// The power is always off in hour 0 alone. Hindsight buys fuel for 300, and a day with both of the
+// fridge's chores missed costs 1,000.
+const kiosk_json = """
+  \{"name": "A kiosk", "public_units_per_hour": 10,
+   "battery": \{"capacity": 0, "starting_charge": 0},
+   "generator": \{"units_per_hour": 10, "fuel_per_hour": 300},
+   "appliances": [\{"name": "fridge", "units_per_hour": 5, "penalty": 500,
+     "needs": [\{"from": 0, "until": 2, "once_every": 1}]}],
+   "outage_patterns": [\{"percent": 100, "earliest": 0, "latest": 0, "shortest": 1, "longest": 1}]}
+  """
+
+// These cost 300 and 500 a day. They're written as the server writes them.
+const fueled =
+  `[{"appliance":"fridge","in_outage":"run","min_charge":0,"may_start_generator":true}]`
+
+const unfueled =
+  `[{"appliance":"fridge","in_outage":"run","min_charge":0,"may_start_generator":false}]`
+
+// The date that's this many days after D, which is the coming day when a scene begins.
+fn d(offset: Int) -> Text {
+  date = Date { year: 2027, month: 3, day: 2 }.plus_days(offset) else panic("a date near D")
+  "{date}"
+}
+
+fn pass_midnights(count: Int) {
+  for _ in 0..count {
+    move_clock(day)
+    wait(5s)
+  }
+}
+
+// Lists a kiosk, and returns its path.
+fn host_kiosk(host: TestClient) -> Text {
+  "/households/{host.post("/households", kiosk_json).text_at("id")}"
+}
+
+// Opens a season of three days, and returns its path.
+fn host_season(host: TestClient, kiosk: Str, first: Int = 0) -> Text {
+  "{kiosk}/seasons/{open_season(host, kiosk, d(first), 3).text_at("id")}"
+}
+
+// Runs a scene in which Ann hosts a kiosk, with a season of three days from D. The scene is given
+// Ann, and the paths of the kiosk and the season.
+fn with_season(scene: fn(TestClient, Text, Text)) {
+  scenarios.run(main.main, () => {
+    ann = sign_up("ann")
+    kiosk = host_kiosk(ann)
+    scene(ann, kiosk, host_season(ann, kiosk))
+  })
+}
+
+fn refusal(reply: scenarios.Reply) -> Text { "{reply.status()} {reply.text_at("error")}" }
+
+test "only its host can open a household's season, and one at a time" {
+  scenarios.run(main.main, () => {
+    ann = sign_up("ann")
+    kiosk = host_kiosk(ann)
+    opened = open_season(ann, kiosk, d(0), 3)
+    expect opened.status() == 201 and opened.text_at("name") == "Harmattan"
+    expect opened.text_at("first_day") == d(0) and opened.text_at("last_day") == d(2)
+    expect opened.json_at("is_finished") == "false"
+
+    expect refusal(open_season(sign_up("bob"), kiosk, d(0), 3)) == "403 not_host"
+    expect refusal(open_season(ann, kiosk, d(10), 3)) == "409 season_open"
+    expect open_season(ann, "/households/none", d(0), 3).status() == 404
+    expect ann.get("{kiosk}/seasons").body == "\{\"seasons\":[{opened.body}]}"
+  })
+}
+
+test "a season beyond the limits is refused, with the field at fault" {
+  scenarios.run(main.main, () => {
+    ann = sign_up("ann")
+    kiosk = host_kiosk(ann)
+    for (field, reply) in [
+      ("days", open_season(ann, kiosk, d(0), 1)),
+      ("days", open_season(ann, kiosk, d(0), 32)),
+      ("first_day", open_season(ann, kiosk, d(-1), 3)),
+      ("first_day", open_season(ann, kiosk, d(31), 3)),
+      ("first_day", open_season(ann, kiosk, "9999-12-31", 3)),
+      ("first_day", open_season(ann, kiosk, "2027-02-30", 3)),
+      ("name", open_season(ann, kiosk, d(0), 3, "")),
+      ("name", open_season(ann, kiosk, d(0), 3, "ọ".repeat(61))),
+    ] {
+      expect reply.status() == 400 and reply.text_at("field") == field
+    }
+
+    expect open_season(ann, kiosk, d(30), 31, "ọ".repeat(60)).text_at("last_day") == d(60)
+    expect open_season(ann, host_kiosk(ann), d(0), 2, "x").text_at("last_day") == d(1)
+  })
+}
+
+test "the next season can be opened once the last day has begun, and the latest is listed first" {
+  with_season((ann, kiosk, _) => {
+    pass_midnights(2)
+    expect refusal(open_season(ann, kiosk, d(3), 3)) == "409 season_open"
+    expect ann.get("{kiosk}/seasons").json_at("seasons.0.is_finished") == "false"
+    pass_midnights(1)
+    expect open_season(ann, kiosk, d(3), 3).status() == 201
+
+    latest = ann.get("{kiosk}/seasons?limit=1")
+    expect latest.int_at("seasons.size") == 1 and latest.text_at("seasons.0.first_day") == d(3)
+    rest = ann.get("{kiosk}/seasons?from={latest.text_at("next")}")
+    expect rest.int_at("seasons.size") == 1 and rest.json_at("seasons.0.is_finished") == "true"
+  })
+}
+
+test "of seasons that are opened at once, just one is taken" {
+  scenarios.run(main.main, () => {
+    ann = sign_up("ann")
+    kiosk = host_kiosk(ann)
+    replies = simulate(only: [], () => {
+      tasks.map_index(3, at => open_season(ann, kiosk, d(at * 5), 3))
+    })
+
+    expect replies.map(reply => reply.status()).sorted() == [201, 409, 409]
+    expect stored_rows("seasons").size == 1
+  })
+}
+
+test "a season that nobody entered goes as soon as its household is retired" {
+  with_season((ann, kiosk, season) => {
+    expect ann.delete(kiosk).status() == 204
+    for path in [kiosk, "{kiosk}/seasons", season] { expect ann.get(path).status() == 404 }
+    expect stored_rows("seasons").is_empty()
+  })
+}
+
+test "a retired household that's kept takes no new season" {
+  with_season((ann, kiosk, _) => {
+    expect enter(ann, "{kiosk}/days/{d(0)}", fueled).status() == 200
+    expect ann.delete(kiosk).status() == 204
+    for _ in 0..2 {
+      expect refusal(open_season(ann, kiosk, d(5), 3)) == "409 retired"
+      pass_midnights(3)
+    }
+  })
+}
