@@ -19,6 +19,19 @@ pub fn own_entry(state: State, caller: SignedIn<Text>, id: Str, date: Date) -> P
   stored.read(private_rows.read_as(caller.id))
 }
 
+// The priorities that the caller last left for a whole season.
+pub fn own_season_entry(
+  state: State,
+  caller: SignedIn<Text>,
+  id: Str,
+  season_id: Str,
+) -> Priorities? {
+  claim before private_rows.read_as(owner) { owner == caller.id }
+
+  stored = try state.season_entries.get((id, season_id, caller.id))
+  stored.read(private_rows.read_as(caller.id))
+}
+
 // Each player's id and priorities, for scoring a round that has closed.
 pub fn closed_entries(state: State, id: Str, date: Date) -> List<(Text, Priorities)> {
   require state.rounds.get((id, date)) is some(:closed)

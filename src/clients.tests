@@ -15,8 +15,9 @@ pub fn delete_account(member: TestClient, name: Str) {
   expect member.call("DELETE", "/me", "\{\"password\": \"{name} password\"}").status() == 204
 }
 
-pub fn enter(player: TestClient, round: Str, priorities: Str) -> Reply {
-  player.put("{round}/priorities", "\{\"priorities\": {priorities}}")
+// `path` is a day's or a season's.
+pub fn enter(player: TestClient, path: Str, priorities: Str) -> Reply {
+  player.put("{path}/priorities", "\{\"priorities\": {priorities}}")
 }
 
 pub fn open_season(

@@ -1,4 +1,4 @@
-// The routes by which a player leaves priorities for the coming day.
+// The routes by which a player leaves priorities for the coming day, or for the rest of a season.
 import error
 import json { Json }
 import time { Date }
@@ -15,6 +15,10 @@ pub fn add_routes(edit router: http.Router<Text>) {
   // allow(mass-assignment): every field of a Priority is the player's to set.
   router.write("PUT /households/:id/days/:date/priorities", enter)
   router.read("GET /households/:id/days/:date/priorities", show)
+
+  // allow(mass-assignment): as above.
+  router.write("PUT /households/:id/seasons/:season/priorities", enter_season)
+  router.read("GET /households/:id/seasons/:season/priorities", show_for_season)
 }
 
 pub data Entry is Json { priorities: Priorities }
@@ -62,4 +66,43 @@ fn show(caller: SignedIn<Text>, request: Request, id: Str, date: Date) -> Entry 
 pub fn entry_reply(state: State, caller: SignedIn<Text>, id: Str, date: Date) -> Entry {
   played = state.results.get((id, date, caller.id))?.priorities
   Entry { priorities: error.found(access.own_entry(state, caller, id, date) else played) }
+}
+
+fn enter_season(
+  caller: SignedIn<Text>,
+  request: Request,
+  id: Str,
+  season: Str,
+  entry: Entry,
+) -> Response {
+  database.write(request, caller, (state, tx) => {
+    leave_for_season(edit state, tx, id, season, entry.priorities)
+    http.json_of(200, entry)
+  })
+}
+
+// Each day gets an entry of its own, so its quotas and its midnight treat that like any other.
+fn leave_for_season(edit state: State, tx: Tx, id: Str, season_id: Str, chosen: Priorities) {
+  listing = error.found(state.listings.get(id))
+  season = error.found(state.seasons.get((id, season_id)))
+  listing.require_in_play()
+  covered = season.dates().filter(date => not state.has_begun(id, date, tx.now))
+  if covered.is_empty() {
+    fail error.conflict("Every day of this season has begun.", code: "not_open")
+  }
+
+  _ = priorities.rank_or_refuse(listing.household.appliances, chosen)
+  state.season_entries.put((id, season_id, tx.user_id), Private(tx.user_id, chosen))
+  for date in covered {
+    state.rounds.put((id, date), :open)
+    state.entries.put((id, date, tx.user_id), Private(tx.user_id, chosen))
+  }
+}
+
+fn show_for_season(caller: SignedIn<Text>, request: Request, id: Str, season: Str) -> Entry {
+  database.read(request, state => season_entry_reply(state, caller, id, season))
+}
+
+pub fn season_entry_reply(state: State, caller: SignedIn<Text>, id: Str, season_id: Str) -> Entry {
+  Entry { priorities: error.found(access.own_season_entry(state, caller, id, season_id)) }
 }

@@ -24,7 +24,11 @@ import ./seasons
 import ./state { Limits, database }
 
 // Until their round has closed, priorities can be read only for the player who left them.
-claim never uses private_rows.read_as except [access.own_entry, access.closed_entries]
+claim never uses private_rows.read_as except [
+  access.own_entry,
+  access.own_season_entry,
+  access.closed_entries,
+]
 
 // Nor are they put in an index, which any code could search.
 claim never uses private_rows.Private.read_for_index

@@ -135,20 +135,34 @@ const bare_json = """
      \{"name": "bo", "units_per_hour": 1, "penalty": 1, "needs": []}]}
   """
 
-test "before midnight, not even the host can tell which priorities Bo left" with scenarios {
-  set_time_limit(5m)
+// Bo leaves priorities for the coming day, or for a season after it, and Ann does the other.
+fn expect_hidden(is_for_season: Bool) {
   two_worlds.run(with_server, worlds => {
     (ann, bo) = (sign_up("ann"), sign_up("bo"))
-    round = tomorrow_at("/households/{ann.post("/households", bare_json).text_at("id")}")
+    home = "/households/{ann.post("/households", bare_json).text_at("id")}"
+    round = tomorrow_at(home)
+    season = "{home}/seasons/{open_season(ann, home, march(3), 2, "ann").text_at("id")}"
+    (bos, anns) = if is_for_season { (season, round) } else { (round, season) }
+    _ = enter(ann, anns, `[{"appliance": "ann"}, {"appliance": "bo"}]`)
     _ = worlds.secretly_either(
       owner: bo,
       outsiders: [ann, anonymous()],
-      () => enter(bo, round, `[{"appliance": "ann"}, {"appliance": "bo"}]`),
-      () => enter(bo, round, `[{"appliance": "bo"}, {"appliance": "ann"}]`),
+      () => enter(bo, bos, `[{"appliance": "ann"}, {"appliance": "bo"}]`),
+      () => enter(bo, bos, `[{"appliance": "bo"}, {"appliance": "ann"}]`),
     )
 
     worlds.also_get([round, "{round}/priorities"])
   })
+}
+
+test "before midnight, not even the host can tell which priorities Bo left" with scenarios {
+  set_time_limit(5m)
+  expect_hidden(is_for_season: false)
+}
+
+test "nor can she tell which he left for a season" with scenarios {
+  set_time_limit(5m)
+  expect_hidden(is_for_season: true)
 }
 
 // Everything that a player can ask about a round, with practice days and entries that would confirm
@@ -479,7 +493,8 @@ fn set_up_customer(name: Str) -> Customer {
   // setting up a second member doesn't close the first one's round.
   move_clock(-day)
   first_day = owner.get(flat).text_at("coming_day")
-  _ = open_season(owner, flat, first_day, 3, name)
+  season = "{flat}/seasons/{open_season(owner, flat, first_day, 3, name).text_at("id")}"
+  _ = enter(owner, season, careful_json)
   played = "{flat}/days/{first_day}"
   _ = enter(owner, played, careful_json)
   move_clock(day)
@@ -505,6 +520,8 @@ test "each route keeps members apart" with scenarios {
 
     // And every season.
     :shared("GET /households/:id/seasons"),
+    :shared_input("PUT /households/:id/seasons/:season/priorities", "id"),
+    :shared_input("PUT /households/:id/seasons/:season/priorities", "season"),
   ])
 }
 

@@ -14,8 +14,8 @@ import ./priorities { Priorities, Ranked }
 import ./results { DayReply, DaysReply, PlayerReply }
 import ./state { PlayerKey, State }
 
-// Every input that one of those routes takes.
-pub data Question { id: Text, date: Date, name: Text, page: Page, guess: Priorities }
+// Every input that one of those routes takes, and the time.
+pub data Question { id: Text, date: Date, name: Text, page: Page, guess: Priorities, now: Moment }
 
 type Answer<T> = replied(T) | refused(error.Error)
 
@@ -32,11 +32,11 @@ data Seen {
 }
 
 fn seen_by(viewer: SignedIn<Text>, state: State, people: Members, asked: Question) -> Seen {
-  Question { id, date, name, page, guess } = asked
+  Question { id, date, name, page, guess, now } = asked
   Seen {
     entry: answer(() => entries.entry_reply(state, viewer, id, date)),
     practice: answer(() => practice.set_up(state, id, guess)),
-    days: answer(() => results.days_reply(state, id, page)),
+    days: answer(() => results.days_reply(state, id, page, now)),
     day: answer(() => results.day_reply(state, people, id, date, page)),
     player: answer(() => results.player_reply(state, people, id, date, name)),
   }

@@ -6,6 +6,7 @@ import server/http { Request, SignedIn }
 import server/members { Members }
 import server/verbs { Verbs }
 import ./day { Day }
+import ./lagos
 import ./outages
 import ./paging { Page }
 import ./plan { Report, Score }
@@ -22,15 +23,16 @@ pub fn add_routes(edit router: http.Router<Text>) {
 pub data DaySummary { date: Date, players: Int, hindsight: Score? }
 pub data DaysReply is Json { days: List<DaySummary>, next: Text? }
 
-// Lists the days that anyone has entered, from the latest back.
+// Lists the days that anyone has entered, from the coming day back.
 fn list_days(_: SignedIn<Text>, request: Request, id: Str, wanted: Page) -> DaysReply {
-  database.read(request, state => days_reply(state, id, wanted))
+  now = Clock.now()
+  database.read(request, state => days_reply(state, id, wanted, now))
 }
 
-pub fn days_reply(state: State, id: Str, wanted: Page) -> DaysReply {
+pub fn days_reply(state: State, id: Str, wanted: Page, now: Moment) -> DaysReply {
   if not state.listings.has(id) { fail error.not_found() }
 
-  rounds = state.rounds.all().under(id).reversed()
+  rounds = state.rounds.all().under(id).through((id, lagos.coming_day(now))).reversed()
   page = rounds.page(wanted.from, wanted.limit, ((_, date), round) => {
     some((date, if round is :played(outcome) { some(outcome.score) } else { none }))
   })

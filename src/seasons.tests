@@ -143,3 +143,138 @@ test "a retired household that's kept takes no new season" {
     }
   })
 }
+
+// The priorities that a player is shown for a day or a season, or none at a 404.
+fn shown(player: TestClient, path: Str) -> Text? {
+  reply = player.get("{path}/priorities")
+  if reply.status() == 404 { none } else { reply.json_at("priorities") }
+}
+
+// A player's cost on the page of each of three days.
+fn daily_costs(reader: TestClient, kiosk: Str, name: Str, first: Int = 0) -> List<Int> {
+  List.filled_by(3, at => {
+    reader.get("{kiosk}/days/{d(first + at)}/players/{name}").int_at("player.score.cost")
+  })
+}
+
+test "priorities for a season are played on each of its days, and on no other" {
+  with_season((ann, kiosk, season) => {
+    (bob, cal) = (sign_up("bob"), sign_up("cal"))
+    expect enter(ann, season, fueled).json_at("priorities") == fueled
+    expect enter(bob, season, unfueled).status() == 200
+    expect cal.get("{kiosk}/days").body == `{"days":[{"date":"2027-03-02","players":2}]}`
+    for path in [season, "{kiosk}/days/{d(2)}"] {
+      expect shown(bob, path) == unfueled and shown(cal, path) is none
+    }
+
+    expect refusal(enter(bob, "{kiosk}/days/{d(2)}", fueled)) == "409 not_open"
+    pass_midnights(3)
+    expect daily_costs(cal, kiosk, "ann") == [300, 300, 300]
+    expect daily_costs(cal, kiosk, "bob") == [500, 500, 500]
+    expect Set.of([0, 1, 2].map(at => cal.get("{kiosk}/days/{d(at)}").int_at("seed"))).size == 3
+    expect refusal(enter(bob, season, fueled)) == "409 not_open" and shown(bob, season) == unfueled
+
+    expect open_season(ann, kiosk, d(3), 3).status() == 201
+    pass_midnights(1)
+    expect cal.get("{kiosk}/days/{d(3)}").status() == 404
+  })
+}
+
+test "the list of days ends with the coming day, and its pages go on across a midnight" {
+  with_season((ann, kiosk, season) => {
+    _ = enter(ann, season, fueled)
+    pass_midnights(1)
+    first = ann.get("{kiosk}/days?limit=1")
+    expect first.text_at("days.0.date") == d(1)
+    pass_midnights(1)
+    rest = ann.get("{kiosk}/days?from={first.text_at("next")}")
+    expect rest.int_at("days.size") == 1 and rest.text_at("days.0.date") == d(0)
+  })
+}
+
+test "season priorities are refused unless they fit the household, and the season is its own" {
+  with_season((ann, kiosk, season) => {
+    expect enter(ann, season, fueled.replace("fridge", "fan")).text_at("field") == "priorities"
+    expect enter(ann, "{kiosk}/seasons/none", fueled).status() == 404
+    expect enter(ann, season.replace(kiosk, host_kiosk(ann)), fueled).status() == 404
+    expect stored_rows("entries").is_empty() and stored_rows("season_entries").is_empty()
+  })
+}
+
+test "season priorities don't reach a day that began while the server was down" {
+  with_season((_, kiosk, season) => {
+    bob = sign_up("bob")
+    _ = enter(bob, season, unfueled)
+    kill()
+    move_clock(day * 2)
+
+    // This tries many orders of Bob's change and the days that are overdue.
+    changed = simulate(only: [], () => {
+      start([])
+      enter(bob, season, fueled)
+    })
+
+    expect changed.status() == 200
+    pass_midnights(1)
+    expect daily_costs(bob, kiosk, "bob") == [500, 500, 300]
+  })
+}
+
+test "setting the clock back doesn't let season priorities reach a day that was played" {
+  with_season((ann, kiosk, season) => {
+    _ = enter(ann, season, unfueled)
+    pass_midnights(1)
+    move_clock(-day)
+    expect enter(ann, season, fueled).status() == 200
+    pass_midnights(3)
+    expect daily_costs(ann, kiosk, "ann") == [500, 300, 300]
+  })
+}
+
+test "a retired household plays the season priorities it has, and goes when their player does" {
+  scenarios.run(main.main, () => {
+    (ann, bob) = (sign_up("ann"), sign_up("bob"))
+    kiosk = host_kiosk(ann)
+    season = host_season(ann, kiosk, first: 5)
+    expect enter(bob, season, unfueled).status() == 200
+    expect ann.delete(kiosk).status() == 204 and ann.get(kiosk).status() == 200
+    expect refusal(enter(bob, season, fueled)) == "409 retired"
+
+    pass_midnights(8)
+    expect daily_costs(ann, kiosk, "bob", first: 5) == [500, 500, 500]
+    delete_account(bob, "bob")
+    wait(5s)
+    expect ann.get(kiosk).status() == 404 and ann.get(season).status() == 404
+    for name in ["rounds", "seasons", "season_entries"] { expect stored_rows(name).is_empty() }
+  })
+}
+
+test "if the coming day is over a player's limit, nothing is saved for any day of the season" {
+  with_season((ann, kiosk, season) => {
+    bob = sign_up("bob")
+    for _ in 0..50 {
+      expect enter(bob, "{host_kiosk(ann)}/days/{d(0)}", fueled).status() == 200
+    }
+
+    refused = enter(bob, season, unfueled)
+    expect refused.status() == 409
+    expect refused.body == enter(bob, "{kiosk}/days/{d(0)}", unfueled).body
+    days = [0, 1, 2].map(at => "{kiosk}/days/{d(at)}")
+    expect shown(bob, season) is none and days.all(path => shown(bob, path) is none)
+
+    pass_midnights(1)
+    expect enter(bob, season, unfueled).status() == 200
+    expect days.map(path => shown(bob, path) == unfueled) == [false, true, true]
+  })
+}
+
+test "if only the last day is over a player's limit, nothing is saved either" {
+  with_season((ann, kiosk, season) => {
+    for _ in 0..50 {
+      expect enter(ann, host_season(ann, host_kiosk(ann), first: 2), fueled).status() == 200
+    }
+
+    expect enter(ann, season, fueled).status() == 409
+    expect shown(ann, season) is none and shown(ann, "{kiosk}/days/{d(0)}") is none
+  })
+}

@@ -106,6 +106,18 @@ pub fn Season.dates(self) -> List<Date> { @first_day.through(@last_day) }
 // A household's id and a season's. A later season has a later id.
 pub type SeasonKey = (Text, Text)
 
+// A household's id, a season's id and a player's id.
+pub type SeasonPlayerKey = (Text, Text, Text)
+
+pub data SeasonEntryIndexes { player: store.Index<Text> }
+
+pub SeasonEntryIndexes is store.Indexes<SeasonPlayerKey, Private<Priorities>> {
+  fn add_keys(edit self, key: SeasonPlayerKey, _entry: Private<Priorities>) {
+    (_, _, player) = key
+    @player.add(player)
+  }
+}
+
 pub type State {
   pub listings: store.Table<Text, Listing, store.InMemory, ListingIndexes> = store.Table(),
   pub rounds: store.Table<RoundKey, Round, store.InMemory, RoundIndexes> = store.Table(),
@@ -113,6 +125,11 @@ pub type State {
     store.Table(),
   pub results: store.Table<PlayerKey, Result, store.InMemory, ResultIndexes> = store.Table(),
   pub seasons: store.Table<SeasonKey, Season> = store.Table(),
+
+  // What each player last left for a whole season. This is only shown to them. What's played is the
+  // copy that went into `entries` for each day.
+  pub season_entries: store.Table<SeasonPlayerKey, Private<Priorities>, store.InMemory, SeasonEntryIndexes> =
+    store.Table(),
 }
 
 pub State is store.Tables
@@ -136,7 +153,9 @@ fn State.is_abandoned(self, id: Str) -> Bool {
 fn State.has_players(self, id: Str) -> Bool {
   claim result == not @is_unused(id)
 
-  @entries.count_under(id) > 0 or @results.count_under(id) > 0
+  @entries.count_under(id) > 0
+    or @season_entries.count_under(id) > 0
+    or @results.count_under(id) > 0
 }
 
 pub fn State.abandoned_ids(self) -> List<Text> {
@@ -154,6 +173,7 @@ pub fn State.remove_if_abandoned(edit self, id: Str) {
     == if was?.is_retired == true and (old self).is_unused(id) { none } else { was }
   claim @listings.differs_only_at(old @listings, id)
   claim identical(@entries, old @entries) and identical(@results, old @results)
+  claim identical(@season_entries, old @season_entries)
 
   if not @is_abandoned(id) { return }
 
@@ -167,9 +187,12 @@ fn State.calendar_size(self) -> Int { @rounds.size() + @seasons.size() }
 
 // Nobody has waiting priorities or a result in this household.
 spec fn State.is_unused(self, id: Str) -> Bool {
-  every key: PlayerKey {
+  (every key: PlayerKey {
     if key.0 == id { @entries.row(key) is none and @results.row(key) is none }
-  }
+  })
+    and every key: SeasonPlayerKey {
+      if key.0 == id { @season_entries.row(key) is none }
+    }
 }
 
 // Since `before`, no household has gone that's in play or in use, and none has been left abandoned.
@@ -187,12 +210,16 @@ pub spec fn State.is_tidy_since(self, before: State, user_id: Str) -> Bool {
 
 // Since `before`, no entry or result has changed, except that some of this player's have gone.
 spec fn State.has_lost_only_rows_of(self, player: Str, before: State) -> Bool {
-  every key: PlayerKey {
+  (every key: PlayerKey {
     (@entries.row(key) == before.entries.row(key)
         or (key.2 == player and @entries.row(key) is none))
       and (@results.row(key) == before.results.row(key)
         or (key.2 == player and @results.row(key) is none))
-  }
+  })
+    and every key: SeasonPlayerKey {
+      @season_entries.row(key) == before.season_entries.row(key)
+        or (key.2 == player and @season_entries.row(key) is none)
+    }
 }
 
 // Retires a removed member's households, deletes their entries and results, and removes the
@@ -203,7 +230,7 @@ pub fn State.remove_member(edit self, edit tx: Tx, _member_id: Str) -> Bool {
   claim @has_lost_only_rows_of(tx.user_id, old self)
 
   // A new table won't compile until it's listed here.
-  State { listings: _, rounds: _, entries: _, results: _, seasons: _ } = self
+  State { listings: _, rounds: _, entries: _, results: _, seasons: _, season_entries: _ } = self
 
   // Each household may take years of rounds and seasons with it, so those end a batch too.
   size_before = @calendar_size()
@@ -218,6 +245,16 @@ pub fn State.remove_member(edit self, edit tx: Tx, _member_id: Str) -> Bool {
   }
 
   // A proof can follow these loops, but not `remove_range_by`.
+  for_seasons = @season_entries.all_with_key(it => it.player, tx.user_id).limit(batch_size).keys()
+  for key in for_seasons {
+    invariant @is_tidy_since(old self, tx.user_id)
+    invariant @has_lost_only_rows_of(tx.user_id, old self)
+
+    @season_entries.remove(key)
+    @remove_if_abandoned(key.0)
+    if size_before - @calendar_size() >= batch_size { return true }
+  }
+
   for key in @entries.all_by(it => it.player).under(tx.user_id).keys() {
     invariant @is_tidy_since(old self, tx.user_id)
     invariant @has_lost_only_rows_of(tx.user_id, old self)
@@ -238,7 +275,7 @@ pub fn State.remove_member(edit self, edit tx: Tx, _member_id: Str) -> Bool {
     if size_before - @calendar_size() >= batch_size { return true }
   }
 
-  in_play.size > households_per_batch or not batch.is_empty()
+  in_play.size > households_per_batch or not for_seasons.is_empty() or not batch.is_empty()
 }
 
 pub State is saved_state.Stored {
@@ -249,7 +286,7 @@ pub State is saved_state.Stored {
   // saved.
   fn rules(before: State, after: State, edit tx: Tx) {
     // A new table won't compile until it's listed here.
-    State { listings: _, rounds: _, entries: _, results: _, seasons: _ } = after
+    State { listings: _, rounds: _, entries: _, results: _, seasons: _, season_entries: _ } = after
 
     kept_only_host = tx.keeps_rule(
       "only its host can list or retire a household",
@@ -286,6 +323,12 @@ pub State is saved_state.Stored {
       only_player_enters(before, after, tx.user_id),
     )
     proved require kept_only_own
+
+    kept_own_for_season = tx.keeps_rule(
+      "only its player can change a season's entry",
+      only_player_enters_season(before, after, tx.user_id),
+    )
+    proved require kept_own_for_season
 
     kept_final = tx.keeps_rule(
       "a result comes from an entry, never changes, and is its player's to remove",
@@ -375,6 +418,9 @@ fn leaves_none_abandoned(before: State, after: State) -> Bool {
       (id, _, _) = key
       now is not none or after.results.has(key) or not after.is_abandoned(id)
     })
+    and after.season_entries.all_changes(before.season_entries, ((id, _, _), _, now) => {
+      now is not none or not after.is_abandoned(id)
+    })
     and after.results.all_changes(before.results, ((id, _, _), _, now) => {
       now is not none or not after.is_abandoned(id)
     })
@@ -389,6 +435,12 @@ fn listings_fit(before: State, after: State) -> Bool {
 fn only_player_enters(before: State, after: State, user_id: Str) -> Bool {
   after.entries.all_changes(before.entries, ((id, date, player), _, now) => {
     if now is none and after.results.has((id, date, player)) { return true }  // It was played.
+    player == user_id and (now is none or now?.owner == player)
+  })
+}
+
+fn only_player_enters_season(before: State, after: State, user_id: Str) -> Bool {
+  after.season_entries.all_changes(before.season_entries, ((_, _, player), _, now) => {
     player == user_id and (now is none or now?.owner == player)
   })
 }

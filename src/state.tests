@@ -355,3 +355,40 @@ test "a removed member's households go in batches, however many seasons they hav
     expect state.remove_member(edit tx, "ann") and state.seasons.size() == left * batch_size
   }
 }
+
+fn add_season_entry(edit state: State, player: Str, season_id: Str = "first") {
+  state.season_entries.put(("flat", season_id, player), Private(player, careful()))
+}
+
+// Bo has left priorities for Ann's season.
+fn entered_season() -> State {
+  var state = with_season(listed())
+  add_season_entry(edit state, "bo")
+  state
+}
+
+test "only its player can change a season's entry" {
+  expect is_allowed(entered_season(), "cy", state => add_season_entry(edit state, "cy"))
+  expect not is_allowed(entered_season(), "ann", state => add_season_entry(edit state, "cy"))
+  expect is_allowed(entered_season(), "bo", state => state.season_entries.clear())
+  expect not is_allowed(entered_season(), each("ann", ""), state => state.season_entries.clear())
+  expect not is_allowed(entered_season(), "bo", state => {
+    state.season_entries.put(("flat", "first", "bo"), Private("ann", careful()))
+  })
+}
+
+test "a retired household stays just while it has a season's entry" {
+  before = retired(entered_season())
+  expect not is_allowed(before, "bo", state => state.season_entries.clear())
+  expect not is_allowed(before, "ann", state => {
+    remove(edit state)
+    state.seasons.clear()
+  })
+}
+
+test "a removed member's season entries are deleted in batches, and nobody else's are" {
+  var state = entered_season(), tx = saved_state.fake_tx("cy", Moment.epoch())
+  for number in 0..1500 { add_season_entry(edit state, "cy", "{number}") }
+  while state.remove_member(edit tx, "cy") {}
+  expect state.season_entries.all().keys() == [("flat", "first", "bo")]
+}
