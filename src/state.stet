@@ -255,7 +255,8 @@ pub fn State.remove_member(edit self, edit tx: Tx, _member_id: Str) -> Bool {
     if size_before - @calendar_size() >= batch_size { return true }
   }
 
-  for key in @entries.all_by(it => it.player).under(tx.user_id).keys() {
+  for_days = @entries.all_by(it => it.player).under(tx.user_id).limit(batch_size).keys()
+  for key in for_days {
     invariant @is_tidy_since(old self, tx.user_id)
     invariant @has_lost_only_rows_of(tx.user_id, old self)
 
@@ -265,8 +266,8 @@ pub fn State.remove_member(edit self, edit tx: Tx, _member_id: Str) -> Bool {
     if size_before - @calendar_size() >= batch_size { return true }
   }
 
-  batch = @results.all_with_key(it => it.player, tx.user_id).limit(batch_size).keys()
-  for key in batch {
+  played = @results.all_with_key(it => it.player, tx.user_id).limit(batch_size).keys()
+  for key in played {
     invariant @is_tidy_since(old self, tx.user_id)
     invariant @has_lost_only_rows_of(tx.user_id, old self)
 
@@ -275,7 +276,7 @@ pub fn State.remove_member(edit self, edit tx: Tx, _member_id: Str) -> Bool {
     if size_before - @calendar_size() >= batch_size { return true }
   }
 
-  in_play.size > households_per_batch or not for_seasons.is_empty() or not batch.is_empty()
+  in_play.size > households_per_batch or for_seasons.size + for_days.size + played.size > 0
 }
 
 pub State is saved_state.Stored {

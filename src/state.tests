@@ -392,3 +392,14 @@ test "a removed member's season entries are deleted in batches, and nobody else'
   while state.remove_member(edit tx, "cy") {}
   expect state.season_entries.all().keys() == [("flat", "first", "bo")]
 }
+
+test "a removed member's entries for many days are deleted in batches" {
+  var state = entered(), tx = saved_state.fake_tx("cy", Moment.epoch())
+  for year in 0..batch_size + 500 {
+    state.entries.put(("flat", Date { ..date, year }, "cy"), Private("cy", careful()))
+  }
+
+  expect state.remove_member(edit tx, "cy") and state.entries.size() == 501
+  while state.remove_member(edit tx, "cy") {}
+  expect state.entries.all().keys() == [("flat", date, "bo")]
+}

@@ -1,5 +1,6 @@
 #!/usr/bin/env python3
 """Fills the built server with the largest households, on a small machine, and empties it again."""
+import datetime
 import http.client
 import json
 import os
@@ -59,11 +60,22 @@ def fill_to_the_limit(hosts):
         return list(pool.map(lambda host: list_until((409, "server_full"), host), hosts))
 
 
+entry = {"priorities": [{"appliance": name} for name in names]}
+
+
 def enter(player, id):
     path = f"/households/{id}"
-    entry = {"priorities": [{"appliance": name} for name in names]}
     day = call("GET", path, token=player)[1]["coming_day"]
     assert call("PUT", f"{path}/days/{day}/priorities", entry, player)[0] == 200
+
+
+def host_season(host, days_ahead, days):
+    """Lists a household with a season, and returns their paths."""
+    listed = call("POST", "/households", largest, host)[1]
+    path = f"/households/{listed['id']}"
+    first_day = datetime.date.fromisoformat(listed["coming_day"]) + datetime.timedelta(days_ahead)
+    wanted = {"name": names[0], "first_day": str(first_day), "days": days}
+    return path, f"{path}/seasons/" + call("POST", f"{path}/seasons", wanted, host)[1]["id"]
 
 
 def delete_account(member):
@@ -73,7 +85,7 @@ def delete_account(member):
 def wait_for(is_done):
     deadline = time.monotonic() + 30
     while not is_done():
-        assert time.monotonic() < deadline, "a host has left, but their households are in play"
+        assert time.monotonic() < deadline, "a member has left, but their clean-up hasn't ended"
         time.sleep(0.1)
 
 
@@ -111,11 +123,20 @@ with server_with(STET_MEMORY="128M"):
 
 # A host's households are retired when they leave, even if memory is full and all have to be kept.
 with server_with(STET_MEMORY="128M", MAX_HOUSEHOLDS="100000", DATA="out of memory"):
-    host, *others = [join(f"member {number}") for number in range(60)]
+    host, regular, *others = [join(f"member {number}") for number in range(60)]
     [listed] = fill_to_the_limit([host])
     for number, id in enumerate(listed):
         enter(others[number % 4], id)
+
+    # Seasons let one player have 50 entries waiting on each of some 60 days.
+    seasons = [host_season(regular, days_ahead, days) for days_ahead, days in [(1, 28), (30, 31)] * 50]
+    for path, season in seasons:
+        assert call("PUT", f"{season}/priorities", entry, regular)[0] == 200
     assert any(len(list_until((507, "memory"), other)) < 200 for other in others)
 
     delete_account(host)
     wait_for(lambda: all(call("GET", f"/households/{id}", token=others[0])[1]["is_retired"] for id in listed))
+
+    # Memory is still full, and all of those entries go, and so do the households that they kept.
+    delete_account(regular)
+    wait_for(lambda: all(call("GET", path, token=others[0])[0] == 404 for path, _ in seasons))
