@@ -21,6 +21,7 @@ import ./practice
 import ./privacy
 import ./results
 import ./seasons
+import ./standings
 import ./state { Limits, database }
 
 // Until their round has closed, priorities can be read only for the player who left them.
@@ -47,6 +48,7 @@ fn add_routes(edit router: http.Router<Text>) {
   practice.add_routes(edit router)
   results.add_routes(edit router)
   seasons.add_routes(edit router)
+  standings.add_routes(edit router)
   midnight.add_jobs(edit router)
   router.health("/healthz", () => true)
 }

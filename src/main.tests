@@ -520,6 +520,7 @@ test "each route keeps members apart" with scenarios {
 
     // And every season.
     :shared("GET /households/:id/seasons"),
+    :shared("GET /households/:id/seasons/:season"),
     :shared_input("PUT /households/:id/seasons/:season/priorities", "id"),
     :shared_input("PUT /households/:id/seasons/:season/priorities", "season"),
   ])

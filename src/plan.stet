@@ -155,6 +155,14 @@ pub fn score(day: Day, plan: Plan) -> Score {
   }
 }
 
+// The plan that runs nothing, and so misses every chore.
+fn idle() -> Plan { List.filled(hours_per_day, Move {}) }
+
+// The penalties of all the household's chores, which is what a season charges for a missed day.
+pub fn missed_day_cost(home: Household) -> Int {
+  score(Day(home, [false; hours_per_day]), idle()).cost
+}
+
 pub fn report(day: Day, plan: Plan) -> Report {
   claim result.score.cost == cost_of(day, plan)
   claim is_score_of(day.household, plan, result.score)

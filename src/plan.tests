@@ -1,7 +1,5 @@
 import ./samples { flat_with_outage, freezer, pump }
 
-fn idle() -> Plan { List.filled(hours_per_day, Move {}) }
-
 test "doing nothing misses every chore" {
   penalties = 8 * 1500 + 2000 + 4 * 300
   expect score(flat_with_outage(0, 0), idle())

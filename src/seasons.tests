@@ -278,3 +278,93 @@ test "if only the last day is over a player's limit, nothing is saved either" {
     expect shown(ann, season) is none and shown(ann, "{kiosk}/days/{d(0)}") is none
   })
 }
+
+fn row_at(reply: scenarios.Reply, at: Str) -> Text {
+  fields = ["rank", "name", "days_played", "cost", "regret"]
+  fields.map(field => reply.json_at("{at}{field}")).join(" ").replace(`"`, "")
+}
+
+// Each row of a page of standings, as its rank, name, days played, cost and regret.
+fn rows(page: scenarios.Reply) -> List<Text> {
+  List.filled_by(page.int_at("standings.size"), at => row_at(page, "standings.{at}."))
+}
+
+test "a new season's table is empty" {
+  with_season((ann, kiosk, season) => {
+    fields = ann.get("{kiosk}/seasons").json_at("seasons.0").trim_suffix("}")
+    expect ann.get(season).body
+      == fields + `,"days_counted":0,"hindsight_cost":0,"standings":[],"me":null}`
+    expect ann.get("{kiosk}/seasons/none").status() == 404
+  })
+}
+
+test "a season's table adds up its days, and is finished after the last" {
+  with_season((ann, kiosk, season) => {
+    bob = sign_up("bob")
+    _ = enter(ann, season, fueled)
+    _ = enter(bob, season, unfueled)
+    for played in 1..=3 {
+      pass_midnights(1)
+      board = bob.get(season)
+      expect board.json_at("is_finished") == "{played == 3}"
+      expect board.int_at("days_counted") == played
+      expect board.int_at("hindsight_cost") == 300 * played
+    }
+
+    // The day after isn't the season's.
+    _ = enter(bob, "{kiosk}/days/{d(3)}", fueled)
+    pass_midnights(1)
+    expect rows(bob.get(season)) == ["1 ann 3 900 0", "2 bob 3 1500 600"]
+    expect row_at(bob.get(season), "me.") == "2 bob 3 1500 600"
+  })
+}
+
+test "only the days that someone has a result in count, and ranks close up as players leave" {
+  with_season((ann, kiosk, season) => {
+    (bob, cal, dee) = (sign_up("bob"), sign_up("cal"), sign_up("dee"))
+    pass_midnights(1)
+    for player in [bob, cal] { _ = enter(player, season, unfueled) }
+    pass_midnights(1)
+    _ = enter(dee, "{kiosk}/days/{d(2)}", fueled)
+    pass_midnights(1)
+    board = ann.get(season)
+    expect board.int_at("days_counted") == 2 and board.int_at("hindsight_cost") == 600
+    expect rows(board) == ["1 bob 2 1000 400", "1 cal 2 1000 400", "3 dee 1 1300 700"]
+
+    delete_account(bob, "bob")
+    wait(5s)
+    expect rows(ann.get(season)) == ["1 cal 2 1000 400", "2 dee 1 1300 700"]
+    delete_account(cal, "cal")
+    wait(5s)
+    last = ann.get(season)
+    expect last.int_at("days_counted") == 1 and rows(last) == ["1 dee 1 300 0"]
+    expect stored_rows("season_entries").is_empty()
+
+    kill()
+    start([])
+    expect ann.get(season).body == last.body
+  })
+}
+
+test "pages of a table skip nobody, though players tie, or leave in between" {
+  with_season((ann, _, season) => {
+    players = ["bob", "cal", "dee"].map(name => sign_up(name))
+    for player in players { _ = enter(player, season, fueled) }
+    _ = enter(ann, season, unfueled)
+    pass_midnights(1)
+    first = ann.get("{season}?limit=2")
+    expect rows(first) == ["1 bob 1 300 0", "1 cal 1 300 0"]
+    expect row_at(first, "me.") == "4 ann 1 500 200"
+
+    // As in other lists, a cursor that can't be read gets the first page.
+    for from in ["x", "300", "x.y", "99999999999999999999.a"] {
+      expect ann.get("{season}?limit=2&from={from}").body == first.body
+    }
+
+    delete_account(players[1], "cal")
+    wait(5s)
+    rest = ann.get("{season}?limit=2&from={first.text_at("next")}")
+    expect rows(rest) == ["1 dee 1 300 0", "3 ann 1 500 200"] and not rest.contains(`"next"`)
+    expect row_at(rest, "me.") == "3 ann 1 500 200"
+  })
+}

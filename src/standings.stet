@@ -1,0 +1,96 @@
+// The routes that show how a season stands. Any member may read them.
+import error
+import format { Flat }
+import json { Json }
+import server/http { Request, SignedIn }
+import server/members { Members }
+import server/store
+import server/verbs { Verbs }
+import ./paging { Page }
+import ./seasons { SeasonReply }
+import ./state { State, database }
+import ./tally { Tally }
+
+pub fn add_routes(edit router: http.Router<Text>) {
+  router.read("GET /households/:id/seasons/:season", show_table)
+}
+
+// `regret` is how much more the player's counted days cost than their hindsight plans.
+pub data Row is Json { rank: Int, name: Text, days_played: Int, cost: Int, regret: Int }
+
+// Returns none if the player has no result on a counted day.
+fn row_of(added: Tally, people: Members, player: Str) -> Row? {
+  total = try added.totals.get(player)
+  member = try people.get(player)  // They've just left, and their results are about to go.
+  Row {
+    rank: added.rank_of(total),
+    name: member.name,
+    days_played: total.days_played,
+    cost: total.cost,
+    regret: total.cost - added.hindsight_cost(),
+  }
+}
+
+// `me` is a double optional so that it's sent as null, while `next` is left out as in other lists.
+pub data TableReply is Json {
+  season: Flat<SeasonReply>,
+  days_counted: Int,
+  hindsight_cost: Int,
+  standings: List<Row>,
+  me: Row??,
+  next: Text?,
+}
+
+fn show_table(
+  caller: SignedIn<Text>,
+  request: Request,
+  id: Str,
+  season: Str,
+  wanted: Page,
+) -> TableReply {
+  (people, now) = (database.members(), Clock.now())
+  database.read(request, state => table_reply(state, people, caller, id, season, wanted, now))
+}
+
+pub fn table_reply(
+  state: State,
+  people: Members,
+  caller: SignedIn<Text>,
+  id: Str,
+  season_id: Str,
+  wanted: Page,
+  now: Moment,
+) -> TableReply {
+  season = error.found(state.seasons.get((id, season_id)))
+  added = Tally(state, id, season)
+  page = page_of_players(added, wanted)
+  TableReply {
+    season: Flat(seasons.reply_for(state, id, season_id, season, now)),
+    days_counted: added.days.size,
+    hindsight_cost: added.hindsight_cost(),
+    standings: page.items.filter_map(player => row_of(added, people, player)),
+    me: some(row_of(added, people, caller.id)),
+    next: page.next,
+  }
+}
+
+// A cost and a player's id, which settles the order of a tie.
+type Place = (Int, Text)
+
+// One page of players' ids, cheapest first. Its cursor is its last place and not a count of rows,
+// so that nobody is skipped when a player leaves.
+fn page_of_players(added: Tally, wanted: Page) -> store.Page<Text> {
+  var places: List<Place> = added.totals.map((player, total) => (total.cost, player))
+  if parse_cursor(wanted.from) is some(seen) { places.retain(place => place > seen) }
+  places.sort()
+
+  items = places.first_items(wanted.limit).map(((_, player)) => copy player)
+  if places.size <= wanted.limit { return store.Page { items } }
+  (cost, player) = places[wanted.limit - 1]
+  store.Page { items, next: "{cost}.{player}" }
+}
+
+fn parse_cursor(cursor: Str) -> Place? {
+  (cost, player) = cursor.cut('.')
+  (try cost.to_int(), try player)
+}
