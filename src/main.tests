@@ -499,7 +499,7 @@ fn set_up_customer(name: Str) -> Customer {
   _ = enter(owner, played, careful_json)
   move_clock(day)
   wait(5s)
-  _ = owner.get("{played}/players/{name}")
+  for path in [played, season] { _ = owner.get("{path}/players/{name}") }
   _ = enter(owner, "{flat}/days/{owner.get(flat).text_at("coming_day")}", careful_json)
   Customer { people: [owner], leavers: [(spare, spare.new_request("POST", "/logout", ""))] }
 }
@@ -521,6 +521,7 @@ test "each route keeps members apart" with scenarios {
     // And every season.
     :shared("GET /households/:id/seasons"),
     :shared("GET /households/:id/seasons/:season"),
+    :shared("GET /households/:id/seasons/:season/players/:name"),
     :shared_input("PUT /households/:id/seasons/:season/priorities", "id"),
     :shared_input("PUT /households/:id/seasons/:season/priorities", "season"),
   ])
@@ -778,6 +779,18 @@ test "of an earlier release's households, just the abandoned ones go after the s
     for round in ["{flats[1]}/days/2027-03-01", tomorrow_at(flats[2])] {
       expect bo.get("{round}/players/bo").status() == 200
     }
+  })
+}
+
+test "a household from an earlier release can have a season" with scenarios {
+  scenarios.run(main, autostart: false, () => {
+    for (name, bytes) in old_data { write_file("data/{name}", bytes) }
+    start([])
+    (ann, flat) = (log_in("ann"), "/households/{old_ids[0]}")
+    season = "{flat}/seasons/{open_season(ann, flat, march(2), 2).text_at("id")}"
+    expect enter(ann, season, careful_json).status() == 200
+    pass_midnight()
+    expect ann.get("{season}/players/ann").int_at("days_played") == 1
   })
 }
 

@@ -121,7 +121,7 @@ fn outcome_of(state: State, id: Str, date: Date) -> Outcome {
 }
 
 // Players with the same cost share a rank.
-fn rank_of(state: State, id: Str, date: Date, scored: Result) -> Int {
+pub fn rank_of(state: State, id: Str, date: Date, scored: Result) -> Int {
   round = state.results.all_by(it => it.cost).under((id, date))
   1 + round.before((id, date, scored.score.cost)).count()
 }

@@ -242,6 +242,7 @@ test "a retired household plays the season priorities it has, and goes when thei
 
     pass_midnights(8)
     expect daily_costs(ann, kiosk, "bob", first: 5) == [500, 500, 500]
+    expect ann.get("{season}/players/bob").int_at("cost") == 1500
     delete_account(bob, "bob")
     wait(5s)
     expect ann.get(kiosk).status() == 404 and ann.get(season).status() == 404
@@ -366,5 +367,54 @@ test "pages of a table skip nobody, though players tie, or leave in between" {
     rest = ann.get("{season}?limit=2&from={first.text_at("next")}")
     expect rows(rest) == ["1 dee 1 300 0", "3 ann 1 500 200"] and not rest.contains(`"next"`)
     expect row_at(rest, "me.") == "3 ann 1 500 200"
+  })
+}
+
+// One field of each day on a player's page of a season.
+fn by_day(page: scenarios.Reply, field: Str) -> Text {
+  List.filled_by(page.int_at("days.size"), at => page.json_at("days.{at}.{field}")).join(" ")
+}
+
+test "a player who enters a single day has a row, and is charged for the days that they missed" {
+  with_season((ann, kiosk, season) => {
+    (bob, cal) = (sign_up("bob"), sign_up("cal"))
+    _ = enter(ann, season, fueled)
+    _ = enter(bob, season, unfueled)
+    pass_midnights(1)
+    _ = enter(cal, "{kiosk}/days/{d(1)}", fueled)
+    expect rows(cal.get(season)).size == 2 and cal.get(season).json_at("me") == "null"
+    for name in ["cal", "nobody"] { expect cal.get("{season}/players/{name}").status() == 404 }
+
+    pass_midnights(2)
+    cals = bob.get("{season}/players/cal")
+    expect row_at(cals, "") == "3 cal 1 2300 1400"
+    expect by_day(cals, "date") == `"2027-03-02" "2027-03-03" "2027-03-04"`
+    expect by_day(cals, "cost") == "1000 300 1000" and by_day(cals, "regret") == "700 0 700"
+    expect by_day(cals, "rank") == "null 1 null"
+    expect by_day(bob.get("{season}/players/bob"), "rank") == "2 3 2"
+
+    first = cal.get("{season}?limit=1")
+    expect rows(first) == ["1 ann 3 900 0"] and row_at(first, "me.") == "3 cal 1 2300 1400"
+  })
+}
+
+test "each day plays the last priorities that were left for it, by either route" {
+  with_season((ann, kiosk, season) => {
+    (bob, cal, dee) = (sign_up("bob"), sign_up("cal"), sign_up("dee"))
+    first_day = "{kiosk}/days/{d(0)}"
+    _ = enter(bob, season, unfueled)
+    _ = enter(bob, first_day, fueled)
+    expect shown(bob, season) == unfueled and shown(bob, first_day) == fueled
+    _ = enter(cal, first_day, fueled)
+    _ = enter(cal, season, unfueled)
+    _ = enter(dee, season, unfueled)
+    pass_midnights(1)
+    _ = enter(dee, season, fueled)
+    expect shown(dee, season) == fueled and shown(dee, first_day) == unfueled
+
+    pass_midnights(2)
+    costs = ["bob", "cal", "dee"].map(name => by_day(ann.get("{season}/players/{name}"), "cost"))
+    expect costs == ["300 500 500", "500 500 500", "500 300 300"]
+    expect rows(ann.get(season)) == ["1 dee 3 1100 200", "2 bob 3 1300 400", "3 cal 3 1500 600"]
   })
 }

@@ -2,17 +2,20 @@
 import error
 import format { Flat }
 import json { Json }
+import time { Date }
 import server/http { Request, SignedIn }
 import server/members { Members }
 import server/store
 import server/verbs { Verbs }
 import ./paging { Page }
+import ./results
 import ./seasons { SeasonReply }
 import ./state { State, database }
 import ./tally { Tally }
 
 pub fn add_routes(edit router: http.Router<Text>) {
   router.read("GET /households/:id/seasons/:season", show_table)
+  router.read("GET /households/:id/seasons/:season/players/:name", show_player)
 }
 
 // `regret` is how much more the player's counted days cost than their hindsight plans.
@@ -93,4 +96,42 @@ fn page_of_players(added: Tally, wanted: Page) -> store.Page<Text> {
 fn parse_cursor(cursor: Str) -> Place? {
   (cost, player) = cursor.cut('.')
   (try cost.to_int(), try player)
+}
+
+// `rank` is that day's own, and is null if the player missed it.
+pub data DayRow { date: Date, cost: Int, regret: Int, rank: Int? }
+pub DayRow is Json { writes_null = true }
+
+pub data PlayerSeasonReply is Json { row: Flat<Row>, days: List<DayRow> }
+
+fn show_player(
+  _: SignedIn<Text>,
+  request: Request,
+  id: Str,
+  season: Str,
+  name: Str,
+) -> PlayerSeasonReply {
+  people = database.members()
+  database.read(request, state => player_reply(state, people, id, season, name))
+}
+
+pub fn player_reply(
+  state: State,
+  people: Members,
+  id: Str,
+  season_id: Str,
+  name: Str,
+) -> PlayerSeasonReply {
+  season = error.found(state.seasons.get((id, season_id)))
+  player = error.found(people.by_name(name)).id
+  added = Tally(state, id, season)
+  row = error.found(row_of(added, people, player))
+  days = added.days.map(day => {
+    scored = state.results.get((id, day.date, player))
+    cost = scored?.score.cost else added.missed_day_cost
+    rank = scored.map(it => results.rank_of(state, id, day.date, it))
+    DayRow { date: day.date, cost, regret: cost - day.hindsight_cost, rank }
+  })
+
+  PlayerSeasonReply { row: Flat(row), days }
 }
