@@ -1,6 +1,8 @@
 // These tests run seasons on the real server, with a simulated network, disk and clock.
 import tasks
-import server/scenarios { TestClient, day, kill, move_clock, start, stored_rows, wait }
+import server/scenarios {
+  becomes_true, checkpoint, power_loss, TestClient, day, kill, move_clock, start, stored_rows, wait,
+}
 import ./clients { delete_account, enter, open_season, sign_up }
 import ./main
 
@@ -416,5 +418,119 @@ test "each day plays the last priorities that were left for it, by either route"
     costs = ["bob", "cal", "dee"].map(name => by_day(ann.get("{season}/players/{name}"), "cost"))
     expect costs == ["300 500 500", "500 500 500", "500 300 300"]
     expect rows(ann.get(season)) == ["1 dee 3 1100 200", "2 bob 3 1300 400", "3 cal 3 1500 600"]
+  })
+}
+
+type Player = bob | cal | dee
+type Route = for_day | for_season
+type Action = enters(Player, Route, Bool) | leaves(Player) | midnight | down_at_midnight
+type Actions = List<Action> where it.size <= 14
+
+// What each player's priorities cost on each day, by its distance from D.
+type Left = Map<(Player, Int), Int>
+
+// A plain model of the table, from the ticket's words. It's for a season from D+1 to D+3.
+fn expect_table(reader: TestClient, season: Str, left: Left, coming: Int) {
+  counted = [1, 2, 3].filter(at => at < coming and Player.all.any(who => left.has((who, at))))
+  ranked = Player.all.filter(who => counted.any(at => left.has((who, at))))
+  costs = ranked.map(who => counted.map(at => left.get((who, at)) else 1000))
+  board = reader.get(season)
+  expect board.int_at("days_counted") == counted.size and rows(board).size == ranked.size
+  expect board.json_at("is_finished") == "{coming > 3}" and rows(board).is_sorted()
+
+  for place, who in ranked {
+    cost = costs[place].sum()
+    rank = 1 + costs.count(other => other.sum() < cost)
+    days_played = counted.count(at => left.has((who, at)))
+    row = "{rank} {who.name} {days_played} {cost} {cost - 300 * counted.size}"
+    page = reader.get("{season}/players/{who.name}")
+    expect rows(board).has(row) and row_at(page, "") == row
+    expect by_day(page, "cost") == costs[place].map(each => "{each}").join(" ")
+  }
+}
+
+test "whatever players do, the table is that of the last priorities for each day" (
+  actions: Actions,
+) {
+  set_time_limit(5m)
+  scenarios.run(main.main, () => {
+    ann = sign_up("ann")
+    kiosk = host_kiosk(ann)
+    season = host_season(ann, kiosk, first: 1)
+    var players = Player.all.map(who => sign_up(who.name)), left: Left = Map(), coming = 0
+    for action in actions + List.filled(4, Action.midnight) {
+      match action {
+        :enters(who, route, is_fueled) => {
+          (path, covered): (Text, List<Int>) = match route {
+            :for_day => ("{kiosk}/days/{d(coming)}", [coming])
+            :for_season => (season, [1, 2, 3].filter(at => at >= coming))
+          }
+
+          reply = enter(players[Int(who)], path, if is_fueled { fueled } else { unfueled })
+          expect reply.status() == if covered.is_empty() { 409 } else { 200 }
+          for at in covered {
+            left[(who, at)] = if is_fueled { 300 } else { 500 }
+          }
+        }
+        :leaves(who) => {
+          delete_account(players[Int(who)], who.name)
+          players[Int(who)] = sign_up(who.name)
+          left.retain(((player, _), _) => player != who)
+        }
+        :midnight => {
+          move_clock(day)
+          coming += 1
+        }
+        :down_at_midnight => {
+          power_loss()
+          move_clock(day)
+          start([])
+          coming += 1
+        }
+      }
+
+      wait(5s)
+      expect_table(ann, season, left, coming)
+    }
+  })
+}
+
+test "season priorities sent on the stroke of midnight reach the day or don't, as they're shown" {
+  with_season((ann, kiosk, season) => {
+    names: List<Str> = ["bob", "cal", "dee", "eve"]
+    players = names.map(name => sign_up(name))
+    for player in players { _ = enter(player, season, unfueled) }
+    move_clock(14h - Duration.from_ms(checkpoint().at % 3_600_000) - 3s)
+    seen = simulate(only: [], () => tasks.map_index(4, at => {
+      wait([0s, 2999ms, 3s, 3001ms][at])
+      expect enter(players[at], season, fueled).status() == 200
+      shown(players[at], "{kiosk}/days/{d(0)}")
+    }))
+
+    expect seen[0] == fueled and seen[3] == unfueled
+    pass_midnights(2)
+    for at, name in names {
+      first_cost = if seen[at] == fueled { 300 } else { 500 }
+      expect daily_costs(ann, kiosk, name) == [first_cost, 300, 300]
+    }
+  })
+}
+
+// This runs many times, each with a different crash or fault of the disk inside `simulate`.
+test "whatever fails, season priorities are saved for all of their days or for none" {
+  set_time_limit(5m)
+  with_season((ann, _, season) => {
+    _ = enter(ann, season, unfueled)
+    changed = simulate(() => {
+      reply = enter(ann, season, fueled)
+      pass_midnights(1)
+      reply
+    })
+
+    pass_midnights(2)
+    expect becomes_true(15m, () => ann.get(season).contains(`"is_finished":true`))
+    is_saved = shown(ann, season) == fueled
+    expect is_saved or changed.end is not :status(200)
+    expect rows(ann.get(season)) == [if is_saved { "1 ann 3 900 0" } else { "1 ann 3 1500 600" }]
   })
 }
