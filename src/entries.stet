@@ -9,7 +9,7 @@ import server/verbs { Verbs }
 import ./access
 import ./lagos
 import ./priorities { Priorities }
-import ./state { State, database }
+import ./state { PlayerKey, State, database }
 
 pub fn add_routes(edit router: http.Router<Text>) {
   // allow(mass-assignment): every field of a Priority is the player's to set.
@@ -83,6 +83,29 @@ fn enter_season(
 
 // Each day gets an entry of its own, so its quotas and its midnight treat that like any other.
 fn leave_for_season(edit state: State, tx: Tx, id: Str, season_id: Str, chosen: Priorities) {
+  spec was = old state
+  spec own = Private<Priorities>(tx.user_id, chosen)
+
+  // Priorities that fit a household in play are always taken while its season has a day to come,
+  // and no others are.
+  claim succeeds
+    == (was.listings.row(id) is some(listing)
+      and not listing.is_retired
+      and priorities.names_each_once(listing.household.appliances, chosen)
+      and any date: Date { is_to_come(was, id, season_id, date, tx.now) })
+
+  // They replace the player's own on just those days, and no other entry changes.
+  claim if succeeds {
+    every key: PlayerKey {
+      spec is_covered =
+        key == (id, key.1, tx.user_id) and is_to_come(was, id, season_id, key.1, tx.now)
+      state.entries.row(key) == if is_covered { some(own) } else { was.entries.row(key) }
+    }
+  }
+
+  claim if succeeds { state.season_entries.row((id, season_id, tx.user_id)) == own }
+  claim state.season_entries.differs_only_at(was.season_entries, (id, season_id, tx.user_id))
+
   listing = error.found(state.listings.get(id))
   season = error.found(state.seasons.get((id, season_id)))
   listing.require_in_play()
@@ -93,10 +116,27 @@ fn leave_for_season(edit state: State, tx: Tx, id: Str, season_id: Str, chosen: 
 
   _ = priorities.rank_or_refuse(listing.household.appliances, chosen)
   state.season_entries.put((id, season_id, tx.user_id), Private(tx.user_id, chosen))
-  for date in covered {
+  prove every date: Date {
+    covered.has(date) == is_to_come(was, id, season_id, date, tx.now)
+  }
+
+  for done, date in covered {
+    invariant every key: PlayerKey {
+      spec is_done = key == (id, key.1, tx.user_id) and covered[..done].has(key.1)
+      state.entries.row(key) == if is_done { some(own) } else { was.entries.row(key) }
+    }
+
     state.rounds.put((id, date), :open)
     state.entries.put((id, date, tx.user_id), Private(tx.user_id, chosen))
   }
+}
+
+// Whether this is one of the season's days, and hasn't begun.
+spec fn is_to_come(state: State, id: Str, season_id: Str, date: Date, now: Moment) -> Bool {
+  state.seasons.row((id, season_id)) is some(season)
+    and season.first_day <= date <= season.last_day
+    and date >= lagos.coming_day(now)
+    and (state.rounds.row((id, date)) else :open) is :open
 }
 
 fn show_for_season(caller: SignedIn<Text>, request: Request, id: Str, season: Str) -> Entry {

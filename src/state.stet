@@ -174,11 +174,12 @@ pub fn State.remove_if_abandoned(edit self, id: Str) {
   claim @listings.differs_only_at(old @listings, id)
   claim identical(@entries, old @entries) and identical(@results, old @results)
   claim identical(@season_entries, old @season_entries)
+  claim @keeps_seasons_of(old self)
 
   if not @is_abandoned(id) { return }
 
   for key in @rounds.all().under(id).keys() { @rounds.remove(key) }
-  for key in @seasons.all().under(id).keys() { @seasons.remove(key) }
+  _ = @seasons.remove_range(:under(id))
   @listings.remove(id)
 }
 
@@ -195,9 +196,17 @@ spec fn State.is_unused(self, id: Str) -> Bool {
     }
 }
 
+// Since `before`, no season has changed, except to go with its household.
+spec fn State.keeps_seasons_of(self, before: State) -> Bool {
+  every key: SeasonKey {
+    @seasons.row(key) == before.seasons.row(key)
+      or (@seasons.row(key) is none and @listings.row(key.0) is none)
+  }
+}
+
 // Since `before`, no household has gone that's in play or in use, and none has been left abandoned.
 pub spec fn State.is_tidy_since(self, before: State, user_id: Str) -> Bool {
-  every id: Text {
+  @keeps_seasons_of(before) and every id: Text {
     match (before.listings.row(id), @listings.row(id)) {
       (none, now) => now is none
       (some(was), none) => (was.is_retired or was.host == user_id) and @is_unused(id)
@@ -349,10 +358,12 @@ pub State is saved_state.Stored {
     )
     proved require kept_host_opens
 
-    tx.guard_rule(
+    kept_seasons = tx.keeps_rule(
       "a season never changes, and stays as long as its household",
       seasons_are_fixed(before, after),
     )
+    proved require kept_seasons
+
     tx.guard_rule("no day is in two of a household's seasons", seasons_are_apart(before, after))
     guard_quotas(before, after, edit tx)
     guard_midnight(before, after, edit tx)
