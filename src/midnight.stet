@@ -125,3 +125,10 @@ pub proof fn nobody_beats_hindsight(home: Household, seed: u32, chosen: Prioriti
     }
   }
 }
+
+// Nor does anyone beat it by staying away, and taking a season's charge for the day.
+pub proof fn missing_a_day_never_beats_hindsight(home: Household, seed: u32) {
+  claim if outcome_of(home, seed) returns outcome { outcome.score.cost <= plan.all_penalties(home) }
+
+  plan.idling_is_possible(Day(home, outages.draw(home.outage_patterns, seed)))
+}

@@ -158,9 +158,23 @@ pub fn score(day: Day, plan: Plan) -> Score {
 // The plan that runs nothing, and so misses every chore.
 fn idle() -> Plan { List.filled(hours_per_day, Move {}) }
 
-// The penalties of all the household's chores, which is what a season charges for a missed day.
+// The penalties of all the household's chores.
+pub spec fn all_penalties(home: Household) -> Int {
+  range_list(0, hours_per_day).sum(hour => penalties_in(home, idle(), hour))
+}
+
+// What a season charges for a missed day.
 pub fn missed_day_cost(home: Household) -> Int {
+  claim result == all_penalties(home)
+
   score(Day(home, [false; hours_per_day]), idle()).cost
+}
+
+// Whatever the outages, running nothing is a possible plan, at the cost of a missed day.
+pub proof fn idling_is_possible(day: Day) {
+  claim is_possible(day, idle()) and cost_of(day, idle()) == all_penalties(day.household)
+
+  idle_hours_add_up(day, hours_per_day)
 }
 
 pub fn report(day: Day, plan: Plan) -> Report {

@@ -561,6 +561,13 @@ fn guard_midnight(before: State, after: State, edit tx: Tx) {
 
   tx.guard_rule("a round has its seed's outages, and its hindsight plan's score", is_true)
 
+  beats_absence = after.rounds.all_changes(before.rounds, ((id, _), _, now) => {
+    some(:played(outcome)) = now else return true
+    outcome.score.cost <= plan.missed_day_cost(after.listing_of_round(id).household)
+  })
+
+  tx.guard_rule("no hindsight plan costs more than missing the day", beats_absence)
+
   unbeaten = after.results.all_changes(before.results, ((id, date, _), _, now) => {
     scored = now else return true
     after.rounds.get((id, date)) is some(:played(outcome))

@@ -244,6 +244,18 @@ test "no result beats its round's hindsight plan" {
   expect not is_allowed(closed(), "", state => play(edit state, idle_cost - 1))
 }
 
+test "no hindsight plan costs more than missing the day" {
+  var wasteful = outcome_for(1)
+  wasteful.hindsight[15].runs_generator = true
+  wasteful.score = plan.score(Day(flat(), wasteful.outages), wasteful.hindsight)
+  for outcome in [outcome_for(1), wasteful] {
+    expect (outcome != wasteful) == is_allowed(closed(), "", state => {
+      play(edit state, wasteful.score.cost)
+      state.rounds.put(("flat", date), :played(outcome))
+    })
+  }
+}
+
 test "a result has the priorities that its player left" {
   expect not is_allowed(closed(), "", state => {
     play(edit state, idle_cost)

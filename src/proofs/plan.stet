@@ -160,3 +160,19 @@ proof fn beginning_is_possible(day: Day, moves: [Move], count: Int) {
 
   if count < moves.size { beginning_is_possible(day, moves[..moves.size - 1], count) }
 }
+
+proof fn idle_hours_add_up(day: Day, count: Int) {
+  require 0 <= count <= hours_per_day
+  decreases count
+
+  claim is_possible(day, idle()[..count])
+  claim cost_of(day, idle()[..count])
+    == range_list(0, count).sum(hour => penalties_in(day.household, idle(), hour))
+
+  if count > 0 {
+    idle_hours_add_up(day, count - 1)
+    if step_at(day, idle(), count - 1) is some(step) {
+      step_follows_the_rules(day, idle(), count - 1, step)
+    }
+  }
+}
