@@ -11,7 +11,7 @@ import ./paging { Page }
 import ./results
 import ./seasons { SeasonReply }
 import ./state { State, database }
-import ./tally { Tally }
+import ./tally { CountedDay, Tally }
 
 pub fn add_routes(edit router: http.Router<Text>) {
   router.read("GET /households/:id/seasons/:season", show_table)
@@ -122,16 +122,24 @@ pub fn player_reply(
   season_id: Str,
   name: Str,
 ) -> PlayerSeasonReply {
+  // A player who adds up their days by hand gets the cost in their row.
+  claim if succeeds { result.row.value.cost == result.days.sum(day => day.cost) }
+
   season = error.found(state.seasons.get((id, season_id)))
   player = error.found(people.by_name(name)).id
   added = Tally(state, id, season)
   row = error.found(row_of(added, people, player))
-  days = added.days.map(day => {
-    scored = state.results.get((id, day.date, player))
-    cost = scored?.score.cost else added.missed_day_cost
-    rank = scored.map(it => results.rank_of(state, id, day.date, it))
-    DayRow { date: day.date, cost, regret: cost - day.hindsight_cost, rank }
-  })
-
+  days = added.days.map(day => day_row(state, id, day, player, added.missed_day_cost))
+  prove row.cost
+    == added.days.sum(day => tally.cost_on(state, id, day.date, player, added.missed_day_cost))
   PlayerSeasonReply { row: Flat(row), days }
+}
+
+fn day_row(state: State, id: Str, day: CountedDay, player: Str, missed_day_cost: Int) -> DayRow {
+  claim result.cost == tally.cost_on(state, id, day.date, player, missed_day_cost)
+
+  scored = state.results.get((id, day.date, player))
+  cost = scored?.score.cost else missed_day_cost
+  rank = scored.map(it => results.rank_of(state, id, day.date, it))
+  DayRow { date: day.date, cost, regret: cost - day.hindsight_cost, rank }
 }

@@ -101,7 +101,12 @@ pub ResultIndexes is store.Indexes<PlayerKey, Result> {
 // A run of one household's days, whose results are added up.
 pub data Season { name: Name, first_day: Date, last_day: Date }
 
-pub fn Season.dates(self) -> List<Date> { @first_day.through(@last_day) }
+pub fn Season.dates(self) -> List<Date> {
+  claim every date: Date { result.has(date) == (@first_day <= date <= @last_day) }
+  claim every at in 1..result.size { result[at - 1] < result[at] }
+
+  @first_day.through(@last_day)
+}
 
 // A household's id and a season's. A later season has a later id.
 pub type SeasonKey = (Text, Text)

@@ -1,7 +1,7 @@
 // Adding up a season. No total is stored, so none can disagree with the results that it comes from.
 import time { Date }
 import ./plan
-import ./state { Season, State }
+import ./state { PlayerKey, Season, State }
 
 pub data CountedDay { date: Date, hindsight_cost: Int }
 
@@ -11,28 +11,105 @@ pub data Total { days_played: Int, cost: Int }
 // `totals` is by player's id.
 pub data Tally { days: List<CountedDay>, missed_day_cost: Int, totals: Map<Text, Total> }
 
+// A day counts once it's played, while anyone has a result in it.
+spec fn counts(state: State, id: Str, date: Date) -> Bool {
+  state.rounds.row((id, date)) is some(:played(_)) and any key: PlayerKey {
+    key.0 == id and key.1 == date and state.results.row(key) is not none
+  }
+}
+
+// These are the season's days that count, once each and in order, with their published hindsight.
+spec fn are_counted_days(state: State, id: Str, season: Season, days: [CountedDay]) -> Bool {
+  days.map(day => day.date) == season.dates().filter(date => counts(state, id, date))
+    and days.all(day => is_published(state, id, day))
+}
+
+spec fn is_published(state: State, id: Str, day: CountedDay) -> Bool {
+  state.rounds.row((id, day.date)) is some(:played(outcome))
+    and day.hindsight_cost == outcome.score.cost
+}
+
+// A player's published cost for a day, or else the charge for missing it.
+pub spec fn cost_on(state: State, id: Str, date: Date, player: Str, charge: Int) -> Int {
+  state.results.row((id, date, player))?.score.cost else charge
+}
+
+spec fn days_played(state: State, id: Str, days: [CountedDay], player: Str) -> Int {
+  days.count(day => state.results.row((id, day.date, player)) is not none)
+}
+
+// Just those who played one of these days have a total, and it has each of the days exactly once.
+spec fn are_totals(
+  state: State,
+  id: Str,
+  days: [CountedDay],
+  charge: Int,
+  totals: Map<Text, Total>,
+) -> Bool {
+  every player: Text {
+    spec played = days_played(state, id, days, player)
+    match totals.get(player) {
+      none => played == 0
+      some(total) => played > 0
+        and total.days_played == played
+        and total.cost == days.sum(day => cost_on(state, id, day.date, player, charge))
+    }
+  }
+}
+
 pub fn Tally.new(state: State, id: Str, season: Season) -> Tally {
+  claim are_counted_days(state, id, season, result.days)
+  claim state.listings.row(id) is some(listing)
+    and result.missed_day_cost == plan.all_penalties(listing.household)
+  claim are_totals(state, id, result.days, result.missed_day_cost, result.totals)
+
   days = counted_days(state, id, season)
   missed_day_cost = plan.missed_day_cost(state.listing_of_round(id).household)
   totals = add_up(state, id, days, missed_day_cost)
   Tally { days, missed_day_cost, totals }
 }
 
-// A day counts once it's played, while anyone has a result in it.
 fn counted_days(state: State, id: Str, season: Season) -> List<CountedDay> {
-  season.dates().filter_map(date => {
-    :played(outcome) = try state.rounds.get((id, date)) else return none
-    if state.results.count_under((id, date)) == 0 { return none }
-    some(CountedDay { date, hindsight_cost: outcome.score.cost })
-  })
+  claim are_counted_days(state, id, season, result)
+
+  dates = season.dates()
+  var days = List<CountedDay>()
+  for at, date in dates {
+    invariant days.map(day => day.date) == dates[..at].filter(earlier => counts(state, id, earlier))
+    invariant days.all(day => is_published(state, id, day))
+
+    if counted_day(state, id, date) is some(day) { days.push(day) }
+  }
+
+  days
+}
+
+fn counted_day(state: State, id: Str, date: Date) -> CountedDay? {
+  claim (result is not none) == counts(state, id, date)
+  claim if result is some(day) { day.date == date and is_published(state, id, day) }
+
+  :played(outcome) = try state.rounds.get((id, date)) else return none
+  if state.results.count_under((id, date)) == 0 { return none }
+  CountedDay { date, hindsight_cost: outcome.score.cost }
 }
 
 // A player starts as if they had missed every day, and each result takes the place of one charge.
 fn add_up(state: State, id: Str, days: [CountedDay], missed_day_cost: Int) -> Map<Text, Total> {
+  claim are_totals(state, id, days, missed_day_cost, result)
+
   absent = Total { days_played: 0, cost: days.size * missed_day_cost }
   var totals = Map<Text, Total>()
-  for day in days {
+  for at, day in days {
+    invariant every player: Text {
+      is_running_total(state, id, days, at, missed_day_cost, player, totals.get(player))
+    }
+
     for row in state.results.all().under((id, day.date)) {
+      invariant every player: Text {
+        spec done = if _rest.rows_left().get((id, day.date, player)) is none { at + 1 } else { at }
+        is_running_total(state, id, days, done, missed_day_cost, player, totals.get(player))
+      }
+
       (_, _, player) = row.key()
       edit total = totals.get_or_insert(player, absent)
       total.days_played += 1
@@ -43,7 +120,39 @@ fn add_up(state: State, id: Str, days: [CountedDay], missed_day_cost: Int) -> Ma
   totals
 }
 
+// It has the player's results on the first `done` days, and charges them for all the rest.
+spec fn is_running_total(
+  state: State,
+  id: Str,
+  days: [CountedDay],
+  done: Int,
+  charge: Int,
+  player: Str,
+  found: Total?,
+) -> Bool {
+  require 0 <= done <= days.size
+
+  played = days_played(state, id, days[..done], player)
+  cost = days[..done].sum(day => cost_on(state, id, day.date, player, charge))
+    + (days.size - done) * charge
+  match found {
+    none => played == 0 and cost == days.size * charge
+    some(total) => played > 0 and total.days_played == played and total.cost == cost
+  }
+}
+
 pub fn Tally.hindsight_cost(self) -> Int { @days.sum(day => day.hindsight_cost) }
+
+// Neither a result nor a missed day can beat a day's hindsight plan, which `State.rules` checks as
+// each is saved. So nobody's total is below the season's.
+pub proof fn nobody_beats_hindsight(state: State, id: Str, season: Season, player: Str) {
+  claim if Tally(state, id, season) returns added {
+    spec charge = added.missed_day_cost
+    if added.days.all(day => cost_on(state, id, day.date, player, charge) >= day.hindsight_cost) {
+      if added.totals.get(player) is some(total) { total.cost >= added.hindsight_cost() }
+    }
+  }
+}
 
 // Players with the same cost share a rank.
 pub fn Tally.rank_of(self, total: Total) -> Int {
