@@ -1,5 +1,11 @@
 # Notes
 
+## Open questions
+- Should season priorities be refused before memory is full, to keep room for playing them? A day is
+  scored in one change, which a full server has no room for if the day has many players. That was
+  always so, but a season takes up to 31 days' room at once, so it's now easier to reach. The ticket
+  gives no such limit, so there's none: the day waits, with nothing lost, until there's room.
+
 ## Rules that must always hold
 1. Nobody's cost is lower than the hindsight plan's, and that plan could really have been followed.
 2. The battery never goes below empty or above full, and no energy comes from nowhere.

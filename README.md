@@ -3,7 +3,8 @@
 A daily game of battery, generator and unreliable power, as an HTTP service. A host lists a Lagos
 household's appliances and outage patterns. Players leave priorities for the coming day. At midnight
 in Lagos the service runs everyone's priorities through the same seeded outages, and shows their
-fuel and missed chores beside the cheapest plan that hindsight could have found.
+fuel and missed chores beside the cheapest plan that hindsight could have found. A
+season adds those days up in one table.
 
 ## Running it
 
@@ -38,6 +39,30 @@ The practice day prints the player's score, and then hindsight's:
     {"fuel_spent":1200,"chores_missed":9,"penalties":1450,"cost":2650}
     {"fuel_spent":0,"chores_missed":8,"penalties":1800,"cost":1800}
 
+### A season, from start to end
+
+    # Ann, the host, opens a season of three days.
+    SEASON=$FLAT/seasons/$(api $FLAT | jq '{name: "Harmattan", first_day: .coming_day, days: 3}' |
+      api $FLAT/seasons --json @- | jq -r .id)
+
+    # She leaves priorities once, for all of it. Bob enters just the first day.
+    api -X PUT $SEASON/priorities --json @examples/priorities.json
+    BOB=$(curl -s $URL/join --json '{"name": "bob", "password": "another password"}' | jq -r .token)
+    TOKEN=$BOB api -X PUT $DAY/priorities --json @examples/priorities.json
+
+    # The table grows with each midnight, and after the third it's finished.
+    api $SEASON | jq -c '{is_finished, days_counted, hindsight_cost}, .standings[]'
+    api $SEASON/players/bob | jq -c '.days[]'
+
+Each day has a fresh seed, so your figures will differ:
+
+    {"is_finished":true,"days_counted":3,"hindsight_cost":10350}
+    {"rank":1,"name":"ann","days_played":3,"cost":11850,"regret":1500}
+    {"rank":2,"name":"bob","days_played":1,"cost":40850,"regret":30500}
+    {"date":"2027-01-05","cost":1950,"regret":150,"rank":1}
+    {"date":"2027-01-06","cost":19450,"regret":14050,"rank":null}
+    {"date":"2027-01-07","cost":19450,"regret":16300,"rank":null}
+
 ## The game
 
 A day has the hours 0 to 23. Energy is in whole units, and money in whole naira. The lowest cost
@@ -67,6 +92,17 @@ they're dropped from the end of the list until the rest fit. Each may also say:
 **The hindsight plan** knows the outages, and may switch anything in any hour. It's found by dynamic
 programming over battery levels and chores done. A player's `regret` is how much more they spent.
 
+**A season** has a `name` of 1 to 60 characters, and 2 to 31 `days` from its `first_day`, which is
+from the coming day to 30 days after it. It never changes. The host can open the next one once all
+of its days have begun, and it `is_finished` when all that anyone entered are played as well.
+- Priorities that are left for a season replace the player's own on each of its days that hasn't
+  begun. Those left for the coming day replace that day's alone. A player may enter 50 households a
+  day, and a household takes 2,000 players. If any day is over either limit, nothing is saved.
+- A day counts once it's played, while anyone has a result in it. Everyone with a result on a
+  counted day has a row in the table, and equal costs share a rank.
+- A counted day that a player missed costs them the penalties of all the household's chores. Their
+  `regret` is their `cost` less the `hindsight_cost` of the counted days.
+
 ## Routes
 
 All but /join, /login and /healthz need the bearer token. Lists take `limit` (up to 200) and `from`,
@@ -80,10 +116,16 @@ which is the `next` of the page before.
 | `GET /households`, `GET /households/:id` | The households in play, or one with its `coming_day` |
 | `DELETE /households/:id` | Lets its host retire it |
 | `POST /households/:id/practice` | Plays `priorities` against a `seed` at once, and saves nothing |
-| `PUT`, `GET /households/:id/days/:date/priorities` | Your own `priorities` for that day |
-| `GET /households/:id/days` | The days that anyone entered, latest first |
+| `PUT`, `GET /households/:id/days/:date/priorities` | Your own `priorities` for that day. Only the coming day's can be left this way |
+| `GET /households/:id/days` | The days that anyone entered, from the coming day back |
 | `GET /households/:id/days/:date` | The seed, the outages, the hindsight plan and the standings |
 | `GET /households/:id/days/:date/players/:name` | One player's priorities and hours, beside hindsight's |
+| `POST /households/:id/seasons` | Lets its host open a season, or gets 409 `season_open` |
+| `GET /households/:id/seasons` | Its `seasons`, latest first |
+| `PUT /households/:id/seasons/:season/priorities` | Leaves your `priorities` for the days to come, or gets 409 `not_open` if there are none |
+| `GET /households/:id/seasons/:season/priorities` | Those that you last left that way |
+| `GET /households/:id/seasons/:season` | The season, its `standings`, cheapest first, and your own row as `me` |
+| `GET /households/:id/seasons/:season/players/:name` | One player's row, and their counted `days` |
 | `GET /healthz` | Whether the server is up |
 
 ## What's kept
@@ -92,10 +134,12 @@ The server keeps at most 5,000 households, counting retired ones that it still k
 listing beyond that. MAX_HOUSEHOLDS may be another whole number, 1 or more, and any other value
 stops the server at the start. Data that already holds more still opens, and all can be played.
 
-A retired household is removed, with its days, once nobody has waiting priorities or a result in it.
+A retired household takes no new season or priorities, but plays those it has, to a season's end.
+It's removed, with its days and seasons, once nobody has waiting priorities or a result in it.
 That's at once if it's so when its host retires it, or a moment after the account is deleted that
 makes it so. Every route then answers as if it had never been, and a day that was due isn't played.
-Such households in an earlier release's data go a moment after the start.
+Such households in an earlier release's data go a moment after the start. That data opens as it is,
+but an earlier release can't open data that has a season.
 
 Entries and results take room too, and they don't expire. An entry becomes a result, which stays
 until its player deletes their account. All of it is kept in memory, and once three quarters of
@@ -106,6 +150,15 @@ check a password, and so can't delete an account.
 |-|-|-|
 | Household | under 1 KB | about 10 KB, so 50 MB for 5,000 |
 | Entry or result | about 0.6 KB | about 2.7 KB |
+| Player's priorities for a season of 31 days | about 20 KB | about 100 KB |
+| Season of 2,000 players over 31 days | about 35 MB entered, and 50 MB played | about 190 MB entered, and 230 MB played |
+
+Season priorities are an entry for each day, so they take most of their room once they're left.
+The last row's seasons run in a `STET_MEMORY` of 112M and 320M. **Leave that much room for each full
+season,** since a day with many players can't be played while memory is full. It then waits, with
+nothing lost, until there's room, as after a restart with more.
+
+A table isn't stored. It's added up for each request, which takes about 0.05 s for a full season.
 
 ## What's proved, and what isn't
 
@@ -127,11 +180,15 @@ check a password, and so can't delete an account.
   first of those that ask, in the player's order, and dropping stops as soon as they fit. Fuel is
   only bought in an hour that runs an appliance which may start the generator.
 - Priorities fit a household just when they name each of its appliances once, and nothing else.
+- A season's charge for a missed day is the penalties of the chores that running nothing misses, and
+  is never below the hindsight plan's cost. That those are all the chores is only tested.
 
 **Proved of the server,** taking the store's and the other libraries' word for what they do:
-- No route or job lets anyone but its player change an entry, or anyone but its host list or retire
-  a household. A household is never edited otherwise, and every entry that's saved fits its
-  household.
+- No route or job lets anyone but its player change an entry or season priorities, or anyone but its
+  host list or retire a household. A household is never edited otherwise, and every entry that's
+  saved fits its household.
+- Only its host opens a household's season, and only while it's in play. A season never changes, and
+  stays as long as its household.
 - No route or job removes a household in which anyone has waiting priorities or a result, nor one
   that's in play, except in a change by its own host. That such a change is always one that retires
   it is only tested.
@@ -144,30 +201,42 @@ check a password, and so can't delete an account.
 - Priorities that fit a household in play are taken for the coming day while its round is open,
   unless a quota refuses them. They replace that player's earlier ones, and no other entry changes.
   Which date is the coming day, and that the route passes on what was sent, are only tested.
+- Season priorities that fit a household in play are taken just while the season has a day that
+  hasn't begun, unless a quota refuses them. They replace that player's entries on just those days,
+  and no other entry changes. Again, the coming day's date and the route's part are only tested.
+- A season's counted days are just those of its days that are played and have a result, once each.
+  Just those with a result on one have a total. It's the sum over those days of their published cost
+  or the charge, and the days on their page add up to it. It isn't below the season's
+  `hindsight_cost`, given two of the checks on every write below. That the table's pages show those
+  totals, in order and with the right ranks and regrets, is only tested.
 - Every search for a hindsight plan waits its turn, among the practice days or the midnight jobs.
   That few enough run at once to fit in memory is only tested.
 - The seed that the midnight job searches with is a fresh random draw, out of all 2^32.
   That this search's seed and plan are the ones that get published is only tested.
 - An account is removed only by the library's call that checks its password, and never with a grace
   for a fresh login. That the check refuses a wrong or missing password is only tested.
-- Priorities that are waiting to be played are read in just two places: for the player who left
+- Priorities that are waiting to be played are read for just two purposes: for the player who left
   them, and to score a round. That the round has closed by then is checked on every call. Other
   code could still compare them with a guess, which the next point rules out for the routes it names.
-- Changing a player's waiting priorities makes no difference to anyone else's replies or refusals
-  about their own entry, a household's days, a day or a player, or to what a practice day takes from
-  the stored data. This trusts each handler to send what its function in src/privacy.stet returns.
-  The other routes, including the writes, are only tested, and nothing checks replies' timing.
+- Changing a player's waiting priorities, for a day or a season, makes no difference to anyone
+  else's replies or refusals about their own priorities, a household's days or seasons, a day, a
+  table or a player, or to what a practice day takes from the stored data. This trusts each handler
+  to send what its function in src/privacy.stet returns. The other routes, including the writes, are
+  only tested, and nothing checks replies' timing.
 
 **Checked on every write,** and not proved: priorities are left only before midnight; a round closes
 when its day begins, is played once, and leaves no entry unplayed; its outages are its seed's, and
-its hindsight score is its plan's; no stored result beats that score; a household's days go just
-when it does; and the quotas.
+its hindsight score is its plan's; no stored result beats that score, and nor does the charge for
+a missed day; a household's days go just when it does, and no season outlasts it; no day is in two
+of its seasons; and the quotas.
 
 **Only tested:** the outages that a seed gives; the ranks, regrets and JSON that the routes make
-from stored results; that a practice day plays the seed and priorities that were sent; that a
+from stored results; which seasons may be opened, and when one is finished; that the list of days
+stops at the coming day; that a practice day plays the seed and priorities that were sent; that a
 deleted account's rows go; that old data's empty retired households go, and a removed one's day
 isn't played; and what happens in a crash, on a failing disk or in a race with midnight. A plain
 model of the game works out each player's day in generated households up to the limits, and the
-least cost in small ones. Generated days of entries and power cuts are run through the server.
-test/run.py runs the largest household, and a crowd of practice days, through the built program, and
-test/full.py fills it with 5,000 of the largest in 128 MB, and empties it again.
+least cost in small ones. Generated days of entries and power cuts are run through the server, and
+so are generated seasons, beside a plain model of the table. test/run.py runs the largest household,
+and a crowd of practice days, through the built program. test/full.py fills it with 5,000 of the
+largest in 128 MB, and empties it again, and test/season.py plays 2,000 players over 31 days.
