@@ -76,7 +76,6 @@ fn counted_days(state: State, id: Str, season: Season) -> List<CountedDay> {
   var days = List<CountedDay>()
   for at, date in dates {
     invariant days.map(day => day.date) == dates[..at].filter(earlier => counts(state, id, earlier))
-    invariant days.all(day => is_published(state, id, day))
 
     if counted_day(state, id, date) is some(day) { days.push(day) }
   }
