@@ -46,7 +46,7 @@
   days stay available while it's kept.
 - Before a day is played, others can see how many have entered, but not who. Afterward, every member
   can see each player's name, priorities and hours.
-- Players with the same cost share a rank.
+- Players with the same cost share a rank, and are listed in the order that they joined the service.
 - A day that nobody entered isn't played. One that the server was down for is played when it starts.
   One whose players have all deleted their accounts is played with no standings, and doesn't count
   in its season.

@@ -436,7 +436,8 @@ fn expect_table(reader: TestClient, season: Str, left: Left, coming: Int) {
   costs = ranked.map(who => counted.map(at => left.get((who, at)) else 1000))
   board = reader.get(season)
   expect board.int_at("days_counted") == counted.size and rows(board).size == ranked.size
-  expect board.json_at("is_finished") == "{coming > 3}" and rows(board).is_sorted()
+  expect board.json_at("is_finished") == "{coming > 3}"
+  expect List.filled_by(ranked.size, at => board.int_at("standings.{at}.cost")).is_sorted()
 
   for place, who in ranked {
     cost = costs[place].sum()
