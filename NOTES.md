@@ -1,10 +1,9 @@
 # Notes
 
 ## Open questions
-- Should season priorities be refused before memory is full, to keep room for playing them? A day is
-  scored in one change, which a full server has no room for if the day has many players. That was
-  always so, but a season takes up to 31 days' room at once, so it's now easier to reach. The ticket
-  gives no such limit, so there's none: the day waits, with nothing lost, until there's room.
+- Should a `missed_day_cost` that's below a day's hindsight cost be charged as it is? The ticket
+  allows any figure from 0, but a player who stayed away would then beat hindsight, against SPEC.md
+  and rules 1 and 10. So on just those days, the charge is that day's hindsight cost.
 
 ## Rules that must always hold
 1. Nobody's cost is lower than the hindsight plan's, and that plan could really have been followed.
@@ -24,6 +23,13 @@
     missing it, and is never below the season's `hindsight_cost`.
 11. Only its host opens a household's season. It never changes, shares no day with another there,
     and goes just when the household does.
+12. A season's `missed_day_cost` never changes, and touches no other season, nor any day that I
+    played.
+13. Players who missed the same day are charged the same for it: the season's `missed_day_cost`, or
+    that day's hindsight cost if that's more.
+14. A season whose host gave no `missed_day_cost` charges the penalties of all the household's
+    chores, however much those come to. So does one from an earlier release.
+15. A day that there's no room to play waits, with nothing lost, until there is.
 
 ## Other rules
 - One person may have many accounts. Any member may host a household, and see or play any household.
@@ -59,10 +65,12 @@
 - Four practice days are worked out at a time, and members take turns. One that has waited 25 seconds
   gets 503.
 - Season priorities are an entry on each day that they cover, so each of those days has its limits,
-  and its page answers `not_played` even while the list of days leaves it out.
+  and its page answers `not_played` even while the list of days leaves it out. They're taken until
+  memory is full, and no room is held back for playing them.
 - A day that has closed has begun, even if the clock is then set back. But the next season can only
   be opened once the clock says that the last one's days have all begun.
 - A season that's refused for several reasons gets the first of these: 400 for a body that can't be
-  read or a bad `name` or `days`, 404, `not_host`, 400 for `first_day`, `retired`, `season_open`.
+  read or a bad `name`, `days` or `missed_day_cost`, 404, `not_host`, 400 for `first_day`,
+  `retired`, `season_open`.
 - A page of a season's table goes on from the cost at which the page before ended. So if the counted
   days change between two pages, a row may be on both, or on neither.
