@@ -8,6 +8,7 @@ import ./access
 import ./household { Name }
 import ./lagos
 import ./paging { Page }
+import ./plan
 import ./state { Season, State, database }
 
 // How many days after the coming day a season may begin.
@@ -26,6 +27,7 @@ pub data SeasonReply is Json {
   name: Text,
   first_day: Date,
   last_day: Date,
+  missed_day_cost: Int,
   is_finished: Bool,
 }
 
@@ -37,9 +39,10 @@ pub fn reply_for(
   now: Moment,
 ) -> SeasonReply {
   Season { name, first_day, last_day } = season
+  missed_day_cost = plan.missed_day_cost(state.listing_of_round(id).household)
   is_finished = state.has_begun(id, last_day, now)
     and season.dates().all(date => state.rounds.get((id, date)) is none | some(:played(_)))
-  SeasonReply { id: season_id, name, first_day, last_day, is_finished }
+  SeasonReply { id: season_id, name, first_day, last_day, missed_day_cost, is_finished }
 }
 
 fn open(caller: SignedIn<Text>, request: Request, id: Str, wanted: NewSeason) -> Response {

@@ -2,6 +2,7 @@
 import tasks
 import server/scenarios {
   becomes_true, checkpoint, power_loss, TestClient, day, kill, move_clock, start, stored_rows, wait,
+  write_file,
 }
 import ./clients { delete_account, enter, open_season, sign_up }
 import ./main
@@ -68,7 +69,7 @@ test "only its host can open a household's season, and one at a time" {
     opened = open_season(ann, kiosk, d(0), 3)
     expect opened.status() == 201 and opened.text_at("name") == "Harmattan"
     expect opened.text_at("first_day") == d(0) and opened.text_at("last_day") == d(2)
-    expect opened.json_at("is_finished") == "false"
+    expect opened.json_at("is_finished") == "false" and opened.int_at("missed_day_cost") == 1000
 
     expect refusal(open_season(sign_up("bob"), kiosk, d(0), 3)) == "403 not_host"
     expect refusal(open_season(ann, kiosk, d(10), 3)) == "409 season_open"
@@ -418,6 +419,27 @@ test "each day plays the last priorities that were left for it, by either route"
     costs = ["bob", "cal", "dee"].map(name => by_day(ann.get("{season}/players/{name}"), "cost"))
     expect costs == ["300 500 500", "500 500 500", "500 300 300"]
     expect rows(ann.get(season)) == ["1 dee 3 1100 200", "2 bob 3 1300 400", "3 cal 3 1500 600"]
+  })
+}
+
+// The release before `missed_day_cost` wrote this, in a scene. Ann opened the kiosk's season, and
+// left `fueled` for it. Then D was played.
+const old_season = embed "../test/old_season/"
+
+test "an earlier release's season shows the penalties, and goes on charging them" {
+  scenarios.run(main.main, autostart: false, () => {
+    for (name, bytes) in old_season { write_file("data/{name}", bytes) }
+    move_clock(day + 1h)
+    start([])
+    kiosk = "/households/0668a13e0934b0bc17d22e1ad8ff7166"
+    season = "{kiosk}/seasons/0668a13e0953f03c6bf9b680ab88074a"
+    cal = sign_up("cal")
+    expect cal.get("{kiosk}/seasons").int_at("seasons.0.missed_day_cost") == 1000
+    expect cal.get(season).int_at("missed_day_cost") == 1000
+
+    _ = enter(cal, "{kiosk}/days/{d(1)}", fueled)
+    pass_midnights(2)
+    expect rows(cal.get(season)) == ["1 ann 3 900 0", "2 cal 1 2300 1400"]
   })
 }
 
