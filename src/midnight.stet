@@ -126,7 +126,7 @@ pub proof fn nobody_beats_hindsight(home: Household, seed: u32, chosen: Prioriti
   }
 }
 
-// Nor does anyone beat it by staying away, and taking a season's charge for the day.
+// Nor does anyone beat it by staying away, and being charged the penalties of all the chores.
 pub proof fn missing_a_day_never_beats_hindsight(home: Household, seed: u32) {
   claim if outcome_of(home, seed) returns outcome { outcome.score.cost <= plan.all_penalties(home) }
 

@@ -163,7 +163,7 @@ pub spec fn all_penalties(home: Household) -> Int {
   range_list(0, hours_per_day).sum(hour => penalties_in(home, idle(), hour))
 }
 
-// What a season charges for a missed day.
+// What a season charges for a missed day, unless its host gave a figure.
 pub fn missed_day_cost(home: Household) -> Int {
   claim result == all_penalties(home)
 

@@ -5,10 +5,9 @@ import time { Date }
 import server/http { Created, Reply, Request, Response, SignedIn }
 import server/verbs { Verbs }
 import ./access
-import ./household { Name }
+import ./household { Naira, Name }
 import ./lagos
 import ./paging { Page }
-import ./plan
 import ./state { Season, State, database }
 
 // How many days after the coming day a season may begin.
@@ -20,7 +19,7 @@ pub fn add_routes(edit router: http.Router<Text>) {
 }
 
 type DayCount = Int where 2 <= it <= 31
-data NewSeason is Json { name: Name, first_day: Date, days: DayCount }
+data NewSeason is Json { name: Name, first_day: Date, days: DayCount, missed_day_cost: Naira? }
 
 pub data SeasonReply is Json {
   id: Text,
@@ -38,8 +37,8 @@ pub fn reply_for(
   season: Season,
   now: Moment,
 ) -> SeasonReply {
-  Season { name, first_day, last_day } = season
-  missed_day_cost = plan.missed_day_cost(state.listing_of_round(id).household)
+  Season { name, first_day, last_day, .. } = season
+  missed_day_cost = state.missed_day_cost(id, season)
   is_finished = state.has_begun(id, last_day, now)
     and season.dates().all(date => state.rounds.get((id, date)) is none | some(:played(_)))
   SeasonReply { id: season_id, name, first_day, last_day, missed_day_cost, is_finished }
@@ -69,10 +68,10 @@ fn open(caller: SignedIn<Text>, request: Request, id: Str, wanted: NewSeason) ->
 
 // Returns none if it would begin too soon or too late.
 fn season_for(wanted: NewSeason, coming_day: Date) -> Season? {
-  NewSeason { name, first_day, days } = wanted
+  NewSeason { name, first_day, days, missed_day_cost } = wanted
   days_ahead = first_day.day_number() - coming_day.day_number()
   if days_ahead < 0 or days_ahead > max_days_ahead { return none }
-  Season { name, first_day, last_day: try first_day.plus_days(days - 1) }
+  Season { name, first_day, last_day: try first_day.plus_days(days - 1), missed_day_cost }
 }
 
 pub data SeasonsReply is Json { seasons: List<SeasonReply>, next: Text? }

@@ -1,4 +1,5 @@
 // These tests run seasons on the real server, with a simulated network, disk and clock.
+import json
 import tasks
 import server/scenarios {
   becomes_true, checkpoint, power_loss, TestClient, day, kill, move_clock, start, stored_rows, wait,
@@ -419,6 +420,146 @@ test "each day plays the last priorities that were left for it, by either route"
     costs = ["bob", "cal", "dee"].map(name => by_day(ann.get("{season}/players/{name}"), "cost"))
     expect costs == ["300 500 500", "500 500 500", "500 300 300"]
     expect rows(ann.get(season)) == ["1 dee 3 1100 200", "2 bob 3 1300 400", "3 cal 3 1500 600"]
+  })
+}
+
+// Asks for a season with this `missed_day_cost`, which is JSON.
+fn open_with_figure(
+  host: TestClient,
+  kiosk: Str,
+  figure: Str,
+  first: Int = 0,
+  days: Int = 3,
+) -> scenarios.Reply {
+  fields = json.object().put("name", "Harmattan").put("first_day", d(first)).put("days", days)
+  host.post("{kiosk}/seasons", fields.finish().trim_suffix("}") + ",\"missed_day_cost\":{figure}}")
+}
+
+// Like `with_season`, with this JSON as the season's `missed_day_cost`.
+fn with_figure(figure: Str, scene: fn(TestClient, Text, Text)) {
+  scenarios.run(main.main, () => {
+    ann = sign_up("ann")
+    kiosk = host_kiosk(ann)
+    scene(ann, kiosk, "{kiosk}/seasons/{open_with_figure(ann, kiosk, figure).text_at("id")}")
+  })
+}
+
+test "a season shows its host's figure for a missed day from the start, or else the penalties" {
+  scenarios.run(main.main, () => {
+    ann = sign_up("ann")
+    for (sent, figure) in [("600", 600), ("null", 1000), ("0", 0), ("1000000", 1_000_000)] {
+      kiosk = host_kiosk(ann)
+      opened = open_with_figure(ann, kiosk, sent)
+      expect opened.status() == 201 and opened.int_at("missed_day_cost") == figure
+      expect ann.get("{kiosk}/seasons").int_at("seasons.0.missed_day_cost") == figure
+      expect ann.get("{kiosk}/seasons/{opened.text_at("id")}").int_at("missed_day_cost") == figure
+    }
+  })
+}
+
+test "a figure has to be whole naira from 0 to 1,000,000, and come from the host" {
+  scenarios.run(main.main, () => {
+    ann = sign_up("ann")
+    kiosk = host_kiosk(ann)
+    for sent in ["-1", "1000001", "600.5", `"600"`, "true", "[600]", "99999999999999999999"] {
+      refused = open_with_figure(ann, kiosk, sent)
+      expect refused.status() == 400 and refused.text_at("field") == "missed_day_cost"
+    }
+
+    expect refusal(open_with_figure(sign_up("bob"), kiosk, "600")) == "403 not_host"
+    expect ann.get("{kiosk}/seasons").body == `{"seasons":[]}`
+  })
+}
+
+// Ann leaves `fueled` for the season, Bob leaves `unfueled`, and Cal leaves `fueled` for D+1 alone.
+// Returns Bob and Cal, once the season is over.
+fn play_with_cal_on_one_day(ann: TestClient, kiosk: Str, season: Str) -> (TestClient, TestClient) {
+  (bob, cal) = (sign_up("bob"), sign_up("cal"))
+  _ = enter(ann, season, fueled)
+  _ = enter(bob, season, unfueled)
+  pass_midnights(1)
+  _ = enter(cal, "{kiosk}/days/{d(1)}", fueled)
+  pass_midnights(2)
+  (bob, cal)
+}
+
+test "the table, `me` and a player's page charge the host's figure, and a day's page doesn't" {
+  with_figure("600", (ann, kiosk, season) => {
+    (_, cal) = play_with_cal_on_one_day(ann, kiosk, season)
+    board = cal.get(season)
+    expect rows(board) == ["1 ann 3 900 0", "2 bob 3 1500 600", "2 cal 1 1500 600"]
+    expect row_at(board, "me.") == "2 cal 1 1500 600"
+
+    cals = ann.get("{season}/players/cal")
+    expect row_at(cals, "") == "2 cal 1 1500 600" and by_day(cals, "rank") == "null 1 null"
+    expect by_day(cals, "cost") == "600 300 600" and by_day(cals, "regret") == "300 0 300"
+
+    first = ann.get("{kiosk}/days/{d(0)}")
+    names =
+      List.filled_by(first.int_at("standings.size"), at => first.text_at("standings.{at}.name"))
+    expect names == ["ann", "bob"]
+  })
+}
+
+test "ranks follow the figure, whether it's less or more than the penalties" {
+  (figure, second, third) = each(
+    ("400", "2 cal 1 1100 200", "3 bob 3 1500 600"),
+    ("5000", "2 bob 3 1500 600", "3 cal 1 10300 9400"),
+    ("null", "2 bob 3 1500 600", "3 cal 1 2300 1400"),
+  )
+
+  with_figure(figure, (ann, kiosk, season) => {
+    _ = play_with_cal_on_one_day(ann, kiosk, season)
+    expect rows(ann.get(season)) == ["1 ann 3 900 0", second, third]
+  })
+}
+
+test "a figure below a day's hindsight cost doesn't let anyone beat hindsight by staying away" {
+  figure = each(0, 299, 300)
+  with_figure("{figure}", (ann, kiosk, season) => {
+    _ = play_with_cal_on_one_day(ann, kiosk, season)
+    board = ann.get(season)
+    expect board.int_at("missed_day_cost") == figure and board.int_at("hindsight_cost") == 900
+    expect rows(board) == ["1 ann 3 900 0", "1 cal 1 900 0", "3 bob 3 1500 600"]
+
+    cals = ann.get("{season}/players/cal")
+    expect by_day(cals, "cost") == "300 300 300" and by_day(cals, "regret") == "0 0 0"
+  })
+}
+
+test "each season keeps its own figure, after a restart too" {
+  with_figure("600", (ann, kiosk, first) => {
+    (bob, _) = play_with_cal_on_one_day(ann, kiosk, first)
+    opened = open_with_figure(ann, kiosk, "700", first: 3, days: 2)
+    second = "{kiosk}/seasons/{opened.text_at("id")}"
+    _ = enter(ann, second, fueled)
+    _ = enter(bob, "{kiosk}/days/{d(3)}", unfueled)
+    pass_midnights(2)
+    for _ in 0..2 {
+      expect ann.get(second).int_at("missed_day_cost") == 700
+      expect rows(ann.get(second)) == ["1 ann 2 600 0", "2 bob 1 1200 600"]
+      expect ann.get(first).int_at("missed_day_cost") == 600
+      expect ann.get("{first}/players/cal").int_at("cost") == 1500
+      kill()
+      start([])
+    }
+  })
+}
+
+test "the figure is charged only for the days that count" {
+  with_figure("600", (ann, kiosk, season) => {
+    (bob, dee) = (sign_up("bob"), sign_up("dee"))
+    pass_midnights(1)
+    _ = enter(bob, season, unfueled)
+    pass_midnights(1)
+    _ = enter(dee, "{kiosk}/days/{d(2)}", fueled)
+    pass_midnights(1)
+    expect ann.get(season).int_at("days_counted") == 2
+    expect rows(ann.get(season)) == ["1 dee 1 900 300", "2 bob 2 1000 400"]
+
+    delete_account(bob, "bob")
+    wait(5s)
+    expect rows(ann.get(season)) == ["1 dee 1 300 0"]
   })
 }
 

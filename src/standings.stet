@@ -129,17 +129,16 @@ pub fn player_reply(
   player = error.found(people.by_name(name)).id
   added = Tally(state, id, season)
   row = error.found(row_of(added, people, player))
-  days = added.days.map(day => day_row(state, id, day, player, added.missed_day_cost))
-  prove row.cost
-    == added.days.sum(day => tally.cost_on(state, id, day.date, player, added.missed_day_cost))
+  days = added.days.map(day => day_row(state, id, day, player))
+  prove row.cost == added.days.sum(day => tally.cost_on(state, id, day, player))
   PlayerSeasonReply { row: Flat(row), days }
 }
 
-fn day_row(state: State, id: Str, day: CountedDay, player: Str, missed_day_cost: Int) -> DayRow {
-  claim result.cost == tally.cost_on(state, id, day.date, player, missed_day_cost)
+fn day_row(state: State, id: Str, day: CountedDay, player: Str) -> DayRow {
+  claim result.cost == tally.cost_on(state, id, day, player)
 
   scored = state.results.get((id, day.date, player))
-  cost = scored?.score.cost else missed_day_cost
+  cost = scored?.score.cost else day.charge
   rank = scored.map(it => results.rank_of(state, id, day.date, it))
   DayRow { date: day.date, cost, regret: cost - day.hindsight_cost, rank }
 }

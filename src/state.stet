@@ -7,7 +7,7 @@ import server/private_rows { Private }
 import server/saved_state { Tx }
 import server/store
 import ./day { Day }
-import ./household { Household, Name }
+import ./household { Household, Naira, Name }
 import ./lagos
 import ./outages { Outages }
 import ./plan { Plan, Score }
@@ -98,8 +98,9 @@ pub ResultIndexes is store.Indexes<PlayerKey, Result> {
   }
 }
 
-// A run of one household's days, whose results are added up.
-pub data Season { name: Name, first_day: Date, last_day: Date }
+// A run of one household's days, whose results are added up. `missed_day_cost` is the host's
+// figure, if they gave one.
+pub data Season { name: Name, first_day: Date, last_day: Date, missed_day_cost: Naira? = none }
 
 pub fn Season.dates(self) -> List<Date> {
   claim every date: Date { result.has(date) == (@first_day <= date <= @last_day) }
@@ -143,6 +144,12 @@ pub const database = saved_state.Database<State>.new()
 
 pub fn State.listing_of_round(self, id: Str) -> Listing {
   @listings.get(id) else panic("a household's rounds are removed with it")
+}
+
+// The host's figure for a missed day, or else the penalties of all the household's chores.
+pub fn State.missed_day_cost(self, id: Str, season: Season) -> Int {
+  if season.missed_day_cost is some(figure) { return figure }
+  plan.missed_day_cost(@listing_of_round(id).household)
 }
 
 // A round that has closed stays closed, even if the clock is set back.

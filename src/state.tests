@@ -348,6 +348,12 @@ test "a season never changes, and goes just when its household does" {
   expect is_allowed(before, "ann", state => state.retire("flat"))
 }
 
+test "not even its host can give an open season a figure for a missed day" {
+  expect not is_allowed(with_season(listed()), "ann", state => {
+    _ = state.seasons.update(("flat", "first"), season => { season.missed_day_cost = 600 })
+  })
+}
+
 test "no day is in two of a household's seasons" {
   for (first, last, fits) in [(1, 2, false), (1, 9, false), (4, 5, false), (5, 6, true)] {
     expect fits == is_allowed(with_season(listed()), "ann", state => {
