@@ -527,6 +527,45 @@ test "a figure below a day's hindsight cost doesn't let anyone beat hindsight by
   })
 }
 
+test "a low figure is raised only on the days whose hindsight costs more, for all who missed them" {
+  scenarios.run(main.main, () => {
+    (ann, bob, cal) = (sign_up("ann"), sign_up("bob"), sign_up("cal"))
+
+    // Hindsight costs 300 on a day with the outage, and nothing on a day without.
+    unsteady = kiosk_json.replace(`"percent": 100`, `"percent": 50`)
+    kiosk = "/households/{ann.post("/households", unsteady).text_at("id")}"
+    season = "{kiosk}/seasons/{open_with_figure(ann, kiosk, "200", days: 12).text_at("id")}"
+    _ = enter(ann, season, fueled)
+    _ = enter(bob, "{kiosk}/days/{d(0)}", fueled)
+    _ = enter(cal, "{kiosk}/days/{d(0)}", unfueled)
+    pass_midnights(12)
+
+    charges = List.filled_by(11, at => {
+      has_outage = ann.get("{kiosk}/days/{d(at + 1)}").int_at("hindsight.score.cost") == 300
+      if has_outage { 300 } else { 200 }
+    })
+
+    expect charges.has(200) and charges.has(300)
+    for name in ["bob", "cal"] {
+      page = ann.get("{season}/players/{name}")
+      expect List.filled_by(11, at => page.int_at("days.{at + 1}.cost")) == charges
+      expect page.int_at("cost") == page.int_at("days.0.cost") + charges.sum()
+    }
+  })
+}
+
+test "with no figure, the penalties are charged even if they're more than a host could ask" {
+  scenarios.run(main.main, () => {
+    ann = sign_up("ann")
+    dear = kiosk_json.replace(`"penalty": 500`, `"penalty": 1000000`)
+    kiosk = "/households/{ann.post("/households", dear).text_at("id")}"
+    season = host_season(ann, kiosk)
+    _ = play_with_cal_on_one_day(ann, kiosk, season)
+    expect ann.get(season).int_at("missed_day_cost") == 2_000_000
+    expect by_day(ann.get("{season}/players/cal"), "cost") == "2000000 300 2000000"
+  })
+}
+
 test "each season keeps its own figure, after a restart too" {
   with_figure("600", (ann, kiosk, first) => {
     (bob, _) = play_with_cal_on_one_day(ann, kiosk, first)
@@ -589,15 +628,21 @@ type Route = for_day | for_season
 type Action = enters(Player, Route, Bool) | leaves(Player) | midnight | down_at_midnight
 type Actions = List<Action> where it.size <= 14
 
+// A host's figure for a missed day. Beyond the penalties, one is much like another.
+type Figure = Int where 0 <= it <= 1200
+
 // What each player's priorities cost on each day, by its distance from D.
 type Left = Map<(Player, Int), Int>
 
-// A plain model of the table, from the ticket's words. It's for a season from D+1 to D+3.
-fn expect_table(reader: TestClient, season: Str, left: Left, coming: Int) {
+// A plain model of the table, from the tickets' words. It's for a season from D+1 to D+3.
+fn expect_table(reader: TestClient, season: Str, figure: Figure?, left: Left, coming: Int) {
+  asked = figure else 1000
+  charge = if asked < 300 { 300 } else { asked }  // Nobody beats hindsight.
   counted = [1, 2, 3].filter(at => at < coming and Player.all.any(who => left.has((who, at))))
   ranked = Player.all.filter(who => counted.any(at => left.has((who, at))))
-  costs = ranked.map(who => counted.map(at => left.get((who, at)) else 1000))
+  costs = ranked.map(who => counted.map(at => left.get((who, at)) else charge))
   board = reader.get(season)
+  expect board.int_at("missed_day_cost") == asked
   expect board.int_at("days_counted") == counted.size and rows(board).size == ranked.size
   expect board.json_at("is_finished") == "{coming > 3}"
   expect List.filled_by(ranked.size, at => board.int_at("standings.{at}.cost")).is_sorted()
@@ -615,12 +660,14 @@ fn expect_table(reader: TestClient, season: Str, left: Left, coming: Int) {
 
 test "whatever players do, the table is that of the last priorities for each day" (
   actions: Actions,
+  figure: Figure?,
 ) {
   set_time_limit(5m)
   scenarios.run(main.main, () => {
     ann = sign_up("ann")
     kiosk = host_kiosk(ann)
-    season = host_season(ann, kiosk, first: 1)
+    opened = open_with_figure(ann, kiosk, json.encode(figure), first: 1)
+    season = "{kiosk}/seasons/{opened.text_at("id")}"
     var players = Player.all.map(who => sign_up(who.name)), left: Left = Map(), coming = 0
     for action in actions + List.filled(4, Action.midnight) {
       match action {
@@ -654,7 +701,7 @@ test "whatever players do, the table is that of the last priorities for each day
       }
 
       wait(5s)
-      expect_table(ann, season, left, coming)
+      expect_table(ann, season, figure, left, coming)
     }
   })
 }
