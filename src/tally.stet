@@ -138,8 +138,8 @@ spec fn is_running_total(
   require 0 <= done <= days.size
 
   played = days_played(state, id, days[..done], player)
-  cost =
-    days[..done].sum(day => cost_on(state, id, day, player)) + days[done..].sum(day => day.charge)
+  cost = days.sum(day => day.charge)
+    + days[..done].sum(day => cost_on(state, id, day, player) - day.charge)
   match found {
     none => played == 0 and cost == days.sum(day => day.charge)
     some(total) => played > 0 and total.days_played == played and total.cost == cost
