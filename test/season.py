@@ -5,11 +5,13 @@ Its priorities are the largest allowed. Pass `example` to measure the example's 
 
 A built server's clock can't be moved. So the season is entered through a copy whose calendar is 32
 days behind, and the real program then finds every day overdue, as after a month of being down.
+It's first given too little memory to play them.
 """
 import datetime
 import http.client
 import json
 import os
+import re
 import shutil
 import subprocess
 import sys
@@ -26,7 +28,8 @@ PASSWORD = "a long password"
 
 home = json.loads((PROJECT / "examples/household.json").read_text())
 priorities = json.loads((PROJECT / "examples/priorities.json").read_text())["priorities"]
-if sys.argv[1:] != ["example"]:
+is_largest = sys.argv[1:] != ["example"]
+if is_largest:
     # Each name has 60 characters of four bytes.
     names = [chr(0x1F600 + number) * 60 for number in range(8)]
     home["appliances"] = [{**like, "name": name} for name, like in zip(names, home["appliances"] * 2)]
@@ -76,10 +79,10 @@ def build_copy_behind(folder):
 
 
 @contextmanager
-def running(program, folder):
+def running(program, folder, limit="320M"):
     """Yields a function that returns the server's resident memory in MB."""
-    settings = {"DATA": str(folder / "data"), "STET_MEMORY": "320M"}
-    with open(folder / "log", "a") as log:
+    settings = {"DATA": str(folder / "data"), "STET_MEMORY": limit}
+    with open(folder / "log", "w") as log:
         server = subprocess.Popen([program], stdout=subprocess.PIPE, stderr=log, env=os.environ | settings)
     try:
         assert server.stdout.readline(), "the server didn't start"
@@ -121,7 +124,7 @@ with tempfile.TemporaryDirectory() as temporary, ThreadPoolExecutor(4) as pool:
 
         # It begins a day later than it could, in case a real midnight passes while it's entered.
         first_day = datetime.date.fromisoformat(listed["coming_day"]) + datetime.timedelta(1)
-        wanted = {"name": "The largest", "first_day": str(first_day), "days": DAYS}
+        wanted = {"name": "The largest", "first_day": str(first_day), "days": DAYS, "missed_day_cost": 1_000_000}
         season = f"{path}/seasons/" + ok("POST", f"{path}/seasons", wanted, host)["id"]
 
     # Starting again frees the memory that hashing their passwords took.
@@ -134,6 +137,12 @@ with tempfile.TemporaryDirectory() as temporary, ThreadPoolExecutor(4) as pool:
         assert call("PUT", f"{season}/priorities", entry_of(0), host)[0] == 409
         assert call("GET", f"{season}/priorities", token=host)[0] == 404
 
+    # The first limit leaves no room to close a day, and the second none to score it. The days wait.
+    for limit in ["224M", "256M"] if is_largest else []:
+        with running(os.environ["PROGRAM"], folder, limit):
+            wait_for(lambda: re.search("memory is full|task stopped: Memory", (folder / "log").read_text()))
+            assert not ok("GET", season, token=host)["is_finished"]
+
     with running(os.environ["PROGRAM"], folder) as memory:
         began = time.monotonic()
         wait_for(lambda: ok("GET", season, token=host)["is_finished"])
@@ -143,6 +152,9 @@ with tempfile.TemporaryDirectory() as temporary, ThreadPoolExecutor(4) as pool:
         own, took = timed(f"{season}/players/p1", host)
         print(f"the table's slowest page took {slowest:.3f} s, and a player's {took:.3f} s")
         assert max(slowest, took) < 1
+
+        # Nothing was lost while the days waited.
+        assert [row["days_played"] for row in rows] == [DAYS] * PLAYERS
 
         # The table is what a player would get by adding up the days' pages by hand.
         costs = {f"p{number + 1}": 0 for number in range(PLAYERS)}
