@@ -41,8 +41,10 @@ The practice day prints the player's score, and then hindsight's:
 
 ### A season, from start to end
 
-    # Ann, the host, opens a season of three days.
-    SEASON=$FLAT/seasons/$(api $FLAT | jq '{name: "Harmattan", first_day: .coming_day, days: 3}' |
+    # Ann, the host, opens a season of three days. A missed day costs 5,000, in place of the
+    # household's 19,450 in penalties.
+    SEASON=$FLAT/seasons/$(api $FLAT |
+      jq '{name: "Harmattan", first_day: .coming_day, days: 3, missed_day_cost: 5000}' |
       api $FLAT/seasons --json @- | jq -r .id)
 
     # She leaves priorities once, for all of it. Bob enters just the first day.
@@ -51,17 +53,17 @@ The practice day prints the player's score, and then hindsight's:
     TOKEN=$BOB api -X PUT $DAY/priorities --json @examples/priorities.json
 
     # The table grows with each midnight, and after the third it's finished.
-    api $SEASON | jq -c '{is_finished, days_counted, hindsight_cost}, .standings[]'
+    api $SEASON | jq -c '{missed_day_cost, is_finished, days_counted, hindsight_cost}, .standings[]'
     api $SEASON/players/bob | jq -c '.days[]'
 
 Each day has a fresh seed, so your figures will differ:
 
-    {"is_finished":true,"days_counted":3,"hindsight_cost":10350}
-    {"rank":1,"name":"ann","days_played":3,"cost":11850,"regret":1500}
-    {"rank":2,"name":"bob","days_played":1,"cost":40850,"regret":30500}
-    {"date":"2027-01-05","cost":1950,"regret":150,"rank":1}
-    {"date":"2027-01-06","cost":19450,"regret":14050,"rank":null}
-    {"date":"2027-01-07","cost":19450,"regret":16300,"rank":null}
+    {"missed_day_cost":5000,"is_finished":true,"days_counted":3,"hindsight_cost":4350}
+    {"rank":1,"name":"ann","days_played":3,"cost":6100,"regret":1750}
+    {"rank":2,"name":"bob","days_played":1,"cost":12000,"regret":7650}
+    {"date":"2026-12-07","cost":2000,"regret":650,"rank":1}
+    {"date":"2026-12-08","cost":5000,"regret":4400,"rank":null}
+    {"date":"2026-12-09","cost":5000,"regret":2600,"rank":null}
 
 ## The game
 
@@ -100,8 +102,12 @@ of its days have begun, and it `is_finished` when all that anyone entered are pl
   day, and a household takes 2,000 players. If any day is over either limit, nothing is saved.
 - A day counts once it's played, while anyone has a result in it. Everyone with a result on a
   counted day has a row in the table, and equal costs share a rank.
-- A counted day that a player missed costs them the penalties of all the household's chores. Their
-  `regret` is their `cost` less the `hindsight_cost` of the counted days.
+- A counted day that a player missed costs them the season's `missed_day_cost`, which is shown from
+  the start. The host may give it, from 0 to 1,000,000. If it's left out or null, it's the penalties
+  of all the household's chores, however much those come to.
+- **A missed day never costs less than that day's hindsight plan,** since nobody may beat hindsight.
+  So with a very low figure, staying away is as good as playing perfectly.
+- A player's `regret` is their `cost` less the `hindsight_cost` of the counted days.
 
 ## Routes
 
@@ -139,7 +145,8 @@ It's removed, with its days and seasons, once nobody has waiting priorities or a
 That's at once if it's so when its host retires it, or a moment after the account is deleted that
 makes it so. Every route then answers as if it had never been, and a day that was due isn't played.
 Such households in an earlier release's data go a moment after the start. That data opens as it is,
-but an earlier release can't open data that has a season.
+but a release from before seasons can't open data that has one, nor can one from before
+`missed_day_cost` once a host has given a figure.
 
 Entries and results take room too, and they don't expire. An entry becomes a result, which stays
 until its player deletes their account. All of it is kept in memory, and once three quarters of
@@ -180,15 +187,16 @@ A table isn't stored. It's added up for each request, which takes about 0.05 s f
   first of those that ask, in the player's order, and dropping stops as soon as they fit. Fuel is
   only bought in an hour that runs an appliance which may start the generator.
 - Priorities fit a household just when they name each of its appliances once, and nothing else.
-- A season's charge for a missed day is the penalties of the chores that running nothing misses, and
-  is never below the hindsight plan's cost. That those are all the chores is only tested.
+- The penalties that a season charges by default are those of the chores that running nothing
+  misses, and are never below the hindsight plan's cost. That those are all the chores is only
+  tested.
 
 **Proved of the server,** taking the store's and the other libraries' word for what they do:
 - No route or job lets anyone but its player change an entry or season priorities, or anyone but its
   host list or retire a household. A household is never edited otherwise, and every entry that's
   saved fits its household.
-- Only its host opens a household's season, and only while it's in play. A season never changes, and
-  stays as long as its household.
+- Only its host opens a household's season, and only while it's in play. A season never changes, nor
+  does its figure for a missed day, and it stays as long as its household.
 - No route or job removes a household in which anyone has waiting priorities or a result, nor one
   that's in play, except in a change by its own host. That such a change is always one that retires
   it is only tested.
@@ -207,8 +215,11 @@ A table isn't stored. It's added up for each request, which takes about 0.05 s f
 - A season's counted days are just those of its days that are played and have a result, once each.
   Just those with a result on one have a total. It's the sum over those days of their published cost
   or the charge, and the days on their page add up to it. It isn't below the season's
-  `hindsight_cost`, given two of the checks on every write below. That the table's pages show those
-  totals, in order and with the right ranks and regrets, is only tested.
+  `hindsight_cost`, given the check on every write that no result beats hindsight. That the table's
+  pages show those totals, in order and with the right ranks and regrets, is only tested.
+- A counted day has one charge, for everyone who missed it. It's that season's own figure, or the
+  penalties if it has none, or the day's hindsight cost if that's more. That the figure which is
+  saved and shown is the one that the host sent is only tested.
 - Every search for a hindsight plan waits its turn, among the practice days or the midnight jobs.
   That few enough run at once to fit in memory is only tested.
 - The seed that the midnight job searches with is a fresh random draw, out of all 2^32.
@@ -226,8 +237,8 @@ A table isn't stored. It's added up for each request, which takes about 0.05 s f
 
 **Checked on every write,** and not proved: priorities are left only before midnight; a round closes
 when its day begins, is played once, and leaves no entry unplayed; its outages are its seed's, and
-its hindsight score is its plan's; no stored result beats that score, and nor does the charge for
-a missed day; a household's days go just when it does, and no season outlasts it; no day is in two
+its hindsight score is its plan's; no stored result beats that score, and nor do the penalties of
+all the chores; a household's days go just when it does, and no season outlasts it; no day is in two
 of its seasons; and the quotas.
 
 **Only tested:** the outages that a seed gives; the ranks, regrets and JSON that the routes make
@@ -239,4 +250,5 @@ model of the game works out each player's day in generated households up to the 
 least cost in small ones. Generated days of entries and power cuts are run through the server, and
 so are generated seasons, beside a plain model of the table. test/run.py runs the largest household,
 and a crowd of practice days, through the built program. test/full.py fills it with 5,000 of the
-largest in 128 MB, and empties it again, and test/season.py plays 2,000 players over 31 days.
+largest in 128 MB, and empties it again, and test/season.py plays 2,000 players over 31 days,
+which first have to wait for room.
