@@ -170,7 +170,7 @@ A table isn't stored. It's added up for each request, which takes about 0.05 s f
 ## What's proved, and what isn't
 
 **Proved of the game,** for every household, seed and set of priorities:
-- No player's cost is below the hindsight plan's, in a round or on a practice day. That plan can be
+- No player's cost is below the hindsight plan's, on a real day or a practice day. That plan can be
   followed, and no plan that can be followed costs less. A plan can be followed just when each
   appliance that it runs has a chore waiting, the energy is there, and the generator runs only in an
   outage.
@@ -191,64 +191,74 @@ A table isn't stored. It's added up for each request, which takes about 0.05 s f
   misses, and are never below the hindsight plan's cost. That those are all the chores is only
   tested.
 
-**Proved of the server,** taking the store's and the other libraries' word for what they do:
-- No route or job lets anyone but its player change an entry or season priorities, or anyone but its
-  host list or retire a household. A household is never edited otherwise, and every entry that's
-  saved fits its household.
-- Only its host opens a household's season, and only while it's in play. A season never changes, nor
-  does its figure for a missed day, and it stays as long as its household.
-- No route or job removes a household in which anyone has waiting priorities or a result, nor one
-  that's in play, except in a change by its own host. That such a change is always one that retires
-  it is only tested.
-- No route or job adds a household that takes the server beyond its limit. That the limit is the
-  operator's, and that a listing which fits is taken, are only tested.
-- No change leaves behind a retired household that it has emptied, or an empty one that it has
-  retired.
+**Proved of the server,** taking the store's and the other libraries' word for what they do. An
+*entry* is a player's priorities for one day, which wait until that day is played.
+- Only its player can change an entry or season priorities. Every entry that's saved fits its
+  household.
+- Only its host can list or retire a household, and it's never edited otherwise.
+- Only its host opens a household's season, and only while the household is in play. A season never
+  changes, nor does its figure for a missed day, and it stays as long as its household.
+- A household is never removed while anyone has waiting priorities or a result in it. One that's in
+  play can be removed only by its host. That this happens only when they retire it is only tested.
+- A retired household is removed in the same write that leaves nobody with anything in it, or that
+  retires it if it's already empty.
+- No listing takes the server beyond its limit of households. That the limit is the operator's, and
+  that a listing which fits is taken, are only tested.
 - A result that's saved has the priorities of that player's entry, and the plan and score that those
-  give against its round's outages. It never changes, and only its player can remove it.
-- Priorities that fit a household in play are taken for the coming day while its round is open,
-  unless a quota refuses them. They replace that player's earlier ones, and no other entry changes.
-  Which date is the coming day, and that the route passes on what was sent, are only tested.
-- Season priorities that fit a household in play are taken just while the season has a day that
-  hasn't begun, unless a quota refuses them. They replace that player's entries on just those days,
-  and no other entry changes. Again, the coming day's date and the route's part are only tested.
-- A season's counted days are just those of its days that are played and have a result, once each.
-  Just those with a result on one have a total. It's the sum over those days of their published cost
-  or the charge, and the days on their page add up to it. It isn't below the season's
-  `hindsight_cost`, given the check on every write that no result beats hindsight. That the table's
-  pages show those totals, in order and with the right ranks and regrets, is only tested.
-- A counted day has one charge, for everyone who missed it. It's that season's own figure, or the
-  penalties if it has none, or the day's hindsight cost if that's more. That the figure which is
+  give against the day's outages. It never changes, and only its player can remove it.
+- Priorities are taken just when they fit a household in play, and are for the coming day, or for a
+  season with a day that hasn't begun. They replace that player's entry for that day, or for each
+  such day of the season, and no other entry changes. Saving them can still be refused: by the
+  daily limits, a full memory or disk, or one of the checks below. Which date is the coming day, and
+  that the routes pass on what was sent, are only tested.
+- A season counts each of its days that's played and has a result, once, and no other day. A player
+  has a total just when they have a result on one of those. For each counted day it has their
+  published cost, or the charge for missing it, and the days on their page add up to it.
+- No total is below the season's hindsight cost. This relies on the check below that no stored
+  result beats hindsight.
+- A counted day has one charge, for everyone who missed it. It's the season's own figure, or the
+  penalties if it has none, but never less than that day's hindsight cost. That the figure which is
   saved and shown is the one that the host sent is only tested.
 - Every search for a hindsight plan waits its turn, among the practice days or the midnight jobs.
   That few enough run at once to fit in memory is only tested.
-- The seed that the midnight job searches with is a fresh random draw, out of all 2^32.
-  That this search's seed and plan are the ones that get published is only tested.
-- An account is removed only by the library's call that checks its password, and never with a grace
-  for a fresh login. That the check refuses a wrong or missing password is only tested.
-- Priorities that are waiting to be played are read for just two purposes: for the player who left
-  them, and to score a round. That the round has closed by then is checked on every call. Other
-  code could still compare them with a guess, which the next point rules out for the routes it names.
-- Changing a player's waiting priorities, for a day or a season, makes no difference to anyone
-  else's replies or refusals about their own priorities, a household's days or seasons, a day, a
-  table or a player, or to what a practice day takes from the stored data. This trusts each handler
+- The seed that the midnight job searches with is a fresh random draw, out of all 2^32. That it's
+  drawn only after entries have closed, and that this seed and plan are the ones that get published,
+  are only tested.
+- An account is removed only by the library's call that checks its password, however fresh the
+  login. That the check refuses a wrong or missing password is only tested.
+- Waiting priorities are read only for the player who left them, or once their day's entries have
+  closed. That they have closed is checked on every call. Other code could still compare them with a
+  guess, which the next point rules out for the routes it names.
+- A player's waiting priorities, for a day or a season, make no difference to what anyone else gets
+  on asking for their own priorities, a household's days or seasons, a day, a table or a player's
+  page. Nor do they affect what a practice day takes from the stored data. This trusts each handler
   to send what its function in src/privacy.stet returns. The other routes, including the writes, are
   only tested, and nothing checks replies' timing.
 
-**Checked on every write,** and not proved: priorities are left only before midnight; a round closes
-when its day begins, is played once, and leaves no entry unplayed; its outages are its seed's, and
-its hindsight score is its plan's; no stored result beats that score, and nor do the penalties of
-all the chores; a household's days go just when it does, and no season outlasts it; no day is in two
-of its seasons; and the quotas.
+**Checked on every write,** and not proved:
+- Priorities are left only before their day's midnight, and entries never close before it.
+- A day is played at most once, with every entry that it has, and its outcome never changes.
+- A day's outages are its seed's, and its hindsight score is its plan's. No stored result beats that
+  score, and nor do the penalties of all the chores.
+- A household's days go just when it does, and no season outlasts it. No day is in two of its
+  seasons.
+- A host has at most 200 households, a player enters at most 50 a day, and a household takes at most
+  2,000 players a day.
 
-**Only tested:** the outages that a seed gives; the ranks, regrets and JSON that the routes make
-from stored results; which seasons may be opened, and when one is finished; that the list of days
-stops at the coming day; that a practice day plays the seed and priorities that were sent; that a
-deleted account's rows go; that old data's empty retired households go, and a removed one's day
-isn't played; and what happens in a crash, on a failing disk or in a race with midnight. A plain
-model of the game works out each player's day in generated households up to the limits, and the
-least cost in small ones. Generated days of entries and power cuts are run through the server, and
-so are generated seasons, beside a plain model of the table. test/run.py runs the largest household,
-and a crowd of practice days, through the built program. test/full.py fills it with 5,000 of the
-largest in 128 MB, and empties it again, and test/season.py plays 2,000 players over 31 days,
+**Only tested:**
+- That a day which is due does get played. It waits while there's [no room](#whats-kept) for it.
+- The outages that a seed gives, and that a practice day plays the seed and priorities that were
+  sent.
+- That the routes show the right stored results and totals, `me` included, in order and with the
+  right ranks and regrets, and that the list of days stops at the coming day.
+- Which seasons may be opened, which days they get, and when one is finished.
+- That a deleted account's rows go, that old data's empty retired households go, and that a removed
+  household's day isn't played.
+- What happens in a crash, on a failing disk or in a race with midnight.
+
+A plain model of the game works out each player's day in generated households up to the limits, and
+the least cost in small ones. Generated days of entries and power cuts are run through the server,
+and so are generated seasons, beside a plain model of the table. test/run.py runs the largest
+household, and a crowd of practice days, through the built program. test/full.py fills it with 5,000
+of the largest in 128 MB, and empties it again, and test/season.py plays 2,000 players over 31 days,
 which first have to wait for room.
