@@ -2,10 +2,10 @@
 import json
 import tasks
 import server/scenarios {
-  becomes_true, checkpoint, power_loss, TestClient, day, kill, move_clock, start, stored_rows, wait,
-  write_file,
+  anonymous, as_user, becomes_true, checkpoint, power_loss, TestClient, day, kill, move_clock,
+  start, stored_rows, wait, write_file,
 }
-import ./clients { delete_account, enter, open_season, sign_up }
+import ./clients { delete_account, enter, log_in, open_season, sign_up }
 import ./main
 
 with scenarios
@@ -620,6 +620,98 @@ test "an earlier release's season shows the penalties, and goes on charging them
     _ = enter(cal, "{kiosk}/days/{d(1)}", fueled)
     pass_midnights(2)
     expect rows(cal.get(season)) == ["1 ann 3 900 0", "2 cal 1 2300 1400"]
+  })
+}
+
+// Expects that each way to write these three players' names finds their pages for D and the season.
+fn expect_pages_of_ada_and_bob(reader: TestClient, kiosk: Str, season: Str) {
+  for (name, spellings) in [
+    ("ada@example.com", ["ada@example.com", "ada%40example.com", "ADA@example.com"]),
+    ("ada@home", ["ada@home", "ada%40home", "Ada@Home"]),
+    ("bob", ["bob", "%62ob", "BOB"]),
+  ] {
+    for spelling in spellings {
+      played = reader.get("{kiosk}/days/{d(0)}/players/{spelling}")
+      expect played.status() == 200 and played.int_at("rank") == 1 and played.int_at("regret") == 0
+      expect row_at(reader.get("{season}/players/{spelling}"), "") == "1 {name} 1 300 0"
+    }
+  }
+
+  for path in ["{kiosk}/days/{d(0)}", copy season] {
+    expect reader.get("{path}/players/nobody@example.com").status() == 404
+  }
+}
+
+test "a player who's named by an email address has their pages" {
+  with_season((ann, kiosk, season) => {
+    for name in ["ada@example.com", "ada@home", "bob"] { _ = enter(sign_up(name), season, fueled) }
+    pass_midnights(1)
+    expect_pages_of_ada_and_bob(ann, kiosk, season)
+  })
+}
+
+// The release in which an address found no pages wrote this, in the scene above.
+const old_names = embed "../test/old_names/"
+
+test "so does one who joined and played under an earlier release" {
+  scenarios.run(main.main, autostart: false, () => {
+    for (name, bytes) in old_names { write_file("data/{name}", bytes) }
+    move_clock(day + 1h)
+    start([])
+    kiosk = "/households/0668a13e0934b0bc17d22e1ad8ff7166"
+    season = "{kiosk}/seasons/0668a13e0953f03c6bf9b680ab88074a"
+    expect_pages_of_ada_and_bob(log_in("ada@home"), kiosk, season)
+  })
+}
+
+// Pieces of a name that mean something in an address or a path, or have an odd case or spelling.
+const name_pieces: List<Text> = [
+  "a",
+  "B",
+  "@",
+  ".",
+  "/",
+  `\`,
+  "%",
+  "%2F",
+  "?",
+  "#",
+  ";",
+  "+",
+  " ",
+  ":",
+  "*",
+  "ß",
+  "İ",
+  "Ọ",
+  "o\u{323}",
+]
+
+test "whoever is in the standings or the table has their page, under the name that's shown" {
+  set_time_limit(5m)
+  first = name_pieces[each(0..name_pieces.size)]
+  with_season((ann, kiosk, season) => {
+    _ = enter(ann, season, fueled)
+    for name in name_pieces.flat_map(second => ["{first}{second}", "x{first}{second}y"]) {
+      login = json.object().put("name", name).put("password", "a long password")
+      joined = anonymous().post("/join", login.finish())
+      if joined.status() == 200 {
+        expect enter(as_user(name).with_login(joined), season, fueled).status() == 200
+      } else {
+        expect refusal(joined) is "400 bad_name" | "409 taken"
+      }
+    }
+
+    pass_midnights(1)
+    for path in ["{kiosk}/days/{d(0)}", copy season] {
+      board = ann.get(path)
+      expect not board.contains(`"next"`)
+      for at in 0..board.int_at("standings.size") {
+        name = board.text_at("standings.{at}.name").percent_encode()
+        expect ann.get("{path}/players/{name}").status() == 200
+        expect ann.get("{season}/players/{name}").text_at("name").percent_encode() == name
+      }
+    }
   })
 }
 
