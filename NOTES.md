@@ -30,8 +30,11 @@
 14. A season whose host gave no `missed_day_cost` charges the penalties of all the household's
     chores, however much those come to. So does one from an earlier release.
 15. A day that there's no room to play waits, with nothing lost, until there is.
+16. Every player in a day's standings or a table has their page, under the name that's shown.
 
 ## Other rules
+- A name is only a name, even if it looks like an email address. No mail is sent, and nobody checks
+  who owns the address. A player's pages are found by their name in upper or lower case.
 - One person may have many accounts. Any member may host a household, and see or play any household.
 - A household has at most 8 appliances, and a battery of at most 100 units, since the search for the
   hindsight plan is exact, and triples with each appliance.

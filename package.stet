@@ -8,3 +8,5 @@ limits src/main.stet
   may edit ($DATA or data) including $MORE_DATA
   // Some rules on the data are only proved, so a change that skipped its proof could break them.
   nobody may use saved_state.Tx.skip_proof
+  // A name is only a name here, and `by_name` misses one that looks like an email address.
+  nobody may use members.Members.by_name

@@ -101,7 +101,7 @@ fn show_player(_: SignedIn<Text>, request: Request, id: Str, date: Date, name: S
 
 pub fn player_reply(state: State, people: Members, id: Str, date: Date, name: Str) -> PlayerReply {
   outcome = outcome_of(state, id, date)
-  member = error.found(people.by_name(name))
+  member = error.found(people.any_by_name(name))
   scored = error.found(state.results.get((id, date, member.id)))
   day = Day(state.listing_of_round(id).household, outcome.outages)
   PlayerReply {

@@ -126,7 +126,7 @@ pub fn player_reply(
   claim if succeeds { result.row.value.cost == result.days.sum(day => day.cost) }
 
   season = error.found(state.seasons.get((id, season_id)))
-  player = error.found(people.by_name(name)).id
+  player = error.found(people.any_by_name(name)).id
   added = Tally(state, id, season)
   row = error.found(row_of(added, people, player))
   days = added.days.map(day => day_row(state, id, day, player))
