@@ -242,7 +242,6 @@ test "a retired household plays the season priorities it has, and goes when thei
     season = host_season(ann, kiosk, first: 5)
     expect enter(bob, season, unfueled).status() == 200
     expect ann.delete(kiosk).status() == 204 and ann.get(kiosk).status() == 200
-    expect refusal(enter(bob, season, fueled)) == "409 retired"
 
     pass_midnights(8)
     expect daily_costs(ann, kiosk, "bob", first: 5) == [500, 500, 500]
@@ -620,6 +619,87 @@ test "an earlier release's season shows the penalties, and goes on charging them
     _ = enter(cal, "{kiosk}/days/{d(1)}", fueled)
     pass_midnights(2)
     expect rows(cal.get(season)) == ["1 ann 3 900 0", "2 cal 1 2300 1400"]
+  })
+}
+
+test "a host can't win a season by retiring the household" {
+  scenarios.run(main.main, () => {
+    (ann, bob, cal) = (sign_up("ann"), sign_up("bob"), sign_up("cal"))
+    kiosk = host_kiosk(ann)
+    season = "{kiosk}/seasons/{open_with_figure(ann, kiosk, "600", days: 5).text_at("id")}"
+    _ = enter(ann, season, fueled)
+    _ = enter(bob, "{kiosk}/days/{d(0)}", fueled)
+    pass_midnights(1)
+    expect ann.delete(kiosk).status() == 204
+    expect enter(cal, season, unfueled).status() == 200
+    for at in 1..5 {
+      expect enter(bob, "{kiosk}/days/{d(at)}", fueled).status() == 200
+      pass_midnights(1)
+    }
+
+    expect rows(ann.get(season)) == ["1 ann 5 1500 0", "1 bob 5 1500 0", "3 cal 4 2600 1100"]
+    expect refusal(enter(bob, "{kiosk}/days/{d(5)}", fueled)) == "409 retired"
+    expect refusal(open_season(ann, kiosk, d(5), 3)) == "409 retired"
+  })
+}
+
+test "a season stays open when its host deletes her account" {
+  with_season((ann, kiosk, season) => {
+    (bob, cal, dee) = (sign_up("bob"), sign_up("cal"), sign_up("dee"))
+    _ = enter(dee, season, fueled)
+    _ = enter(bob, "{kiosk}/days/{d(0)}", fueled)
+    pass_midnights(1)
+    delete_account(ann, "ann")
+    wait(5s)
+    expect bob.get(kiosk).json_at("is_retired") == "true"
+    expect enter(bob, season, fueled).status() == 200
+
+    pass_midnights(2)
+    expect rows(bob.get(season)) == ["1 bob 3 900 0", "1 dee 3 900 0"]
+    expect refusal(enter(bob, season, fueled)) == "409 not_open"
+    delete_account(bob, "bob")
+    delete_account(dee, "dee")
+    wait(5s)
+    expect cal.get(kiosk).status() == 404
+  })
+}
+
+test "a retired household answers as one in play for its season's days, and for no other" {
+  scenarios.run(main.main, () => {
+    (ann, bob, cal) = (sign_up("ann"), sign_up("bob"), sign_up("cal"))
+    (kiosk, unentered) = (host_kiosk(ann), host_kiosk(ann))
+    season = host_season(ann, kiosk, first: 2)
+    _ = enter(bob, season, unfueled)
+    expect ann.delete(kiosk).status() == 204
+
+    // Another household's season, from D to D+2, opens none of this one's days.
+    _ = host_season(ann, unentered)
+    for at in -1..=5 {
+      why = if 2 <= at <= 4 { "not_open" } else { "retired" }
+      expect refusal(enter(cal, "{kiosk}/days/{d(at)}", fueled)) == "409 {why}"
+    }
+
+    misnamed = fueled.replace("fridge", "fan")
+    expect enter(cal, season, misnamed).text_at("field") == "priorities"
+    expect enter(cal, season, fueled).status() == 200 and enter(bob, season, fueled).status() == 200
+    expect ann.delete(unentered).status() == 204 and cal.get(unentered).status() == 404
+    expect cal.get("/households").int_at("households.size") == 0
+
+    pass_midnights(3)
+    expect refusal(enter(cal, "{kiosk}/days/{d(2)}", fueled)) == "409 not_open"
+    expect enter(cal, "{kiosk}/days/{d(3)}", misnamed).text_at("field") == "priorities"
+  })
+}
+
+test "season priorities that race with retiring are either kept with the household, or get 404" {
+  with_season((ann, kiosk, season) => {
+    bob = sign_up("bob")
+    (retired, entered) = simulate(only: [], () => {
+      tasks.all(() => ann.delete(kiosk), () => enter(bob, season, fueled))
+    })
+
+    expect retired.status() == 204 and entered.status() is 200 | 404
+    expect enter(ann, season, fueled).status() == entered.status()
   })
 }
 
