@@ -33,10 +33,11 @@ fn enter(caller: SignedIn<Text>, request: Request, id: Str, date: Date, entry: E
 }
 
 fn leave_priorities(edit state: State, tx: Tx, id: Str, date: Date, chosen: Priorities) {
-  // Priorities that fit a household in play are always taken for the coming day, and no others are.
+  // Priorities that fit are always taken for the coming day, if the household is in play or the day
+  // is a season's. No others are.
   claim succeeds
     == ((old state).listings.row(id) is some(listing)
-      and not listing.is_retired
+      and (not listing.is_retired or (old state).is_season_day(id, date))
       and priorities.names_each_once(listing.household.appliances, chosen)
       and date == lagos.coming_day(tx.now)
       and ((old state).rounds.row((id, date)) else :open) is :open)
@@ -86,11 +87,10 @@ fn leave_for_season(edit state: State, tx: Tx, id: Str, season_id: Str, chosen: 
   spec was = old state
   spec own = Private<Priorities>(tx.user_id, chosen)
 
-  // Priorities that fit a household in play are always taken while its season has a day to come,
-  // and no others are.
+  // Priorities that fit are always taken while the season has a day to come, even if the household
+  // is retired. No others are.
   claim succeeds
     == (was.listings.row(id) is some(listing)
-      and not listing.is_retired
       and priorities.names_each_once(listing.household.appliances, chosen)
       and any date: Date { is_to_come(was, id, season_id, date, tx.now) })
 

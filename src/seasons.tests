@@ -878,6 +878,70 @@ test "whatever players do, the table is that of the last priorities for each day
   })
 }
 
+// How many actions come before a household is retired.
+type Step = Int where 0 <= it <= 3
+
+// Ann's kiosk stays in play, and Fay's doesn't. Everything else happens to both. Eve's entry for D
+// keeps Fay's from being removed.
+test "whatever players do, a season goes the same way if its household is retired" (
+  actions: Actions,
+  retired_at: Step,
+  host_leaves: Bool,
+) {
+  set_time_limit(5m)
+  with_season((_, anns_kiosk, anns_season) => {
+    (fay, eve) = (sign_up("fay"), sign_up("eve"))
+    kiosk = host_kiosk(fay)
+    season = host_season(fay, kiosk)
+    for home in [anns_kiosk, kiosk] { _ = enter(eve, "{home}/days/{d(0)}", fueled) }
+
+    var players = Player.all.map(who => sign_up(who.name)), coming = 0
+    for step, action in actions {
+      if step == retired_at {
+        if host_leaves { delete_account(fay, "fay") } else { _ = fay.delete(kiosk) }
+        expect becomes_true(5s, () => eve.get(kiosk).json_at("is_retired") == "true")
+      }
+
+      match action {
+        :enters(who, route, is_fueled) => {
+          (anns_path, path): (Text, Text) = match route {
+            :for_day => ("{anns_kiosk}/days/{d(coming)}", "{kiosk}/days/{d(coming)}")
+            :for_season => (anns_season, season)
+          }
+
+          chosen = if is_fueled { fueled } else { unfueled }
+          in_play = enter(players[Int(who)], anns_path, chosen)
+          reply = enter(players[Int(who)], path, chosen)
+          if step >= retired_at and route is :for_day and coming > 2 {
+            expect refusal(reply) == "409 retired"  // The season is over.
+          } else {
+            expect reply.status() == in_play.status() and reply.body == in_play.body
+          }
+        }
+        :leaves(who) => {
+          delete_account(players[Int(who)], who.name)
+          players[Int(who)] = sign_up(who.name)
+        }
+        :midnight => {
+          move_clock(day)
+          coming += 1
+        }
+        :down_at_midnight => {
+          power_loss()
+          move_clock(day)
+          start([])
+          coming += 1
+        }
+      }
+
+      wait(5s)
+    }
+
+    pass_midnights(3)
+    expect rows(eve.get(season)) == rows(eve.get(anns_season))
+  })
+}
+
 test "season priorities sent on the stroke of midnight reach the day or don't, as they're shown" {
   with_season((ann, kiosk, season) => {
     names: List<Str> = ["bob", "cal", "dee", "eve"]

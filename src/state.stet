@@ -157,6 +157,12 @@ pub fn State.has_begun(self, id: Str, date: Date, now: Moment) -> Bool {
   date < lagos.coming_day(now) or (@rounds.get((id, date)) else :open) is not :open
 }
 
+pub spec fn State.is_season_day(self, id: Str, date: Date) -> Bool {
+  any key: SeasonKey {
+    key.0 == id and @seasons.row(key) is some(season) and season.first_day <= date <= season.last_day
+  }
+}
+
 // A household is abandoned if it's retired, and nobody has waiting priorities or a result in it.
 fn State.is_abandoned(self, id: Str) -> Bool {
   not @has_players(id) and @listings.get(id)?.is_retired == true
