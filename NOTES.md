@@ -31,6 +31,7 @@
     chores, however much those come to. So does one from an earlier release.
 15. A day that there's no room to play waits, with nothing lost, until there is.
 16. Every player in a day's standings or a table has their page, under the name that's shown.
+17. While a household is kept, retiring it never keeps anyone out of a day of its seasons.
 
 ## Other rules
 - A name is only a name, even if it looks like an email address. No mail is sent, and nobody checks
@@ -50,9 +51,10 @@
 - An appliance's needs have to be in order of time, and may not overlap or pass midnight.
 - Energy figures are 0 to 100 units, prices 0 to 1,000,000 naira, and names 1 to 60 characters. A
   household has at most 48 outage patterns.
-- A household can't be edited. A retired one takes no more seasons, entries or changes to them, but
-  the entries it has are played, to a season's end. Its description, results, seasons and practice
-  days stay available while it's kept.
+- A household can't be edited. A retired one answers priorities for its seasons, and for any of
+  their days, past or to come, as one in play does. Any other day gets `retired`, though the entries
+  that it has are played. Its description, results, seasons and practice days stay available while
+  it's kept.
 - Before a day is played, others can see how many have entered, but not who. Afterward, every member
   can see each player's name, priorities and hours.
 - Players with the same cost share a rank, and are listed in the order that they joined the service.

@@ -140,13 +140,14 @@ The server keeps at most 5,000 households, counting retired ones that it still k
 listing beyond that. MAX_HOUSEHOLDS may be another whole number, 1 or more, and any other value
 stops the server at the start. Data that already holds more still opens, and all can be played.
 
-A retired household takes no new season or priorities, but plays those it has, to a season's end.
-It's removed, with its days and seasons, once nobody has waiting priorities or a result in it.
-That's at once if it's so when its host retires it, or a moment after the account is deleted that
-makes it so. Every route then answers as if it had never been, and a day that was due isn't played.
-Such households in an earlier release's data go a moment after the start. That data opens as it is,
-but a release from before seasons can't open data that has one, nor can one from before
-`missed_day_cost` once a host has given a figure.
+A retired household leaves the list, and refuses a new season or any day outside its seasons with
+409 `retired`. It plays the priorities that it has, and **its seasons stay open to everyone,** by
+either route, even if its host has deleted their account. It's removed, with its days and seasons,
+once nobody has waiting priorities or a result in it. That's at once if it's so when its host
+retires it, or a moment after the account is deleted that makes it so. Every route then answers as
+if it had never been, and a day that was due isn't played. Such households in an earlier release's
+data go a moment after the start. That data opens as it is, but a release from before seasons can't
+open data that has one, nor can one from before `missed_day_cost` once a host has given a figure.
 
 Entries and results take room too, and they don't expire. An entry becomes a result, which stays
 until its player deletes their account. All of it is kept in memory, and once three quarters of
@@ -206,11 +207,12 @@ A table isn't stored. It's added up for each request, which takes about 0.05 s f
   that a listing which fits is taken, are only tested.
 - A result that's saved has the priorities of that player's entry, and the plan and score that those
   give against the day's outages. It never changes, and only its player can remove it.
-- Priorities are taken just when they fit a household in play, and are for the coming day, or for a
-  season with a day that hasn't begun. They replace that player's entry for that day, or for each
-  such day of the season, and no other entry changes. Saving them can still be refused: by the
-  daily limits, a full memory or disk, or one of the checks below. Which date is the coming day, and
-  that the routes pass on what was sent, are only tested.
+- Priorities are taken just when they fit the household, and are for the coming day, or for a season
+  with a day that hasn't begun. Retiring it shuts only the days that are in none of its seasons.
+  They replace that player's entry for that day, or for each such day of the season, and no other
+  entry changes. Saving them can still be refused: by the daily limits, a full memory or disk, or
+  one of the checks below. Which date is the coming day, which error a refusal has, and that the
+  routes pass on what was sent, are only tested.
 - A season counts each of its days that's played and has a result, once, and no other day. A player
   has a total just when they have a result on one of those. For each counted day it has their
   published cost, or the charge for missing it, and the days on their page add up to it.

@@ -50,7 +50,7 @@ fn leave_priorities(edit state: State, tx: Tx, id: Str, date: Date, chosen: Prio
   claim state.entries.differs_only_at((old state).entries, (id, date, tx.user_id))
 
   listing = error.found(state.listings.get(id))
-  listing.require_in_play()
+  if not state.has_season_on(id, date) { listing.require_in_play() }
   if date != lagos.coming_day(tx.now) or state.has_begun(id, date, tx.now) {
     fail error.conflict("Priorities are only taken for the coming day in Lagos.", code: "not_open")
   }
@@ -108,7 +108,6 @@ fn leave_for_season(edit state: State, tx: Tx, id: Str, season_id: Str, chosen: 
 
   listing = error.found(state.listings.get(id))
   season = error.found(state.seasons.get((id, season_id)))
-  listing.require_in_play()
   covered = season.dates().filter(date => not state.has_begun(id, date, tx.now))
   if covered.is_empty() {
     fail error.conflict("Every day of this season has begun.", code: "not_open")

@@ -47,7 +47,7 @@ fn create(caller: SignedIn<Text>, request: Request, described: Household) -> Res
 data Summary { id: Text, name: Text }
 data ListReply is Json { households: List<Summary>, next: Text? }
 
-// Lists the households that can still be played.
+// Lists the households that are in play.
 fn list(_: SignedIn<Text>, request: Request, wanted: Page) -> ListReply {
   database.read(request, state => {
     playable = state.listings.all_with_key(it => it.is_retired, false)

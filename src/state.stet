@@ -28,8 +28,8 @@ const batch_size = 1_000
 // Households are large, and a background change has under 2 MB to work in when memory is full.
 pub const households_per_batch = 50
 
-// A household that a host has put up for play. Once it's retired it takes no more entries, but it's
-// kept for as long as anyone's entry or result depends on it.
+// A household that a host has put up for play. Once it's retired it takes entries only for the
+// seasons that it has, and it's kept for as long as anyone's entry or result depends on it.
 pub data Listing { host: Text, household: Household, is_retired: Bool = false }
 
 pub fn Listing.require_in_play(self) {
@@ -157,9 +157,18 @@ pub fn State.has_begun(self, id: Str, date: Date, now: Moment) -> Bool {
   date < lagos.coming_day(now) or (@rounds.get((id, date)) else :open) is not :open
 }
 
+// Whether this is a day of one of the household's seasons.
+pub fn State.has_season_on(self, id: Str, date: Date) -> Bool {
+  claim result == @is_season_day(id, date)
+
+  @seasons.all().under(id).values().any(season => season.first_day <= date <= season.last_day)
+}
+
 pub spec fn State.is_season_day(self, id: Str, date: Date) -> Bool {
   any key: SeasonKey {
-    key.0 == id and @seasons.row(key) is some(season) and season.first_day <= date <= season.last_day
+    key.0 == id
+      and @seasons.row(key) is some(season)
+      and season.first_day <= date <= season.last_day
   }
 }
 
