@@ -361,7 +361,7 @@ test "pages of a table skip nobody, though players tie, or leave in between" {
     expect row_at(first, "me.") == "4 ann 1 500 200"
 
     // As in other lists, a cursor that can't be read gets the first page.
-    for from in ["x", "300", "x.y", "99999999999999999999.a"] {
+    for from in ["x", "300", "x.y", "99999999999999999999.a", "0.x", "-1.x", "1.2.3", "100_x"] {
       expect ann.get("{season}?limit=2&from={from}").body == first.body
     }
 
@@ -370,6 +370,68 @@ test "pages of a table skip nobody, though players tie, or leave in between" {
     rest = ann.get("{season}?limit=2&from={first.text_at("next")}")
     expect rows(rest) == ["1 dee 1 300 0", "3 ann 1 500 200"] and not rest.contains(`"next"`)
     expect row_at(rest, "me.") == "3 ann 1 500 200"
+  })
+}
+
+fn page_after(reader: TestClient, season: Str, page: scenarios.Reply) -> scenarios.Reply {
+  reader.get("{season}?from={page.text_at("next")}")
+}
+
+test "a table's reader is told to start again once a day no longer counts" {
+  with_season((ann, kiosk, season) => {
+    (bob, cal, dee, eve) = (sign_up("bob"), sign_up("cal"), sign_up("dee"), sign_up("eve"))
+    for player in [ann, bob] { _ = enter(player, "{kiosk}/days/{d(0)}", fueled) }
+    for player in [cal, dee] { _ = enter(player, "{kiosk}/days/{d(0)}", unfueled) }
+    _ = enter(eve, season, fueled)
+    pass_midnights(3)
+    first = ann.get("{season}?limit=3")
+    expect rows(first) == ["1 eve 3 900 0", "2 ann 1 2300 1400", "2 bob 1 2300 1400"]
+
+    delete_account(eve, "eve")
+    wait(5s)
+    expect refusal(page_after(ann, season, first)) == "409 table_changed"
+    expect rows(ann.get(season))
+      == ["1 ann 1 300 0", "1 bob 1 300 0", "3 cal 1 500 200", "3 dee 1 500 200"]
+  })
+}
+
+test "a table's `next` outlasts a restart and a player who leaves, but not another counted day" {
+  with_season((ann, _, season) => {
+    (bob, cal, dee) = (sign_up("bob"), sign_up("cal"), sign_up("dee"))
+    for player in [ann, bob] { _ = enter(player, season, fueled) }
+    for player in [cal, dee] { _ = enter(player, season, unfueled) }
+    pass_midnights(1)
+    first = ann.get("{season}?limit=2")
+    expect rows(first) == ["1 ann 1 300 0", "1 bob 1 300 0"]
+    for _ in 0..2 {
+      expect rows(page_after(ann, season, first)) == ["3 cal 1 500 200", "3 dee 1 500 200"]
+      kill()
+      start([])
+    }
+
+    delete_account(bob, "bob")
+    wait(5s)
+    expect rows(page_after(ann, season, first)) == ["2 cal 1 500 200", "2 dee 1 500 200"]
+    pass_midnights(1)
+    expect refusal(page_after(ann, season, first)) == "409 table_changed"
+  })
+}
+
+test "a table has changed if other days count, even as many as before" {
+  with_season((ann, kiosk, season) => {
+    (bob, eve) = (sign_up("bob"), sign_up("eve"))
+    _ = enter(eve, "{kiosk}/days/{d(0)}", fueled)
+    pass_midnights(1)
+    _ = enter(ann, season, fueled)
+    _ = enter(bob, season, unfueled)
+    pass_midnights(1)
+    first = ann.get("{season}?limit=1")
+    expect first.int_at("days_counted") == 2
+
+    delete_account(eve, "eve")
+    pass_midnights(1)
+    expect ann.get(season).int_at("days_counted") == 2
+    expect refusal(page_after(ann, season, first)) == "409 table_changed"
   })
 }
 
@@ -792,6 +854,15 @@ test "whoever is in the standings or the table has their page, under the name th
         expect ann.get("{season}/players/{name}").text_at("name").percent_encode() == name
       }
     }
+  })
+}
+
+test "an earlier release's `next` doesn't say which days counted, so its reader starts again" {
+  with_season((ann, _, season) => {
+    for player in [ann, sign_up("bob")] { _ = enter(player, season, fueled) }
+    pass_midnights(1)
+    anns_id = anonymous().post("/login", "name=ann&password=ann+password", :form).text_at("id")
+    expect refusal(ann.get("{season}?from=300.{anns_id}")) == "409 table_changed"
   })
 }
 
