@@ -293,6 +293,10 @@ fn rows(page: scenarios.Reply) -> List<Text> {
   List.filled_by(page.int_at("standings.size"), at => row_at(page, "standings.{at}."))
 }
 
+fn names_on(page: scenarios.Reply) -> List<Text> {
+  List.filled_by(page.int_at("standings.size"), at => page.text_at("standings.{at}.name"))
+}
+
 test "a new season's table is empty" {
   with_season((ann, kiosk, season) => {
     fields = ann.get("{kiosk}/seasons").json_at("seasons.0").trim_suffix("}")
@@ -555,10 +559,7 @@ test "the table, `me` and a player's page charge the host's figure, and a day's 
     expect row_at(cals, "") == "2 cal 1 1500 600" and by_day(cals, "rank") == "null 1 null"
     expect by_day(cals, "cost") == "600 300 600" and by_day(cals, "regret") == "300 0 300"
 
-    first = ann.get("{kiosk}/days/{d(0)}")
-    names =
-      List.filled_by(first.int_at("standings.size"), at => first.text_at("standings.{at}.name"))
-    expect names == ["ann", "bob"]
+    expect names_on(ann.get("{kiosk}/days/{d(0)}")) == ["ann", "bob"]
   })
 }
 
@@ -878,10 +879,14 @@ type Figure = Int where 0 <= it <= 1200
 type Left = Map<(Player, Int), Int>
 
 // A plain model of the table, from the tickets' words. It's for a season from D+1 to D+3.
+fn counted_days(left: Left, coming: Int) -> List<Int> {
+  [1, 2, 3].filter(at => at < coming and Player.all.any(who => left.has((who, at))))
+}
+
 fn expect_table(reader: TestClient, season: Str, figure: Figure?, left: Left, coming: Int) {
   asked = figure else 1000
   charge = if asked < 300 { 300 } else { asked }  // Nobody beats hindsight.
-  counted = [1, 2, 3].filter(at => at < coming and Player.all.any(who => left.has((who, at))))
+  counted = counted_days(left, coming)
   ranked = Player.all.filter(who => counted.any(at => left.has((who, at))))
   costs = ranked.map(who => counted.map(at => left.get((who, at)) else charge))
   board = reader.get(season)
@@ -945,6 +950,69 @@ test "whatever players do, the table is that of the last priorities for each day
 
       wait(5s)
       expect_table(ann, season, figure, left, coming)
+    }
+  })
+}
+
+// A reader who has stopped partway through the table. `seen` leaves out those who have since left.
+data Bookmark { seen: List<Text>, next: Text, counted: List<Int> }
+
+// Adds a bookmark wherever a page can end now, and reads on from every bookmark so far.
+fn read_on(reader: TestClient, season: Str, edit bookmarks: List<Bookmark>, counted: [Int]) {
+  everyone = names_on(reader.get(season))
+  for limit in 1..everyone.size {
+    page = reader.get("{season}?limit={limit}")
+    bookmarks.push(Bookmark { seen: names_on(page), next: page.text_at("next"), counted })
+  }
+
+  for mark in bookmarks {
+    rest = reader.get("{season}?from={mark.next}")
+    if mark.counted == counted {
+      expect mark.seen + names_on(rest) == everyone
+    } else {
+      expect rest.status() == 409 and rest.text_at("error") == "table_changed"
+    }
+  }
+}
+
+type Choice = with_fuel | without_fuel | stays_away
+
+// What each player does about a day, and who deletes their account after it's played.
+data Turn { choices: [Choice; 3], leaver: Player? }
+
+test "reading on through a table shows everyone just once, unless other days count by then" (
+  turns: [Turn; 3],
+) {
+  set_time_limit(5m)
+  scenarios.run(main.main, () => {
+    ann = sign_up("ann")
+    kiosk = host_kiosk(ann)
+    season = host_season(ann, kiosk, first: 1)
+    var players = Player.all.map(who => sign_up(who.name)), left: Left = Map()
+    var bookmarks = List<Bookmark>()
+    pass_midnights(1)
+    for at in 1..=3 {
+      Turn { choices, leaver } = turns[at - 1]
+      for who in Player.all.filter(it => choices[Int(it)] is not :stays_away) {
+        is_fueled = choices[Int(who)] is :with_fuel
+        _ = enter(
+          players[Int(who)],
+          "{kiosk}/days/{d(at)}",
+          if is_fueled { fueled } else { unfueled },
+        )
+        left[(who, at)] = if is_fueled { 300 } else { 500 }
+      }
+
+      pass_midnights(1)
+      read_on(ann, season, edit bookmarks, counted_days(left, at + 1))
+
+      gone = leaver else continue
+      delete_account(players[Int(gone)], gone.name)
+      players[Int(gone)] = sign_up(gone.name)
+      wait(5s)
+      left.retain(((player, _), _) => player != gone)
+      for edit mark in bookmarks { mark.seen.retain(name => name != gone.name) }
+      read_on(ann, season, edit bookmarks, counted_days(left, at + 1))
     }
   })
 }
