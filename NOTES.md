@@ -32,6 +32,8 @@
 15. A day that there's no room to play waits, with nothing lost, until there is.
 16. Every player in a day's standings or a table has their page, under the name that's shown.
 17. While a household is kept, retiring it never keeps anyone out of a day of its seasons.
+18. Reading a table page by page, I see every player who's still there exactly once, or I'm told to
+    start again.
 
 ## Other rules
 - A name is only a name, even if it looks like an email address. No mail is sent, and nobody checks
@@ -77,5 +79,5 @@
 - A season that's refused for several reasons gets the first of these: 400 for a body that can't be
   read or a bad `name`, `days` or `missed_day_cost`, 404, `not_host`, 400 for `first_day`,
   `retired`, `season_open`.
-- A page of a season's table goes on from the cost at which the page before ended. So if the counted
-  days change between two pages, a row may be on both, or on neither.
+- A table's `next` from a release before `table_changed` always gets that refusal, since it doesn't
+  say which days counted.

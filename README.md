@@ -112,7 +112,8 @@ of its days have begun, and it `is_finished` when all that anyone entered are pl
 ## Routes
 
 All but /join, /login and /healthz need the bearer token. Lists take `limit` (up to 200) and `from`,
-which is the `next` of the page before.
+which is the `next` of the page before. A season's table answers 409 `table_changed` if the counted
+days aren't the same as when that `next` was given. Start again from its first page then.
 
 | Route | What it does |
 |-|-|

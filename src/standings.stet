@@ -10,7 +10,7 @@ import server/verbs { Verbs }
 import ./paging { Page }
 import ./results
 import ./seasons { SeasonReply }
-import ./state { State, database }
+import ./state { Season, State, database }
 import ./tally { CountedDay, Tally }
 
 pub fn add_routes(edit router: http.Router<Text>) {
@@ -66,7 +66,7 @@ pub fn table_reply(
 ) -> TableReply {
   season = error.found(state.seasons.get((id, season_id)))
   added = Tally(state, id, season)
-  page = page_of_players(added, wanted)
+  page = page_of_players(added, day_bits(season, added), wanted)
   TableReply {
     season: Flat(seasons.reply_for(state, id, season_id, season, now)),
     days_counted: added.days.size,
@@ -80,22 +80,51 @@ pub fn table_reply(
 // A cost and a player's id, which settles the order of a tie.
 type Place = (Int, Text)
 
-// One page of players' ids, cheapest first. Its cursor is its last place and not a count of rows,
-// so that nobody is skipped when a player leaves.
-fn page_of_players(added: Tally, wanted: Page) -> store.Page<Text> {
-  var places: List<Place> = added.totals.map((player, total) => (total.cost, player))
-  if parse_cursor(wanted.from) is some(seen) { places.retain(place => place > seen) }
-  places.sort()
+// Where a page ended, and the days that counted then. It has a place and not a count of rows, so
+// that nobody is skipped when a player leaves. No place moves while the same days count.
+data Cursor { counted: Int?, place: Place }
 
+// A bit for each of the season's days that counts.
+fn day_bits(season: Season, added: Tally) -> Int {
+  added.days.sum(day => 1 << (day.date.day_number() - season.first_day.day_number()))
+}
+
+// One page of players' ids, cheapest first.
+fn page_of_players(added: Tally, counted: Int, wanted: Page) -> store.Page<Text> {
+  var places: List<Place> = added.totals.map((player, total) => (total.cost, player))
+  if parse_cursor(wanted.from) is some(cursor) {
+    if cursor.is_stale(counted) {
+      fail error.conflict("Other days count now. Start from the first page.", code: "table_changed")
+    }
+
+    places.retain(place => place > cursor.place)
+  }
+
+  places.sort()
   items = places.first_items(wanted.limit).map(((_, player)) => copy player)
   if places.size <= wanted.limit { return store.Page { items } }
   (cost, player) = places[wanted.limit - 1]
-  store.Page { items, next: "{cost}.{player}" }
+  store.Page { items, next: "{counted}_{cost}.{player}" }
 }
 
-fn parse_cursor(cursor: Str) -> Place? {
-  (cost, player) = cursor.cut('.')
-  (try cost.to_int(), try player)
+fn parse_cursor(cursor: Str) -> Cursor? {
+  (numbers, player) = cursor.cut('.')
+  match numbers.cut('_') {
+    (counted, some(cost)) => Cursor {
+      counted: try counted.to_int(),
+      place: (try cost.to_int(), try player),
+    }
+    (cost, none) => Cursor { counted: none, place: (try cost.to_int(), try player) }
+  }
+}
+
+const member_id_size = 33
+
+fn Cursor.is_stale(self, counted_now: Int) -> Bool {
+  if @counted is some(counted) { return counted != counted_now }
+
+  // An earlier release's cursor doesn't say which days counted. Unlike a garbled one, it has an id.
+  @place.1.size == member_id_size
 }
 
 // `rank` is that day's own, and is null if the player missed it.
