@@ -6,6 +6,7 @@ import json
 import os
 import subprocess
 import time
+import urllib.request
 from concurrent.futures import ThreadPoolExecutor
 from contextlib import contextmanager
 
@@ -89,6 +90,13 @@ def wait_for(is_done):
         time.sleep(0.1)
 
 
+def expect_healthy():
+    for _ in range(30):
+        with urllib.request.urlopen(os.environ["URL"] + "/healthz", timeout=30) as reply:
+            assert reply.status == 200
+        time.sleep(0.1)
+
+
 @contextmanager
 def server_with(**settings):
     server = subprocess.Popen([os.environ["PROGRAM"]], stdout=subprocess.PIPE, env=os.environ | settings)
@@ -133,6 +141,10 @@ with server_with(STET_MEMORY="128M", MAX_HOUSEHOLDS="100000", DATA="out of memor
     for path, season in seasons:
         assert call("PUT", f"{season}/priorities", entry, regular)[0] == 200
     assert any(len(list_until((507, "memory"), other)) < 200 for other in others)
+
+    # Players can still read and leave, so a monitor mustn't take the server away from them.
+    assert any(call("PUT", f"{season}/priorities", entry, others[0])[0] == 507 for _, season in seasons)
+    expect_healthy()
 
     delete_account(host)
     wait_for(lambda: all(call("GET", f"/households/{id}", token=others[0])[1]["is_retired"] for id in listed))
