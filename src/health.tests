@@ -1,0 +1,76 @@
+// These tests watch /healthz on the real server, while its simulated disk fails.
+import tasks
+import server/scenarios {
+  Reply, TestClient, anonymous, becomes_true, consistently, set_disk_fault, wait,
+}
+import ./clients { enter, open_season, sign_up }
+import ./main
+import ./samples { careful_json, flat_json }
+
+with scenarios
+
+fn health() -> Int { anonymous().get("/healthz").status() }
+
+// It has 10 seconds to get there, and then has to stay.
+fn expect_health(status: Int) {
+  expect becomes_true(10s, () => health() == status)
+  expect consistently(30s, () => health() == status)
+}
+
+// One for each route that saves.
+type Write = join | log_in | log_out | leave | list | retire | open | enter_day | enter_season
+
+// Sets up for the write, and then sends it to a disk that's failing.
+fn send_with_fault(write: Write, name: Str, fault: scenarios.DiskFault) -> Reply {
+  member = sign_up(name)
+  [home, other] = [0, 1].map(
+    _ => "/households/{member.post("/households", flat_json).text_at("id")}"
+  ) else panic("two households")
+  season = "{home}/seasons/{open_season(member, home, "2027-03-02", 2).text_at("id")}"
+
+  set_disk_fault(fault)
+  match write {
+    :join => anonymous().post("/join", "name=new+{name}&password=a+long+password", :form)
+    :log_in => anonymous().post("/login", "name={name}&password={name}+password", :form)
+    :log_out => member.post("/logout", "")
+    :leave => member.call("DELETE", "/me", "\{\"password\": \"{name} password\"}")
+    :list => member.post("/households", flat_json)
+    :retire => member.delete(home)
+    :open => open_season(member, other, "2027-03-02", 2)
+    :enter_day => enter(member, "{home}/days/2027-03-02", careful_json)
+    :enter_season => enter(member, season, careful_json)
+  }
+}
+
+test "whichever write the disk refuses, /healthz gets 503 until it can save again" {
+  (write, is_full) = (each(Write.all), each(false, true))
+  scenarios.run(main.main, () => {
+    // However long a failure lasts, its end is noticed in time, and so is the next failure.
+    for (name, lasts) in [("ann", 10m), ("bo", 0s)] {
+      refused = send_with_fault(write, name, if is_full { :full } else { :error })
+      expect refused.status() == if is_full { 507 } else { 503 }
+      expect_health(503)
+      wait(lasts)
+      expect health() == 503
+
+      set_disk_fault(:ok)
+      expect_health(200)
+    }
+
+    expect sign_up("cy").post("/households", flat_json).status() == 201
+  })
+}
+
+test "a failure is noticed however many are refused at once, and though nobody was watching" {
+  scenarios.run(main.main, () => {
+    hosts = ["ann", "bo", "cy"].map(name => sign_up(name))
+    set_disk_fault(:error)
+    _ = simulate(only: [], () => tasks.map_index(3, at => hosts[at].post("/households", flat_json)))
+    wait(10s)
+    expect health() == 503
+
+    set_disk_fault(:ok)
+    wait(10s)
+    expect health() == 200
+  })
+}
