@@ -79,5 +79,7 @@
 - A season that's refused for several reasons gets the first of these: 400 for a body that can't be
   read or a bad `name`, `days` or `missed_day_cost`, 404, `not_host`, 400 for `first_day`,
   `retired`, `season_open`.
+- A full disk makes /healthz answer 503 only once even a tiny write is refused. Until then, as with
+  full memory, it answers 200.
 - A table's `next` from a release before `table_changed` always gets that refusal, since it doesn't
   say which days counted.

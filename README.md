@@ -133,7 +133,14 @@ days aren't the same as when that `next` was given. Start again from its first p
 | `GET /households/:id/seasons/:season/priorities` | Those that you last left that way |
 | `GET /households/:id/seasons/:season` | The season, its `standings`, cheapest first, and your own row as `me` |
 | `GET /households/:id/seasons/:season/players/:name` | One player's row, and their counted `days` |
-| `GET /healthz` | Whether the server is up |
+| `GET /healthz` | 200, or 503 while [nothing can be saved](#health) |
+
+### Health
+
+If nothing can be saved, as when the data folder has been moved away, /healthz answers 503 within 10
+seconds of the first request that's refused. The server then tries a tiny write each second, and
+answers 200 again once one is saved. It tries none while all is well, so **it only finds a fault
+once a request has failed.** Full memory gives 200, since players can still read and leave.
 
 ## What's kept
 

@@ -9,12 +9,12 @@ import ./samples { careful_json, flat_json }
 
 with scenarios
 
-fn health() -> Int { anonymous().get("/healthz").status() }
+fn healthz() -> Int { anonymous().get("/healthz").status() }
 
 // It has 10 seconds to get there, and then has to stay.
 fn expect_health(status: Int) {
-  expect becomes_true(10s, () => health() == status)
-  expect consistently(30s, () => health() == status)
+  expect becomes_true(10s, () => healthz() == status)
+  expect consistently(30s, () => healthz() == status)
 }
 
 // One for each route that saves.
@@ -51,7 +51,7 @@ test "whichever write the disk refuses, /healthz gets 503 until it can save agai
       expect refused.status() == if is_full { 507 } else { 503 }
       expect_health(503)
       wait(lasts)
-      expect health() == 503
+      expect healthz() == 503
 
       set_disk_fault(:ok)
       expect_health(200)
@@ -67,10 +67,10 @@ test "a failure is noticed however many are refused at once, and though nobody w
     set_disk_fault(:error)
     _ = simulate(only: [], () => tasks.map_index(3, at => hosts[at].post("/households", flat_json)))
     wait(10s)
-    expect health() == 503
+    expect healthz() == 503
 
     set_disk_fault(:ok)
     wait(10s)
-    expect health() == 200
+    expect healthz() == 200
   })
 }

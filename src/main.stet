@@ -14,6 +14,7 @@ import server/slots
 import ./access
 import ./accounts
 import ./entries
+import ./health { Health }
 import ./hindsight
 import ./hosting
 import ./midnight
@@ -50,7 +51,7 @@ fn add_routes(edit router: http.Router<Text>) {
   seasons.add_routes(edit router)
   standings.add_routes(edit router)
   midnight.add_jobs(edit router)
-  router.health("/healthz", () => true)
+  health.add_routes(edit router)
 }
 
 fn sign_in(request: http.SignInRequest) -> auth.SignIn<Text> {
@@ -81,7 +82,9 @@ pub fn main() {
 
   // Check the settings first, since opening the data may upgrade it, and that can't be undone.
   http_config.validate(host)
-  with settings.Given = settings.give(limits), saved_state.Store = database.open() {
+  with settings.Given = settings.give(limits),
+      saved_state.Store = database.open(),
+      Health = health.new_status() {
     // Up to four cores serve requests. They share what's provided above, and each has its own
     // copy of anything that's created inside this call.
     cores.each(config.core_count(port), _ => {
@@ -90,7 +93,7 @@ pub fn main() {
         port,
         http_config,
         sign_in,
-        http.coded_errors,
+        health.refuse,
         add_routes,
         store: database.upkeep(),
       )
