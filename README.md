@@ -158,9 +158,9 @@ data go a moment after the start. That data opens as it is, but a release from b
 open data that has one, nor can one from before `missed_day_cost` once a host has given a figure.
 
 Entries and results take room too, and they don't expire. An entry becomes a result, which stays
-until its player deletes their account. All of it is kept in memory, and once three quarters of
-`STET_MEMORY` is in use, new entries get 507. Give it at least 112M, or a full server has no room to
-check a password, and so can't delete an account.
+until its player deletes their account. All of it is kept in memory, which is
+[full](#when-memory-is-full) once three quarters of `STET_MEMORY` is in use. Give it at least 112M,
+or a full server has no room to check a password, and so can't delete an account.
 
 | Each | Like the example | The largest allowed |
 |-|-|-|
@@ -171,10 +171,43 @@ check a password, and so can't delete an account.
 
 Season priorities are an entry for each day, so they take most of their room once they're left.
 The last row's seasons run in a `STET_MEMORY` of 112M and 320M. **Leave that much room for each full
-season,** since a day with many players can't be played while memory is full. It then waits, with
-nothing lost, until there's room, as after a restart with more.
+season.**
 
 A table isn't stored. It's added up for each request, which takes about 0.05 s for a full season.
+
+### When memory is full
+
+**What stops,** for everyone, whoever filled it:
+- New entries, season priorities, households and seasons get 507.
+- Joining gets 503.
+- A practice day gets 503 if there's no room for its search, which grows with the household. That's
+  so with 8 appliances and a battery of 100.
+- **A day that's due waits,** with nothing lost, if there's no room for its search or its players.
+  So in such a household even a day of one player waits, and its season isn't finished until that's
+  played. A small household's days and practice days may go on.
+
+Members can still log in, read, and delete their accounts. /healthz stays at 200, so watch the log
+for `memory is full` and `ran out of memory`.
+
+**A few accounts can fill it,** since there's no quota on all that a member keeps, and one person may
+have many accounts. With the largest priorities:
+
+| Each account leaves | Accounts that fill 112M | 320M |
+|-|-|-|
+| Priorities for 50 seasons of 31 days, or about 5 MB | 18 | 54 |
+| As many as it may, which is 50 on each of 61 days, or about 10 MB | 9 | 28 |
+
+Even one account can fill 112M in a few minutes, if it also sends 100,000 writes that each have an
+`idempotency-key`, since their replies are kept for a day. Ordinary play fills it too in the end,
+since results don't expire.
+
+**What the operator can do** is to restart with a larger `STET_MEMORY`, on a machine that has it.
+Requests then work at once, and each waiting day is played at its next try, within about ten minutes.
+- A restart with the same limit doesn't help. A lower one can also stop logging in and leaving.
+- Room also comes back when players delete their own accounts. Nothing lets an operator or a host
+  remove someone else's account or priorities, and neither retiring a household nor lowering
+  MAX_HOUSEHOLDS frees any entries or results.
+- To keep strangers from filling it, limit who can reach /join, as with a proxy in front.
 
 ## What's proved, and what isn't
 
@@ -256,12 +289,17 @@ A table isn't stored. It's added up for each request, which takes about 0.05 s f
   2,000 players a day.
 
 **Only tested:**
-- That a day which is due does get played. It waits while there's [no room](#whats-kept) for it.
+- That a day which is due does get played. It waits while there's [no room](#when-memory-is-full)
+  for it.
 - The outages that a seed gives, and that a practice day plays the seed and priorities that were
   sent.
 - That the routes show the right stored results and totals, `me` included, in order and with the
   right ranks and regrets, and that the list of days stops at the coming day.
 - Which seasons may be opened, which days they get, and when one is finished.
+- That every name which is shown finds its player's pages, and that a table's pages show everyone
+  once, or answer `table_changed`.
+- What /healthz answers, and what stops when memory is full. The table of accounts, the one account
+  that's enough, and the day of one player that waits were measured by hand.
 - That a deleted account's rows go, that old data's empty retired households go, and that a removed
   household's day isn't played.
 - What happens in a crash, on a failing disk or in a race with midnight.
@@ -271,4 +309,5 @@ the least cost in small ones. Generated days of entries and power cuts are run t
 and so are generated seasons, beside a plain model of the table. test/run.py runs the largest
 household, and a crowd of practice days, through the built program. test/full.py fills it with 5,000
 of the largest in 128 MB, and empties it again, and test/season.py plays 2,000 players over 31 days,
-which first have to wait for room.
+which first have to wait for room. test/no_room.py fills 112M with ten accounts at most, and
+test/health.py takes the data folder away.
