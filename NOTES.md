@@ -1,9 +1,7 @@
 # Notes
 
 ## Open questions
-- Should a `missed_day_cost` that's below a day's hindsight cost be charged as it is? The ticket
-  allows any figure from 0, but a player who stayed away would then beat hindsight, against SPEC.md
-  and rules 1 and 10. So on just those days, the charge is that day's hindsight cost.
+None.
 
 ## Rules that must always hold
 1. Nobody's cost is lower than the hindsight plan's, and that plan could really have been followed.
