@@ -189,8 +189,8 @@ A table isn't stored. It's added up for each request, which takes about 0.05 s f
 Members can still log in, read, and delete their accounts. /healthz stays at 200, so watch the log
 for `memory is full` and `ran out of memory`.
 
-**A few accounts can fill it,** since there's no quota on all that a member keeps, and one person may
-have many accounts. With the largest priorities:
+**A few accounts can fill it,** since there's no quota on all that a member keeps, and one person
+may have many accounts. With the largest priorities:
 
 | Each account leaves | Accounts that fill 112M | 320M |
 |-|-|-|
@@ -307,7 +307,12 @@ Requests then work at once, and each waiting day is played at its next try, with
 A plain model of the game works out each player's day in generated households up to the limits, and
 the least cost in small ones. Generated days of entries and power cuts are run through the server,
 and so are generated seasons, beside a plain model of the table. test/run.py runs the largest
-household, and a crowd of practice days, through the built program. test/full.py fills it with 5,000
-of the largest in 128 MB, and empties it again, and test/season.py plays 2,000 players over 31 days,
-which first have to wait for room. test/no_room.py fills 112M with ten accounts at most, and
-test/health.py takes the data folder away.
+household, and a crowd of practice days, through the built program. test/season.py plays 2,000
+players over 31 days, which first have to wait for room. test/no_room.py fills 112M with ten
+accounts at most, and test/health.py takes the data folder away.
+
+slow/full.py fills the server with 5,000 of the largest households in 128 MB, and empties it again.
+It takes over a minute, so `stet test --scripts` leaves it out. After `stet build`, run it by hand:
+
+    (top=$PWD; cd "$(mktemp -d)" &&
+      PROGRAM=$top/tmp/main PORT=8081 URL=http://127.0.0.1:8081 $top/slow/full.py)
