@@ -26,10 +26,12 @@ def call(method, path, body=None, token=None):
 
 def expect_health(status):
     """It has 10 seconds to get there, and then has to stay."""
-    deadline = time.monotonic() + 10
+    settling = 0.5  # Each core reuses its last answer for 250 ms, so they differ for a moment.
+    deadline = time.monotonic() + 10 - settling
     while call("GET", "/healthz")[0] != status:
         assert time.monotonic() < deadline, f"/healthz didn't answer {status} within 10 s"
         time.sleep(0.1)
+    time.sleep(settling)
     for _ in range(30):
         assert call("GET", "/healthz")[0] == status
         time.sleep(0.1)
