@@ -1,11 +1,10 @@
 // These tests watch /healthz on the real server, while its simulated disk fails.
 import tasks
-import server/scenarios {
-  Reply, TestClient, anonymous, becomes_true, consistently, set_disk_fault, wait,
-}
+import server/scenarios { Reply, anonymous, becomes_true, consistently, set_disk_fault, wait }
 import ./clients { enter, open_season, sign_up }
 import ./main
 import ./samples { careful_json, flat_json }
+import ./scenes/helpers/calendar { d, day_path }
 
 with scenarios
 
@@ -26,7 +25,7 @@ fn send_with_fault(write: Write, name: Str, fault: scenarios.DiskFault) -> Reply
   [home, other] = [0, 1].map(
     _ => "/households/{member.post("/households", flat_json).text_at("id")}"
   ) else panic("two households")
-  season = "{home}/seasons/{open_season(member, home, "2027-03-02", 2).text_at("id")}"
+  season = "{home}/seasons/{open_season(member, home, d(0), 2).text_at("id")}"
 
   set_disk_fault(fault)
   match write {
@@ -36,8 +35,8 @@ fn send_with_fault(write: Write, name: Str, fault: scenarios.DiskFault) -> Reply
     :leave => member.call("DELETE", "/me", "\{\"password\": \"{name} password\"}")
     :list => member.post("/households", flat_json)
     :retire => member.delete(home)
-    :open => open_season(member, other, "2027-03-02", 2)
-    :enter_day => enter(member, "{home}/days/2027-03-02", careful_json)
+    :open => open_season(member, other, d(0), 2)
+    :enter_day => enter(member, day_path(home, 0), careful_json)
     :enter_season => enter(member, season, careful_json)
   }
 }

@@ -4,13 +4,14 @@ import tasks
 import server/access_test { Customer }
 import server/request_search
 import server/scenarios {
-  Reply, TestClient, becomes_true, checkpoint, main_host, move_clock, anonymous, day, kill,
-  power_loss, run_command, set_disk_fault, start, stored_rows, wait, write_file,
+  Reply, TestClient, anonymous, becomes_true, day, kill, main_host, move_clock, power_loss,
+  run_command, set_disk_fault, start, stored_rows, wait, write_file,
 }
 import server/two_worlds
 import ./clients { delete_account, enter, log_in, open_season, sign_up }
 import ./priorities { Priorities }
 import ./samples { careful_json, flat_json, frugal_json }
+import ./scenes/helpers/calendar { d, day_path, pass_midnight, until_midnight }
 
 fn with_server(scenario: fn()) { scenarios.run(main, scenario) }
 
@@ -43,7 +44,7 @@ test "only its host can retire a household, which then leaves the list" with sce
   with_server(() => {
     (ann, bo) = (sign_up("ann"), sign_up("bo"))
     flat = host_flat(ann)
-    _ = enter(bo, tomorrow_at(flat), careful_json)
+    _ = enter(bo, day_path(flat, 0), careful_json)
     expect bo.delete(flat).status() == 403
     expect bo.get("/households").int_at("households.size") == 1
     expect ann.delete(flat).status() == 204
@@ -85,18 +86,15 @@ test "priorities that don't fit the household are refused" with scenarios {
     misnamed = careful_json.replace("pump", "kettle")
     reply = ann.post("{host_flat(ann)}/practice", trial_json(1, each("[]", misnamed)))
     expect reply.status() == 400 and reply.text_at("field") == "priorities"
-    expect enter(ann, "{host_flat(ann)}/days/2027-03-02", misnamed).status() == 400
+    expect enter(ann, day_path(host_flat(ann), 0), misnamed).status() == 400
   })
 }
-
-// A scene begins just after 10:00 in Lagos on 1 March, so the coming day is 2 March.
-fn tomorrow_at(household: Str) -> Text { "{household}/days/2027-03-02" }
 
 test "a player can change their priorities until midnight in Lagos" with scenarios {
   with_server(() => {
     bo = sign_up("bo")
     flat = host_flat(sign_up("ann"))
-    round = tomorrow_at(flat)
+    round = day_path(flat, 0)
     expect bo.get(flat).text_at("coming_day") == "2027-03-02"
     expect bo.get("{round}/priorities").status() == 404
     expect enter(bo, round, careful_json).status() == 200
@@ -118,10 +116,10 @@ test "priorities are refused for any other day, and for a retired household" wit
       expect enter(ann, "{flat}/days/{date}", careful_json).text_at("error") == "not_open"
     }
 
-    expect enter(ann, tomorrow_at("/households/none"), careful_json).status() == 404
-    expect enter(ann, tomorrow_at(flat), frugal_json).status() == 200
+    expect enter(ann, day_path("/households/none", 0), careful_json).status() == 404
+    expect enter(ann, day_path(flat, 0), frugal_json).status() == 200
     expect ann.delete(flat).status() == 204
-    expect enter(ann, tomorrow_at(flat), careful_json).text_at("error") == "retired"
+    expect enter(ann, day_path(flat, 0), careful_json).text_at("error") == "retired"
   })
 }
 
@@ -140,8 +138,8 @@ fn expect_hidden(is_for_season: Bool) {
   two_worlds.run(with_server, worlds => {
     (ann, bo) = (sign_up("ann"), sign_up("bo"))
     home = "/households/{ann.post("/households", bare_json).text_at("id")}"
-    round = tomorrow_at(home)
-    season = "{home}/seasons/{open_season(ann, home, march(3), 2, "ann").text_at("id")}"
+    round = day_path(home, 0)
+    season = "{home}/seasons/{open_season(ann, home, d(1), 2, "ann").text_at("id")}"
     (bos, anns) = if is_for_season { (season, round) } else { (round, season) }
     _ = enter(ann, anns, `[{"appliance": "ann"}, {"appliance": "bo"}]`)
     _ = worlds.secretly_either(
@@ -168,7 +166,7 @@ test "nor can she tell which he left for a season" with scenarios {
 // Everything that a player can ask about a round, with practice days and entries that would confirm
 // a guess at someone else's priorities.
 fn probe(player: TestClient, flat: Str) -> List<(Int, Text)> {
-  round = tomorrow_at(flat)
+  round = day_path(flat, 0)
   var replies = List<Reply>()
   for guess in [careful_json, frugal_json] {
     practiced = player.post("{flat}/practice", trial_json(1, guess))
@@ -195,24 +193,19 @@ test "before midnight, practice days and guesses don't show which priorities Bo 
   with_server(() => {
     (ann, bo) = (sign_up("ann"), sign_up("bo"))
     flat = host_flat(ann)
-    expect enter(bo, tomorrow_at(flat), careful_json).status() == 200
+    expect enter(bo, day_path(flat, 0), careful_json).status() == 200
     seen = probe(ann, flat)
     for secret in [frugal_json, careful_json.replace(`"min_charge": 1`, `"min_charge": 2`)] {
-      expect enter(bo, tomorrow_at(flat), secret).status() == 200
+      expect enter(bo, day_path(flat, 0), secret).status() == 200
       expect probe(ann, flat) == seen
     }
   })
 }
 
-fn pass_midnight() {
-  move_clock(14h)
-  wait(5s)
-}
-
 test "a round is played at midnight, and setting the clock back doesn't reopen it" with scenarios {
   with_server(() => {
     ann = sign_up("ann")
-    round = tomorrow_at(host_flat(ann))
+    round = day_path(host_flat(ann), 0)
     expect enter(ann, round, careful_json).status() == 200
     pass_midnight()
     expect stored_rows("results").size == 1 and stored_rows("entries").is_empty()
@@ -236,7 +229,7 @@ test "a played day ranks its players by cost, beside the hindsight plan" with sc
   with_server(() => {
     (ann, bo, cy) = (sign_up("ann"), sign_up("bo"), sign_up("cy"))
     flat = host_dark_flat(ann)
-    round = tomorrow_at(flat)
+    round = day_path(flat, 0)
     expect ann.get(round).status() == 404
     _ = enter(ann, round, frugal_json)
     _ = enter(bo, round, frugal_json)
@@ -269,7 +262,7 @@ test "everyone's day is what the published seed gives for their priorities" with
   with_server(() => {
     (ann, bo) = (sign_up("ann"), sign_up("bo"))
     flat = host_flat(ann)
-    round = tomorrow_at(flat)
+    round = day_path(flat, 0)
     _ = enter(ann, round, careful_json)
     _ = enter(bo, round, frugal_json)
     pass_midnight()
@@ -299,8 +292,6 @@ fn Style.json(self) -> Text {
   }
 }
 
-fn march(date: Int) -> Text { "2027-03-{date.zero_pad(2)}" }
-
 test "on every day, just the last priorities that each player left are played" (actions: Actions)
     with scenarios {
   set_time_limit(5m)
@@ -308,19 +299,18 @@ test "on every day, just the last priorities that each player left are played" (
     players = Player.all.map(player => sign_up(player.name))
     flats = Flat.all.map(_ => host_flat(players[0]))
 
-    // By the date in March, the household and the player.
-    var left = Map<(Int, Flat, Player), Style>(), coming = 2
+    // By the distance from D, the household and the player.
+    var left = Map<(Int, Flat, Player), Style>(), coming = 0
     for action in actions + [Action.next_day] {
       match action {
         :leave_priorities(player, flat, style) => {
-          round = "{flats[Int(flat)]}/days/{march(coming)}"
+          round = day_path(flats[Int(flat)], coming)
           reply = enter(players[Int(player)], round, style.json())
           expect reply.status() == if style is :misnamed { 400 } else { 200 }
           if style is not :misnamed { left[(coming, flat, player)] = style }
         }
         :next_day => {
-          move_clock(day)
-          wait(5s)
+          pass_midnight()
           coming += 1
         }
         :power_cut => {
@@ -331,8 +321,8 @@ test "on every day, just the last priorities that each player left are played" (
     }
 
     expect stored_rows("entries").is_empty() and stored_rows("results").size == left.size
-    for (date, flat, player), style in left {
-      round = "{flats[Int(flat)]}/days/{march(date)}"
+    for (at, flat, player), style in left {
+      round = day_path(flats[Int(flat)], at)
       seed = players[0].get(round).int_at("seed")
       real = players[0].get("{round}/players/{player.name}")
       replayed = players[0].post("{flats[Int(flat)]}/practice", trial_json(seed, style.json()))
@@ -347,11 +337,10 @@ test "no two rounds share a seed, on the same day or in the same household" with
     ann = sign_up("ann")
     flats = [host_flat(ann), host_flat(ann)]
     var seeds = Set<Int>()
-    for date in ["2027-03-02", "2027-03-03", "2027-03-04"] {
-      for flat in flats { _ = enter(ann, "{flat}/days/{date}", careful_json) }
-      move_clock(day)
-      wait(5s)
-      for flat in flats { seeds.add(ann.get("{flat}/days/{date}").int_at("seed")) }
+    for at in 0..3 {
+      for flat in flats { _ = enter(ann, day_path(flat, at), careful_json) }
+      pass_midnight()
+      for flat in flats { seeds.add(ann.get(day_path(flat, at)).int_at("seed")) }
     }
 
     expect seeds.size == 6
@@ -361,7 +350,7 @@ test "no two rounds share a seed, on the same day or in the same household" with
 test "even a copy of all the server's data doesn't foretell a round's seed" with scenarios {
   with_server(() => {
     ann = sign_up("ann")
-    round = tomorrow_at(host_flat(ann))
+    round = day_path(host_flat(ann), 0)
     _ = enter(ann, round, careful_json)
     kill()
     backup = main_host().edit_disk(disk => copy disk.files)
@@ -385,18 +374,17 @@ test "when a host leaves, their own results go and the other players' stay" with
   with_server(() => {
     (ann, bo) = (sign_up("ann"), sign_up("bo"))
     flat = host_dark_flat(ann)
-    _ = enter(ann, tomorrow_at(flat), careful_json)
-    _ = enter(bo, tomorrow_at(flat), frugal_json)
+    _ = enter(ann, day_path(flat, 0), careful_json)
+    _ = enter(bo, day_path(flat, 0), frugal_json)
     pass_midnight()
-    for player in [ann, bo] { _ = enter(player, "{flat}/days/2027-03-03", careful_json) }
+    for player in [ann, bo] { _ = enter(player, day_path(flat, 1), careful_json) }
     delete_account(ann, "ann")
     wait(1m)
     expect bo.get(flat).json_at("is_retired") == "true"
 
-    move_clock(day)
-    wait(5s)
-    for date in ["2027-03-02", "2027-03-03"] {
-      board = bo.get("{flat}/days/{date}")
+    pass_midnight()
+    for at in 0..2 {
+      board = bo.get(day_path(flat, at))
       expect board.int_at("standings.size") == 1 and board.int_at("standings.0.rank") == 1
     }
 
@@ -408,13 +396,13 @@ test "a round whose only player left before midnight is played with no standings
   with_server(() => {
     (ann, bo) = (sign_up("ann"), sign_up("bo"))
     flat = host_flat(bo)
-    _ = enter(ann, tomorrow_at(flat), careful_json)
+    _ = enter(ann, day_path(flat, 0), careful_json)
     delete_account(ann, "ann")
     wait(1m)
     expect stored_rows("entries").is_empty() and bo.get(flat).json_at("is_retired") == "false"
 
     pass_midnight()
-    expect bo.get(tomorrow_at(flat)).int_at("standings.size") == 0
+    expect bo.get(day_path(flat, 0)).int_at("standings.size") == 0
   })
 }
 
@@ -433,8 +421,8 @@ test "of players who enter on the stroke of midnight, just those who were accept
   with_server(() => {
     names: List<Str> = ["ann", "bo", "cy", "di"]
     players = names.map(name => sign_up(name))
-    round = tomorrow_at(host_flat(players[0]))
-    move_clock(14h - Duration.from_ms(checkpoint().at % 3_600_000) - 3s)
+    round = day_path(host_flat(players[0]), 0)
+    move_clock(until_midnight() - 3s)
     replies = simulate(only: [], () => tasks.map_index(4, at => {
       wait([0s, 2999ms, 3s, 3001ms][at])
       enter(players[at], round, careful_json)
@@ -455,7 +443,7 @@ test "whatever fails, accepted priorities are played, and a result that was seen
   with_server(() => {
     names: List<Str> = ["ann", "bo"]
     players = names.map(name => sign_up(name))
-    round = tomorrow_at(host_flat(players[0]))
+    round = day_path(host_flat(players[0]), 0)
     (replies, seen) = simulate(() => {
       entered = tasks.map_index(2, at => enter(players[at], round, careful_json))
       pass_midnight()
@@ -471,7 +459,7 @@ test "whatever fails, accepted priorities are played, and a result that was seen
 test "a round whose midnight the server slept through is played when it starts" with scenarios {
   with_server(() => {
     ann = sign_up("ann")
-    round = tomorrow_at(host_flat(ann))
+    round = day_path(host_flat(ann), 0)
     reply = enter(ann, round, careful_json)
     power_loss()
     wait(day * 3)
@@ -547,7 +535,7 @@ test "a wrong or missing password doesn't delete an account, however fresh the l
     with scenarios {
   with_server(() => {
     ann = sign_up("ann")
-    round = tomorrow_at(host_flat(ann))
+    round = day_path(host_flat(ann), 0)
     expect enter(ann, round, careful_json).status() == 200
     expect ann.call("DELETE", "/me", `{"password":"not my password"}`).status() == 403
     expect ann.delete("/me").status() == 403
@@ -575,7 +563,7 @@ test "an account is deleted just when its own password is sent, whenever that is
 
 // What each route that names a household answers.
 fn answers_about(member: TestClient, flat: Str) -> List<(Int, Text)> {
-  round = tomorrow_at(flat)
+  round = day_path(flat, 0)
   paths: List<Text> = [flat, "{flat}/days", round, "{round}/priorities", "{round}/players/bo"]
   replies = paths.map(path => member.get(path)) + [
     member.post("{flat}/practice", trial_json(1, careful_json)),
@@ -610,16 +598,16 @@ test "a retired household is kept until the last player who has a result in it l
   with_server(() => {
     (ann, bo, cy) = (sign_up("ann"), sign_up("bo"), sign_up("cy"))
     flat = host_flat(ann)
-    _ = enter(bo, tomorrow_at(flat), careful_json)
+    _ = enter(bo, day_path(flat, 0), careful_json)
     expect ann.delete(flat).status() == 204
     expect bo.get(flat).json_at("is_retired") == "true"
 
     pass_midnight()
-    bos_day = bo.get("{tomorrow_at(flat)}/players/bo")
+    bos_day = bo.get("{day_path(flat, 0)}/players/bo")
     expect bos_day.status() == 200
     delete_account(ann, "ann")
     wait(5s)
-    expect bo.get("{tomorrow_at(flat)}/players/bo").body == bos_day.body
+    expect bo.get("{day_path(flat, 0)}/players/bo").body == bos_day.body
 
     delete_account(bo, "bo")
     wait(5s)
@@ -633,15 +621,15 @@ test "a day that was due for a removed household isn't played, and holds up no o
   with_server(() => {
     (ann, bo, cy) = (sign_up("ann"), sign_up("bo"), sign_up("cy"))
     (first, second) = (host_flat(ann), host_flat(ann))
-    _ = enter(bo, tomorrow_at(first), careful_json)
-    _ = enter(cy, tomorrow_at(second), careful_json)
+    _ = enter(bo, day_path(first, 0), careful_json)
+    _ = enter(cy, day_path(second, 0), careful_json)
     expect ann.delete(first).status() == 204
     delete_account(bo, "bo")
     wait(5s)
     expect_removed(cy, first)
 
     pass_midnight()
-    expect cy.get("{tomorrow_at(second)}/players/cy").status() == 200
+    expect cy.get("{day_path(second, 0)}/players/cy").status() == 200
     expect stored_rows("rounds").size == 1 and stored_rows("kit_jobs").is_empty()
   })
 }
@@ -667,11 +655,11 @@ test "a household is there just while it's in play, or someone has something in 
     // Ann hosts the first household, and Bo the second. Whoever leaves joins again as a newcomer.
     var players = Player.all.map(player => sign_up(player.name))
     flats = players.map(host_flat)
-    var in_play = Set.of(Flat.all), entered = Set<(Player, Flat)>(), coming = 2
+    var in_play = Set.of(Flat.all), entered = Set<(Player, Flat)>(), coming = 0
     for event in events {
       match event {
         :enters(player, flat) => {
-          round = "{flats[Int(flat)]}/days/{march(coming)}"
+          round = day_path(flats[Int(flat)], coming)
           is_taken = enter(players[Int(player)], round, careful_json).status() == 200
           expect is_taken == in_play.has(flat)
           if is_taken { entered.add((player, flat)) }
@@ -688,8 +676,7 @@ test "a household is there just while it's in play, or someone has something in 
           entered.retain(((who, _)) => who != player)
         }
         :day_passes => {
-          move_clock(day)
-          wait(5s)
+          pass_midnight()
           coming += 1
         }
         :power_fails => {
@@ -715,17 +702,17 @@ test "a household that's removed around midnight leaves no round and no job" wit
   with_server(() => {
     (ann, bo, cy) = (sign_up("ann"), sign_up("bo"), sign_up("cy"))
     (first, second) = (host_flat(ann), host_flat(ann))
-    _ = enter(bo, tomorrow_at(first), careful_json)
-    _ = enter(cy, tomorrow_at(second), careful_json)
+    _ = enter(bo, day_path(first, 0), careful_json)
+    _ = enter(cy, day_path(second, 0), careful_json)
     expect ann.delete(first).status() == 204
 
-    move_clock(14h - Duration.from_ms(checkpoint().at % 3_600_000) - 6s)
+    move_clock(until_midnight() - 6s)
     set_disk_fault(:slow(1s))
     wait(leaves_at)
     delete_account(bo, "bo")
     wait(30s)
     expect_removed(cy, first)
-    expect cy.get("{tomorrow_at(second)}/players/cy").status() == 200
+    expect cy.get("{day_path(second, 0)}/players/cy").status() == 200
     expect stored_rows("rounds").size == 1 and stored_rows("kit_jobs").is_empty()
   })
 }
@@ -736,13 +723,13 @@ test "an entry that races with retiring is either kept with its household, or re
     (ann, bo) = (sign_up("ann"), sign_up("bo"))
     flat = host_flat(ann)
     (retired, entered) = simulate(only: [], () => {
-      tasks.all(() => ann.delete(flat), () => enter(bo, tomorrow_at(flat), careful_json))
+      tasks.all(() => ann.delete(flat), () => enter(bo, day_path(flat, 0), careful_json))
     })
 
     expect retired.status() == 204
     if entered.status() == 200 {
       pass_midnight()
-      expect bo.get("{tomorrow_at(flat)}/players/bo").status() == 200
+      expect bo.get("{day_path(flat, 0)}/players/bo").status() == 200
     } else {
       expect entered.status() == 404
       expect_removed(bo, flat)
@@ -776,7 +763,7 @@ test "of an earlier release's households, just the abandoned ones go after the s
     expect stored_rows("listings").size == 3 and stored_rows("rounds").size == 2
 
     pass_midnight()
-    for round in ["{flats[1]}/days/2027-03-01", tomorrow_at(flats[2])] {
+    for round in [day_path(flats[1], -1), day_path(flats[2], 0)] {
       expect bo.get("{round}/players/bo").status() == 200
     }
   })
@@ -787,7 +774,7 @@ test "a household from an earlier release can have a season" with scenarios {
     for (name, bytes) in old_data { write_file("data/{name}", bytes) }
     start([])
     (ann, flat) = (log_in("ann"), "/households/{old_ids[0]}")
-    season = "{flat}/seasons/{open_season(ann, flat, march(2), 2).text_at("id")}"
+    season = "{flat}/seasons/{open_season(ann, flat, d(0), 2).text_at("id")}"
     expect enter(ann, season, careful_json).status() == 200
     pass_midnight()
     expect ann.get("{season}/players/ann").int_at("days_played") == 1
@@ -805,7 +792,7 @@ test "a full server takes no listing until a household is removed, and its games
     (first, second) = (host_flat(ann), host_flat(ann))
     expect is_server_full(bo.post("/households", flat_json))
     expect stored_rows("listings").size == 2
-    expect enter(bo, tomorrow_at(first), careful_json).status() == 200
+    expect enter(bo, day_path(first, 0), careful_json).status() == 200
 
     expect ann.delete(first).status() == 204
     expect is_server_full(bo.post("/households", flat_json))
@@ -822,7 +809,7 @@ test "data with more households than the limit opens, and all of them can be pla
     start(["MAX_HOUSEHOLDS=2"])
     expect ann.get("/households").int_at("households.size") == 3
     for flat in flats {
-      expect enter(ann, tomorrow_at(flat), careful_json).status() == 200
+      expect enter(ann, day_path(flat, 0), careful_json).status() == 200
     }
 
     expect is_server_full(ann.post("/households", flat_json))
@@ -830,7 +817,7 @@ test "data with more households than the limit opens, and all of them can be pla
 
     pass_midnight()
     for flat in flats {
-      expect ann.get("{tomorrow_at(flat)}/players/ann").status() == 200
+      expect ann.get("{day_path(flat, 0)}/players/ann").status() == 200
     }
   })
 }

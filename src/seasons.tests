@@ -2,11 +2,12 @@
 import json
 import tasks
 import server/scenarios {
-  anonymous, as_user, becomes_true, checkpoint, power_loss, TestClient, day, kill, move_clock,
-  start, stored_rows, wait, write_file,
+  TestClient, anonymous, as_user, becomes_true, day, kill, move_clock, power_loss, start,
+  stored_rows, wait, write_file,
 }
 import ./clients { delete_account, enter, log_in, open_season, sign_up }
 import ./main
+import ./scenes/helpers/calendar { d, day_path, pass_midnight, pass_midnights, until_midnight }
 
 with scenarios
 
@@ -27,19 +28,6 @@ const fueled =
 
 const unfueled =
   `[{"appliance":"fridge","in_outage":"run","min_charge":0,"may_start_generator":false}]`
-
-// The date that's this many days after D, which is the coming day when a scene begins.
-fn d(offset: Int) -> Text {
-  date = Date { year: 2027, month: 3, day: 2 }.plus_days(offset) else panic("a date near D")
-  "{date}"
-}
-
-fn pass_midnights(count: Int) {
-  for _ in 0..count {
-    move_clock(day)
-    wait(5s)
-  }
-}
 
 // Lists a kiosk, and returns its path.
 fn host_kiosk(host: TestClient) -> Text {
@@ -106,7 +94,7 @@ test "the next season can be opened once the last day has begun, and the latest 
     pass_midnights(2)
     expect refusal(open_season(ann, kiosk, d(3), 3)) == "409 season_open"
     expect ann.get("{kiosk}/seasons").json_at("seasons.0.is_finished") == "false"
-    pass_midnights(1)
+    pass_midnight()
     expect open_season(ann, kiosk, d(3), 3).status() == 201
 
     latest = ann.get("{kiosk}/seasons?limit=1")
@@ -139,7 +127,7 @@ test "a season that nobody entered goes as soon as its household is retired" {
 
 test "a retired household that's kept takes no new season" {
   with_season((ann, kiosk, _) => {
-    expect enter(ann, "{kiosk}/days/{d(0)}", fueled).status() == 200
+    expect enter(ann, day_path(kiosk, 0), fueled).status() == 200
     expect ann.delete(kiosk).status() == 204
     for _ in 0..2 {
       expect refusal(open_season(ann, kiosk, d(5), 3)) == "409 retired"
@@ -167,30 +155,30 @@ test "priorities for a season are played on each of its days, and on no other" {
     expect enter(ann, season, fueled).json_at("priorities") == fueled
     expect enter(bob, season, unfueled).status() == 200
     expect cal.get("{kiosk}/days").body == `{"days":[{"date":"2027-03-02","players":2}]}`
-    for path in [season, "{kiosk}/days/{d(2)}"] {
+    for path in [season, day_path(kiosk, 2)] {
       expect shown(bob, path) == unfueled and shown(cal, path) is none
     }
 
-    expect refusal(enter(bob, "{kiosk}/days/{d(2)}", fueled)) == "409 not_open"
+    expect refusal(enter(bob, day_path(kiosk, 2), fueled)) == "409 not_open"
     pass_midnights(3)
     expect daily_costs(cal, kiosk, "ann") == [300, 300, 300]
     expect daily_costs(cal, kiosk, "bob") == [500, 500, 500]
-    expect Set.of([0, 1, 2].map(at => cal.get("{kiosk}/days/{d(at)}").int_at("seed"))).size == 3
+    expect Set.of([0, 1, 2].map(at => cal.get(day_path(kiosk, at)).int_at("seed"))).size == 3
     expect refusal(enter(bob, season, fueled)) == "409 not_open" and shown(bob, season) == unfueled
 
     expect open_season(ann, kiosk, d(3), 3).status() == 201
-    pass_midnights(1)
-    expect cal.get("{kiosk}/days/{d(3)}").status() == 404
+    pass_midnight()
+    expect cal.get(day_path(kiosk, 3)).status() == 404
   })
 }
 
 test "the list of days ends with the coming day, and its pages go on across a midnight" {
   with_season((ann, kiosk, season) => {
     _ = enter(ann, season, fueled)
-    pass_midnights(1)
+    pass_midnight()
     first = ann.get("{kiosk}/days?limit=1")
     expect first.text_at("days.0.date") == d(1)
-    pass_midnights(1)
+    pass_midnight()
     rest = ann.get("{kiosk}/days?from={first.text_at("next")}")
     expect rest.int_at("days.size") == 1 and rest.text_at("days.0.date") == d(0)
   })
@@ -219,7 +207,7 @@ test "season priorities don't reach a day that began while the server was down" 
     })
 
     expect changed.status() == 200
-    pass_midnights(1)
+    pass_midnight()
     expect daily_costs(bob, kiosk, "bob") == [500, 500, 300]
   })
 }
@@ -227,7 +215,7 @@ test "season priorities don't reach a day that began while the server was down" 
 test "setting the clock back doesn't let season priorities reach a day that was played" {
   with_season((ann, kiosk, season) => {
     _ = enter(ann, season, unfueled)
-    pass_midnights(1)
+    pass_midnight()
     move_clock(-day)
     expect enter(ann, season, fueled).status() == 200
     pass_midnights(3)
@@ -257,16 +245,16 @@ test "if the coming day is over a player's limit, nothing is saved for any day o
   with_season((ann, kiosk, season) => {
     bob = sign_up("bob")
     for _ in 0..50 {
-      expect enter(bob, "{host_kiosk(ann)}/days/{d(0)}", fueled).status() == 200
+      expect enter(bob, day_path(host_kiosk(ann), 0), fueled).status() == 200
     }
 
     refused = enter(bob, season, unfueled)
     expect refused.status() == 409
-    expect refused.body == enter(bob, "{kiosk}/days/{d(0)}", unfueled).body
-    days = [0, 1, 2].map(at => "{kiosk}/days/{d(at)}")
+    expect refused.body == enter(bob, day_path(kiosk, 0), unfueled).body
+    days = [0, 1, 2].map(at => day_path(kiosk, at))
     expect shown(bob, season) is none and days.all(path => shown(bob, path) is none)
 
-    pass_midnights(1)
+    pass_midnight()
     expect enter(bob, season, unfueled).status() == 200
     expect days.map(path => shown(bob, path) == unfueled) == [false, true, true]
   })
@@ -279,7 +267,7 @@ test "if only the last day is over a player's limit, nothing is saved either" {
     }
 
     expect enter(ann, season, fueled).status() == 409
-    expect shown(ann, season) is none and shown(ann, "{kiosk}/days/{d(0)}") is none
+    expect shown(ann, season) is none and shown(ann, day_path(kiosk, 0)) is none
   })
 }
 
@@ -312,7 +300,7 @@ test "a season's table adds up its days, and is finished after the last" {
     _ = enter(ann, season, fueled)
     _ = enter(bob, season, unfueled)
     for played in 1..=3 {
-      pass_midnights(1)
+      pass_midnight()
       board = bob.get(season)
       expect board.json_at("is_finished") == "{played == 3}"
       expect board.int_at("days_counted") == played
@@ -320,8 +308,8 @@ test "a season's table adds up its days, and is finished after the last" {
     }
 
     // The day after isn't the season's.
-    _ = enter(bob, "{kiosk}/days/{d(3)}", fueled)
-    pass_midnights(1)
+    _ = enter(bob, day_path(kiosk, 3), fueled)
+    pass_midnight()
     expect rows(bob.get(season)) == ["1 ann 3 900 0", "2 bob 3 1500 600"]
     expect row_at(bob.get(season), "me.") == "2 bob 3 1500 600"
   })
@@ -330,11 +318,11 @@ test "a season's table adds up its days, and is finished after the last" {
 test "only the days that someone has a result in count, and ranks close up as players leave" {
   with_season((ann, kiosk, season) => {
     (bob, cal, dee) = (sign_up("bob"), sign_up("cal"), sign_up("dee"))
-    pass_midnights(1)
+    pass_midnight()
     for player in [bob, cal] { _ = enter(player, season, unfueled) }
-    pass_midnights(1)
-    _ = enter(dee, "{kiosk}/days/{d(2)}", fueled)
-    pass_midnights(1)
+    pass_midnight()
+    _ = enter(dee, day_path(kiosk, 2), fueled)
+    pass_midnight()
     board = ann.get(season)
     expect board.int_at("days_counted") == 2 and board.int_at("hindsight_cost") == 600
     expect rows(board) == ["1 bob 2 1000 400", "1 cal 2 1000 400", "3 dee 1 1300 700"]
@@ -359,7 +347,7 @@ test "pages of a table skip nobody, though players tie, or leave in between" {
     players = ["bob", "cal", "dee"].map(name => sign_up(name))
     for player in players { _ = enter(player, season, fueled) }
     _ = enter(ann, season, unfueled)
-    pass_midnights(1)
+    pass_midnight()
     first = ann.get("{season}?limit=2")
     expect rows(first) == ["1 bob 1 300 0", "1 cal 1 300 0"]
     expect row_at(first, "me.") == "4 ann 1 500 200"
@@ -384,8 +372,8 @@ fn page_after(reader: TestClient, season: Str, page: scenarios.Reply) -> scenari
 test "a table's reader is told to start again once a day no longer counts" {
   with_season((ann, kiosk, season) => {
     (bob, cal, dee, eve) = (sign_up("bob"), sign_up("cal"), sign_up("dee"), sign_up("eve"))
-    for player in [ann, bob] { _ = enter(player, "{kiosk}/days/{d(0)}", fueled) }
-    for player in [cal, dee] { _ = enter(player, "{kiosk}/days/{d(0)}", unfueled) }
+    for player in [ann, bob] { _ = enter(player, day_path(kiosk, 0), fueled) }
+    for player in [cal, dee] { _ = enter(player, day_path(kiosk, 0), unfueled) }
     _ = enter(eve, season, fueled)
     pass_midnights(3)
     first = ann.get("{season}?limit=3")
@@ -404,7 +392,7 @@ test "a table's `next` outlasts a restart and a player who leaves, but not anoth
     (bob, cal, dee) = (sign_up("bob"), sign_up("cal"), sign_up("dee"))
     for player in [ann, bob] { _ = enter(player, season, fueled) }
     for player in [cal, dee] { _ = enter(player, season, unfueled) }
-    pass_midnights(1)
+    pass_midnight()
     first = ann.get("{season}?limit=2")
     expect rows(first) == ["1 ann 1 300 0", "1 bob 1 300 0"]
     for _ in 0..2 {
@@ -416,7 +404,7 @@ test "a table's `next` outlasts a restart and a player who leaves, but not anoth
     delete_account(bob, "bob")
     wait(5s)
     expect rows(page_after(ann, season, first)) == ["2 cal 1 500 200", "2 dee 1 500 200"]
-    pass_midnights(1)
+    pass_midnight()
     expect refusal(page_after(ann, season, first)) == "409 table_changed"
   })
 }
@@ -424,16 +412,16 @@ test "a table's `next` outlasts a restart and a player who leaves, but not anoth
 test "a table has changed if other days count, even as many as before" {
   with_season((ann, kiosk, season) => {
     (bob, eve) = (sign_up("bob"), sign_up("eve"))
-    _ = enter(eve, "{kiosk}/days/{d(0)}", fueled)
-    pass_midnights(1)
+    _ = enter(eve, day_path(kiosk, 0), fueled)
+    pass_midnight()
     _ = enter(ann, season, fueled)
     _ = enter(bob, season, unfueled)
-    pass_midnights(1)
+    pass_midnight()
     first = ann.get("{season}?limit=1")
     expect first.int_at("days_counted") == 2
 
     delete_account(eve, "eve")
-    pass_midnights(1)
+    pass_midnight()
     expect ann.get(season).int_at("days_counted") == 2
     expect refusal(page_after(ann, season, first)) == "409 table_changed"
   })
@@ -449,8 +437,8 @@ test "a player who enters a single day has a row, and is charged for the days th
     (bob, cal) = (sign_up("bob"), sign_up("cal"))
     _ = enter(ann, season, fueled)
     _ = enter(bob, season, unfueled)
-    pass_midnights(1)
-    _ = enter(cal, "{kiosk}/days/{d(1)}", fueled)
+    pass_midnight()
+    _ = enter(cal, day_path(kiosk, 1), fueled)
     expect rows(cal.get(season)).size == 2 and cal.get(season).json_at("me") == "null"
     for name in ["cal", "nobody"] { expect cal.get("{season}/players/{name}").status() == 404 }
 
@@ -470,14 +458,14 @@ test "a player who enters a single day has a row, and is charged for the days th
 test "each day plays the last priorities that were left for it, by either route" {
   with_season((ann, kiosk, season) => {
     (bob, cal, dee) = (sign_up("bob"), sign_up("cal"), sign_up("dee"))
-    first_day = "{kiosk}/days/{d(0)}"
+    first_day = day_path(kiosk, 0)
     _ = enter(bob, season, unfueled)
     _ = enter(bob, first_day, fueled)
     expect shown(bob, season) == unfueled and shown(bob, first_day) == fueled
     _ = enter(cal, first_day, fueled)
     _ = enter(cal, season, unfueled)
     _ = enter(dee, season, unfueled)
-    pass_midnights(1)
+    pass_midnight()
     _ = enter(dee, season, fueled)
     expect shown(dee, season) == fueled and shown(dee, first_day) == unfueled
 
@@ -542,8 +530,8 @@ fn play_with_cal_on_one_day(ann: TestClient, kiosk: Str, season: Str) -> (TestCl
   (bob, cal) = (sign_up("bob"), sign_up("cal"))
   _ = enter(ann, season, fueled)
   _ = enter(bob, season, unfueled)
-  pass_midnights(1)
-  _ = enter(cal, "{kiosk}/days/{d(1)}", fueled)
+  pass_midnight()
+  _ = enter(cal, day_path(kiosk, 1), fueled)
   pass_midnights(2)
   (bob, cal)
 }
@@ -559,7 +547,7 @@ test "the table, `me` and a player's page charge the host's figure, and a day's 
     expect row_at(cals, "") == "2 cal 1 1500 600" and by_day(cals, "rank") == "null 1 null"
     expect by_day(cals, "cost") == "600 300 600" and by_day(cals, "regret") == "300 0 300"
 
-    expect names_on(ann.get("{kiosk}/days/{d(0)}")) == ["ann", "bob"]
+    expect names_on(ann.get(day_path(kiosk, 0))) == ["ann", "bob"]
   })
 }
 
@@ -598,12 +586,12 @@ test "a low figure is raised only on the days whose hindsight costs more, for al
     kiosk = "/households/{ann.post("/households", unsteady).text_at("id")}"
     season = "{kiosk}/seasons/{open_with_figure(ann, kiosk, "200", days: 12).text_at("id")}"
     _ = enter(ann, season, fueled)
-    _ = enter(bob, "{kiosk}/days/{d(0)}", fueled)
-    _ = enter(cal, "{kiosk}/days/{d(0)}", unfueled)
+    _ = enter(bob, day_path(kiosk, 0), fueled)
+    _ = enter(cal, day_path(kiosk, 0), unfueled)
     pass_midnights(12)
 
     charges = List.filled_by(11, at => {
-      has_outage = ann.get("{kiosk}/days/{d(at + 1)}").int_at("hindsight.score.cost") == 300
+      has_outage = ann.get(day_path(kiosk, at + 1)).int_at("hindsight.score.cost") == 300
       if has_outage { 300 } else { 200 }
     })
 
@@ -634,7 +622,7 @@ test "each season keeps its own figure, after a restart too" {
     opened = open_with_figure(ann, kiosk, "700", first: 3, days: 2)
     second = "{kiosk}/seasons/{opened.text_at("id")}"
     _ = enter(ann, second, fueled)
-    _ = enter(bob, "{kiosk}/days/{d(3)}", unfueled)
+    _ = enter(bob, day_path(kiosk, 3), unfueled)
     pass_midnights(2)
     for _ in 0..2 {
       expect ann.get(second).int_at("missed_day_cost") == 700
@@ -650,11 +638,11 @@ test "each season keeps its own figure, after a restart too" {
 test "the figure is charged only for the days that count" {
   with_figure("600", (ann, kiosk, season) => {
     (bob, dee) = (sign_up("bob"), sign_up("dee"))
-    pass_midnights(1)
+    pass_midnight()
     _ = enter(bob, season, unfueled)
-    pass_midnights(1)
-    _ = enter(dee, "{kiosk}/days/{d(2)}", fueled)
-    pass_midnights(1)
+    pass_midnight()
+    _ = enter(dee, day_path(kiosk, 2), fueled)
+    pass_midnight()
     expect ann.get(season).int_at("days_counted") == 2
     expect rows(ann.get(season)) == ["1 dee 1 900 300", "2 bob 2 1000 400"]
 
@@ -679,7 +667,7 @@ test "an earlier release's season shows the penalties, and goes on charging them
     expect cal.get("{kiosk}/seasons").int_at("seasons.0.missed_day_cost") == 1000
     expect cal.get(season).int_at("missed_day_cost") == 1000
 
-    _ = enter(cal, "{kiosk}/days/{d(1)}", fueled)
+    _ = enter(cal, day_path(kiosk, 1), fueled)
     pass_midnights(2)
     expect rows(cal.get(season)) == ["1 ann 3 900 0", "2 cal 1 2300 1400"]
   })
@@ -691,17 +679,17 @@ test "a host can't win a season by retiring the household" {
     kiosk = host_kiosk(ann)
     season = "{kiosk}/seasons/{open_with_figure(ann, kiosk, "600", days: 5).text_at("id")}"
     _ = enter(ann, season, fueled)
-    _ = enter(bob, "{kiosk}/days/{d(0)}", fueled)
-    pass_midnights(1)
+    _ = enter(bob, day_path(kiosk, 0), fueled)
+    pass_midnight()
     expect ann.delete(kiosk).status() == 204
     expect enter(cal, season, unfueled).status() == 200
     for at in 1..5 {
-      expect enter(bob, "{kiosk}/days/{d(at)}", fueled).status() == 200
-      pass_midnights(1)
+      expect enter(bob, day_path(kiosk, at), fueled).status() == 200
+      pass_midnight()
     }
 
     expect rows(ann.get(season)) == ["1 ann 5 1500 0", "1 bob 5 1500 0", "3 cal 4 2600 1100"]
-    expect refusal(enter(bob, "{kiosk}/days/{d(5)}", fueled)) == "409 retired"
+    expect refusal(enter(bob, day_path(kiosk, 5), fueled)) == "409 retired"
     expect refusal(open_season(ann, kiosk, d(5), 3)) == "409 retired"
   })
 }
@@ -710,8 +698,8 @@ test "a season stays open when its host deletes her account" {
   with_season((ann, kiosk, season) => {
     (bob, cal, dee) = (sign_up("bob"), sign_up("cal"), sign_up("dee"))
     _ = enter(dee, season, fueled)
-    _ = enter(bob, "{kiosk}/days/{d(0)}", fueled)
-    pass_midnights(1)
+    _ = enter(bob, day_path(kiosk, 0), fueled)
+    pass_midnight()
     delete_account(ann, "ann")
     wait(5s)
     expect bob.get(kiosk).json_at("is_retired") == "true"
@@ -739,7 +727,7 @@ test "a retired household answers as one in play for its season's days, and for 
     _ = host_season(ann, unentered)
     for at in -1..=5 {
       why = if 2 <= at <= 4 { "not_open" } else { "retired" }
-      expect refusal(enter(cal, "{kiosk}/days/{d(at)}", fueled)) == "409 {why}"
+      expect refusal(enter(cal, day_path(kiosk, at), fueled)) == "409 {why}"
     }
 
     misnamed = fueled.replace("fridge", "fan")
@@ -749,8 +737,8 @@ test "a retired household answers as one in play for its season's days, and for 
     expect cal.get("/households").int_at("households.size") == 0
 
     pass_midnights(3)
-    expect refusal(enter(cal, "{kiosk}/days/{d(2)}", fueled)) == "409 not_open"
-    expect enter(cal, "{kiosk}/days/{d(3)}", misnamed).text_at("field") == "priorities"
+    expect refusal(enter(cal, day_path(kiosk, 2), fueled)) == "409 not_open"
+    expect enter(cal, day_path(kiosk, 3), misnamed).text_at("field") == "priorities"
   })
 }
 
@@ -780,7 +768,7 @@ fn expect_pages_of_ada_and_bob(reader: TestClient, kiosk: Str, season: Str) {
     }
   }
 
-  for path in ["{kiosk}/days/{d(0)}", copy season] {
+  for path in [day_path(kiosk, 0), copy season] {
     expect reader.get("{path}/players/nobody@example.com").status() == 404
   }
 }
@@ -788,7 +776,7 @@ fn expect_pages_of_ada_and_bob(reader: TestClient, kiosk: Str, season: Str) {
 test "a player who's named by an email address has their pages" {
   with_season((ann, kiosk, season) => {
     for name in ["ada@example.com", "ada@home", "bob"] { _ = enter(sign_up(name), season, fueled) }
-    pass_midnights(1)
+    pass_midnight()
     expect_pages_of_ada_and_bob(ann, kiosk, season)
   })
 }
@@ -845,8 +833,8 @@ test "whoever is in the standings or the table has their page, under the name th
       }
     }
 
-    pass_midnights(1)
-    for path in ["{kiosk}/days/{d(0)}", copy season] {
+    pass_midnight()
+    for path in [day_path(kiosk, 0), copy season] {
       board = ann.get(path)
       expect not board.contains(`"next"`)
       for at in 0..board.int_at("standings.size") {
@@ -861,7 +849,7 @@ test "whoever is in the standings or the table has their page, under the name th
 test "an earlier release's `next` doesn't say which days counted, so its reader starts again" {
   with_season((ann, _, season) => {
     for player in [ann, sign_up("bob")] { _ = enter(player, season, fueled) }
-    pass_midnights(1)
+    pass_midnight()
     anns_id = anonymous().post("/login", "name=ann&password=ann+password", :form).text_at("id")
     expect refusal(ann.get("{season}?from=300.{anns_id}")) == "409 table_changed"
   })
@@ -921,7 +909,7 @@ test "whatever players do, the table is that of the last priorities for each day
       match action {
         :enters(who, route, is_fueled) => {
           (path, covered): (Text, List<Int>) = match route {
-            :for_day => ("{kiosk}/days/{d(coming)}", [coming])
+            :for_day => (day_path(kiosk, coming), [coming])
             :for_season => (season, [1, 2, 3].filter(at => at >= coming))
           }
 
@@ -937,12 +925,12 @@ test "whatever players do, the table is that of the last priorities for each day
           left.retain(((player, _), _) => player != who)
         }
         :midnight => {
-          move_clock(day)
+          move_clock(until_midnight())
           coming += 1
         }
         :down_at_midnight => {
           power_loss()
-          move_clock(day)
+          move_clock(until_midnight())
           start([])
           coming += 1
         }
@@ -990,20 +978,16 @@ test "reading on through a table shows everyone just once, unless other days cou
     season = host_season(ann, kiosk, first: 1)
     var players = Player.all.map(who => sign_up(who.name)), left: Left = Map()
     var bookmarks = List<Bookmark>()
-    pass_midnights(1)
+    pass_midnight()
     for at in 1..=3 {
       Turn { choices, leaver } = turns[at - 1]
       for who in Player.all.filter(it => choices[Int(it)] is not :stays_away) {
         is_fueled = choices[Int(who)] is :with_fuel
-        _ = enter(
-          players[Int(who)],
-          "{kiosk}/days/{d(at)}",
-          if is_fueled { fueled } else { unfueled },
-        )
+        _ = enter(players[Int(who)], day_path(kiosk, at), if is_fueled { fueled } else { unfueled })
         left[(who, at)] = if is_fueled { 300 } else { 500 }
       }
 
-      pass_midnights(1)
+      pass_midnight()
       read_on(ann, season, edit bookmarks, counted_days(left, at + 1))
 
       gone = leaver else continue
@@ -1032,7 +1016,7 @@ test "whatever players do, a season goes the same way if its household is retire
     (fay, eve) = (sign_up("fay"), sign_up("eve"))
     kiosk = host_kiosk(fay)
     season = host_season(fay, kiosk)
-    for home in [anns_kiosk, kiosk] { _ = enter(eve, "{home}/days/{d(0)}", fueled) }
+    for home in [anns_kiosk, kiosk] { _ = enter(eve, day_path(home, 0), fueled) }
 
     var players = Player.all.map(who => sign_up(who.name)), coming = 0
     for step, action in actions {
@@ -1044,7 +1028,7 @@ test "whatever players do, a season goes the same way if its household is retire
       match action {
         :enters(who, route, is_fueled) => {
           (anns_path, path): (Text, Text) = match route {
-            :for_day => ("{anns_kiosk}/days/{d(coming)}", "{kiosk}/days/{d(coming)}")
+            :for_day => (day_path(anns_kiosk, coming), day_path(kiosk, coming))
             :for_season => (anns_season, season)
           }
 
@@ -1062,12 +1046,12 @@ test "whatever players do, a season goes the same way if its household is retire
           players[Int(who)] = sign_up(who.name)
         }
         :midnight => {
-          move_clock(day)
+          move_clock(until_midnight())
           coming += 1
         }
         :down_at_midnight => {
           power_loss()
-          move_clock(day)
+          move_clock(until_midnight())
           start([])
           coming += 1
         }
@@ -1086,11 +1070,11 @@ test "season priorities sent on the stroke of midnight reach the day or don't, a
     names: List<Str> = ["bob", "cal", "dee", "eve"]
     players = names.map(name => sign_up(name))
     for player in players { _ = enter(player, season, unfueled) }
-    move_clock(14h - Duration.from_ms(checkpoint().at % 3_600_000) - 3s)
+    move_clock(until_midnight() - 3s)
     seen = simulate(only: [], () => tasks.map_index(4, at => {
       wait([0s, 2999ms, 3s, 3001ms][at])
       expect enter(players[at], season, fueled).status() == 200
-      shown(players[at], "{kiosk}/days/{d(0)}")
+      shown(players[at], day_path(kiosk, 0))
     }))
 
     expect seen[0] == fueled and seen[3] == unfueled
@@ -1109,7 +1093,7 @@ test "whatever fails, season priorities are saved for all of their days or for n
     _ = enter(ann, season, unfueled)
     changed = simulate(() => {
       reply = enter(ann, season, fueled)
-      pass_midnights(1)
+      pass_midnight()
       reply
     })
 
