@@ -1,10 +1,13 @@
 // These tests watch /healthz on the real server, while its simulated disk fails.
 import tasks
 import server/scenarios { Reply, anonymous, becomes_true, consistently, set_disk_fault, wait }
-import ./clients { enter, open_season, sign_up }
 import ./main
 import ./samples { careful_json, flat_json }
 import ./scenes/helpers/calendar { d, day_path }
+import ./scenes/helpers/clients {
+  enter, host_flat, host_season, list_household, open_season, send_join, send_leave, send_login,
+  sign_up,
+}
 
 with scenarios
 
@@ -22,18 +25,16 @@ type Write = join | log_in | log_out | leave | list | retire | open | enter_day 
 // Sets up for the write, and then sends it to a disk that's failing.
 fn send_with_fault(write: Write, name: Str, fault: scenarios.DiskFault) -> Reply {
   member = sign_up(name)
-  [home, other] = [0, 1].map(
-    _ => "/households/{member.post("/households", flat_json).text_at("id")}"
-  ) else panic("two households")
-  season = "{home}/seasons/{open_season(member, home, d(0), 2).text_at("id")}"
+  (home, other) = (host_flat(member), host_flat(member))
+  season = host_season(member, home, days: 2)
 
   set_disk_fault(fault)
   match write {
-    :join => anonymous().post("/join", "name=new+{name}&password=a+long+password", :form)
-    :log_in => anonymous().post("/login", "name={name}&password={name}+password", :form)
+    :join => send_join("new{name}")
+    :log_in => send_login(name)
     :log_out => member.post("/logout", "")
-    :leave => member.call("DELETE", "/me", "\{\"password\": \"{name} password\"}")
-    :list => member.post("/households", flat_json)
+    :leave => send_leave(member, name)
+    :list => list_household(member, flat_json)
     :retire => member.delete(home)
     :open => open_season(member, other, d(0), 2)
     :enter_day => enter(member, day_path(home, 0), careful_json)
@@ -56,7 +57,7 @@ test "whichever write the disk refuses, /healthz gets 503 until it can save agai
       expect_health(200)
     }
 
-    expect sign_up("cy").post("/households", flat_json).status() == 201
+    expect list_household(sign_up("cy"), flat_json).status() == 201
   })
 }
 
@@ -64,7 +65,7 @@ test "a failure is noticed however many are refused at once, and though nobody w
   scenarios.run(main.main, () => {
     hosts = ["ann", "bo", "cy"].map(name => sign_up(name))
     set_disk_fault(:error)
-    _ = simulate(only: [], () => tasks.map_index(3, at => hosts[at].post("/households", flat_json)))
+    _ = simulate(only: [], () => tasks.map_index(3, at => list_household(hosts[at], flat_json)))
     wait(10s)
     expect healthz() == 503
 

@@ -8,17 +8,15 @@ import server/scenarios {
   run_command, set_disk_fault, start, stored_rows, wait, write_file,
 }
 import server/two_worlds
-import ./clients { delete_account, enter, log_in, open_season, sign_up }
 import ./priorities { Priorities }
 import ./samples { careful_json, flat_json, frugal_json }
 import ./scenes/helpers/calendar { d, day_path, pass_midnight, until_midnight }
+import ./scenes/helpers/clients {
+  delete_account, enter, host_flat, host_household, list_household, log_in, open_season, practice,
+  season_path, sign_up,
+}
 
 fn with_server(scenario: fn()) { scenarios.run(main, scenario) }
-
-// Lists the sample household, and returns its path.
-fn host_flat(host: TestClient) -> Text {
-  "/households/{host.post("/households", flat_json).text_at("id")}"
-}
 
 test "a household is saved once for each idempotency key, and survives a crash" with scenarios {
   with_server(() => {
@@ -34,9 +32,9 @@ test "a household is saved once for each idempotency key, and survives a crash" 
 
 test "a household that can't be played is refused, with the field at fault" with scenarios {
   with_server(() => {
-    reply = sign_up("ann").post("/households", flat_json.replace(`"capacity": 20`, `"capacity": 7`))
+    reply = list_household(sign_up("ann"), flat_json.replace(`"capacity": 20`, `"capacity": 7`))
     expect reply.status() == 400 and reply.text_at("field") == "battery"
-    expect anonymous().post("/households", flat_json).status() == 401
+    expect list_household(anonymous(), flat_json).status() == 401
   })
 }
 
@@ -64,14 +62,10 @@ test "households come in pages" with scenarios {
   })
 }
 
-fn trial_json(seed: Int, priorities: Str) -> Text {
-  "\{\"seed\": {seed}, \"priorities\": {priorities}}"
-}
-
 test "a practice day shows fuel and missed chores beside the hindsight plan" with scenarios {
   with_server(() => {
     flat = host_flat(sign_up("ann"))
-    reply = sign_up("bo").post("{flat}/practice", trial_json(1, careful_json))
+    reply = practice(sign_up("bo"), flat, 1, careful_json)
     expect reply.json_at("outage_hours") == "[15,16,17,18,19,20,21]"
     expect reply.int_at("player.score.fuel_spent") == 0
     expect reply.int_at("player.score.chores_missed") == 0
@@ -84,7 +78,7 @@ test "priorities that don't fit the household are refused" with scenarios {
   with_server(() => {
     ann = sign_up("ann")
     misnamed = careful_json.replace("pump", "kettle")
-    reply = ann.post("{host_flat(ann)}/practice", trial_json(1, each("[]", misnamed)))
+    reply = practice(ann, host_flat(ann), 1, each("[]", misnamed))
     expect reply.status() == 400 and reply.text_at("field") == "priorities"
     expect enter(ann, day_path(host_flat(ann), 0), misnamed).status() == 400
   })
@@ -137,9 +131,9 @@ const bare_json = """
 fn expect_hidden(is_for_season: Bool) {
   two_worlds.run(with_server, worlds => {
     (ann, bo) = (sign_up("ann"), sign_up("bo"))
-    home = "/households/{ann.post("/households", bare_json).text_at("id")}"
+    home = host_household(ann, bare_json)
     round = day_path(home, 0)
-    season = "{home}/seasons/{open_season(ann, home, d(1), 2, "ann").text_at("id")}"
+    season = season_path(home, open_season(ann, home, d(1), 2, "ann"))
     (bos, anns) = if is_for_season { (season, round) } else { (round, season) }
     _ = enter(ann, anns, `[{"appliance": "ann"}, {"appliance": "bo"}]`)
     _ = worlds.secretly_either(
@@ -169,7 +163,7 @@ fn probe(player: TestClient, flat: Str) -> List<(Int, Text)> {
   round = day_path(flat, 0)
   var replies = List<Reply>()
   for guess in [careful_json, frugal_json] {
-    practiced = player.post("{flat}/practice", trial_json(1, guess))
+    practiced = practice(player, flat, 1, guess)
     entered = enter(player, round, guess)
     expect practiced.status() == 200 and entered.status() == 200
     replies += [practiced, entered]
@@ -222,7 +216,7 @@ fn host_dark_flat(host: TestClient) -> Text {
     `"percent": 100, "earliest": 0, "latest": 0, "shortest": 24, "longest": 24`,
   )
 
-  "/households/{host.post("/households", dark).text_at("id")}"
+  host_household(host, dark)
 }
 
 test "a played day ranks its players by cost, beside the hindsight plan" with scenarios {
@@ -270,7 +264,7 @@ test "everyone's day is what the published seed gives for their priorities" with
     seed = ann.get(round).int_at("seed")
     for (name, chosen) in [("ann", careful_json), ("bo", frugal_json)] {
       real = ann.get("{round}/players/{name}")
-      replayed = ann.post("{flat}/practice", trial_json(seed, chosen))
+      replayed = practice(ann, flat, seed, chosen)
       for part in ["outage_hours", "player", "hindsight"] {
         expect real.json_at(part) == replayed.json_at(part)
       }
@@ -325,7 +319,7 @@ test "on every day, just the last priorities that each player left are played" (
       round = day_path(flats[Int(flat)], at)
       seed = players[0].get(round).int_at("seed")
       real = players[0].get("{round}/players/{player.name}")
-      replayed = players[0].post("{flats[Int(flat)]}/practice", trial_json(seed, style.json()))
+      replayed = practice(players[0], flats[Int(flat)], seed, style.json())
       expect real.json_at("priorities") == json.encode(json.decode<Priorities>(style.json()))
       expect real.json_at("player") == replayed.json_at("player")
     }
@@ -475,13 +469,13 @@ fn set_up_customer(name: Str) -> Customer {
   delete_account(sign_up(name), name)  // This frees the name, and shows the tests its password.
   (owner, spare) = (sign_up(name), log_in(name))
   flat = host_flat(owner)
-  _ = owner.post("{flat}/practice", trial_json(1, careful_json))
+  _ = practice(owner, flat, 1, careful_json)
 
   // One round is played, and the next is left open. The clock ends where it began, so that
   // setting up a second member doesn't close the first one's round.
   move_clock(-day)
   first_day = owner.get(flat).text_at("coming_day")
-  season = "{flat}/seasons/{open_season(owner, flat, first_day, 3, name).text_at("id")}"
+  season = season_path(flat, open_season(owner, flat, first_day, 3, name))
   _ = enter(owner, season, careful_json)
   played = "{flat}/days/{first_day}"
   _ = enter(owner, played, careful_json)
@@ -566,7 +560,7 @@ fn answers_about(member: TestClient, flat: Str) -> List<(Int, Text)> {
   round = day_path(flat, 0)
   paths: List<Text> = [flat, "{flat}/days", round, "{round}/priorities", "{round}/players/bo"]
   replies = paths.map(path => member.get(path)) + [
-    member.post("{flat}/practice", trial_json(1, careful_json)),
+    practice(member, flat, 1, careful_json),
     enter(member, round, careful_json),
     member.delete(flat),
   ]
@@ -638,10 +632,10 @@ test "a removed household no longer counts toward its host's 200" with scenarios
   with_server(() => {
     ann = sign_up("ann")
     flats = List.filled_by(200, _ => host_flat(ann))
-    refusal = ann.post("/households", flat_json)
+    refusal = list_household(ann, flat_json)
     expect refusal.status() == 409 and refusal.contains("You have listed too many households.")
     expect ann.delete(flats[0]).status() == 204
-    expect ann.post("/households", flat_json).status() == 201
+    expect list_household(ann, flat_json).status() == 201
   })
 }
 
@@ -790,14 +784,14 @@ test "a full server takes no listing until a household is removed, and its games
   scenarios.run(main, settings: ["MAX_HOUSEHOLDS=2"], () => {
     (ann, bo) = (sign_up("ann"), sign_up("bo"))
     (first, second) = (host_flat(ann), host_flat(ann))
-    expect is_server_full(bo.post("/households", flat_json))
+    expect is_server_full(list_household(bo, flat_json))
     expect stored_rows("listings").size == 2
     expect enter(bo, day_path(first, 0), careful_json).status() == 200
 
     expect ann.delete(first).status() == 204
-    expect is_server_full(bo.post("/households", flat_json))
+    expect is_server_full(list_household(bo, flat_json))
     expect ann.delete(second).status() == 204
-    expect bo.post("/households", flat_json).status() == 201
+    expect list_household(bo, flat_json).status() == 201
   })
 }
 
@@ -812,7 +806,7 @@ test "data with more households than the limit opens, and all of them can be pla
       expect enter(ann, day_path(flat, 0), careful_json).status() == 200
     }
 
-    expect is_server_full(ann.post("/households", flat_json))
+    expect is_server_full(list_household(ann, flat_json))
     expect ann.delete(flats[0]).status() == 204
 
     pass_midnight()
@@ -835,7 +829,7 @@ test "of listings that arrive at once, just those that fit are taken" with scena
     hosts = [sign_up("ann"), sign_up("bo")]
     _ = host_flat(hosts[0])
     replies = simulate(only: [], () => {
-      tasks.map_index(6, at => hosts[at % 2].post("/households", flat_json))
+      tasks.map_index(6, at => list_household(hosts[at % 2], flat_json))
     })
 
     expect replies.count(reply => reply.status() == 201) == 2 and replies.count(is_server_full) == 4

@@ -57,3 +57,22 @@ pub fn flat_with_outage(from: Int, until: Int) -> Day {
 pub const freezer = ApplianceSet { bits: 1 }
 pub const pump = ApplianceSet { bits: 2 }
 pub const lights = ApplianceSet { bits: 4 }
+
+// The power is always off in hour 0 alone. Hindsight buys fuel for 300, and a day with both of the
+// fridge's chores missed costs 1,000.
+pub const kiosk_json = """
+  \{"name": "A kiosk", "public_units_per_hour": 10,
+   "battery": \{"capacity": 0, "starting_charge": 0},
+   "generator": \{"units_per_hour": 10, "fuel_per_hour": 300},
+   "appliances": [\{"name": "fridge", "units_per_hour": 5, "penalty": 500,
+     "needs": [\{"from": 0, "until": 2, "once_every": 1}]}],
+   "outage_patterns": [\{"percent": 100, "earliest": 0, "latest": 0, "shortest": 1, "longest": 1}]}
+  """
+
+// Priorities for the kiosk, which cost 300 and 500 a day. They're written as the server writes
+// them.
+pub const fueled =
+  `[{"appliance":"fridge","in_outage":"run","min_charge":0,"may_start_generator":true}]`
+
+pub const unfueled =
+  `[{"appliance":"fridge","in_outage":"run","min_charge":0,"may_start_generator":false}]`

@@ -5,39 +5,16 @@ import server/scenarios {
   TestClient, anonymous, as_user, becomes_true, day, kill, move_clock, power_loss, start,
   stored_rows, wait, write_file,
 }
-import ./clients { delete_account, enter, log_in, open_season, sign_up }
 import ./main
+import ./samples { fueled, kiosk_json, unfueled }
 import ./scenes/helpers/calendar { d, day_path, pass_midnight, pass_midnights, until_midnight }
+import ./scenes/helpers/clients {
+  delete_account, enter, host_household, host_kiosk, host_season, log_in, open_season, season_path,
+  send_login, shown, sign_up,
+}
+import ./scenes/helpers/replies { by_day, names_on, refusal, row_at, rows }
 
 with scenarios
-
-// The power is always off in hour 0 alone. Hindsight buys fuel for 300, and a day with both of the
-// fridge's chores missed costs 1,000.
-const kiosk_json = """
-  \{"name": "A kiosk", "public_units_per_hour": 10,
-   "battery": \{"capacity": 0, "starting_charge": 0},
-   "generator": \{"units_per_hour": 10, "fuel_per_hour": 300},
-   "appliances": [\{"name": "fridge", "units_per_hour": 5, "penalty": 500,
-     "needs": [\{"from": 0, "until": 2, "once_every": 1}]}],
-   "outage_patterns": [\{"percent": 100, "earliest": 0, "latest": 0, "shortest": 1, "longest": 1}]}
-  """
-
-// These cost 300 and 500 a day. They're written as the server writes them.
-const fueled =
-  `[{"appliance":"fridge","in_outage":"run","min_charge":0,"may_start_generator":true}]`
-
-const unfueled =
-  `[{"appliance":"fridge","in_outage":"run","min_charge":0,"may_start_generator":false}]`
-
-// Lists a kiosk, and returns its path.
-fn host_kiosk(host: TestClient) -> Text {
-  "/households/{host.post("/households", kiosk_json).text_at("id")}"
-}
-
-// Opens a season of three days, and returns its path.
-fn host_season(host: TestClient, kiosk: Str, first: Int = 0) -> Text {
-  "{kiosk}/seasons/{open_season(host, kiosk, d(first), 3).text_at("id")}"
-}
 
 // Runs a scene in which Ann hosts a kiosk, with a season of three days from D. The scene is given
 // Ann, and the paths of the kiosk and the season.
@@ -48,8 +25,6 @@ fn with_season(scene: fn(TestClient, Text, Text)) {
     scene(ann, kiosk, host_season(ann, kiosk))
   })
 }
-
-fn refusal(reply: scenarios.Reply) -> Text { "{reply.status()} {reply.text_at("error")}" }
 
 test "only its host can open a household's season, and one at a time" {
   scenarios.run(main.main, () => {
@@ -134,12 +109,6 @@ test "a retired household that's kept takes no new season" {
       pass_midnights(3)
     }
   })
-}
-
-// The priorities that a player is shown for a day or a season, or none at a 404.
-fn shown(player: TestClient, path: Str) -> Text? {
-  reply = player.get("{path}/priorities")
-  if reply.status() == 404 { none } else { reply.json_at("priorities") }
 }
 
 // A player's cost on the page of each of three days.
@@ -269,20 +238,6 @@ test "if only the last day is over a player's limit, nothing is saved either" {
     expect enter(ann, season, fueled).status() == 409
     expect shown(ann, season) is none and shown(ann, day_path(kiosk, 0)) is none
   })
-}
-
-fn row_at(reply: scenarios.Reply, at: Str) -> Text {
-  fields = ["rank", "name", "days_played", "cost", "regret"]
-  fields.map(field => reply.json_at("{at}{field}")).join(" ").replace(`"`, "")
-}
-
-// Each row of a page of standings, as its rank, name, days played, cost and regret.
-fn rows(page: scenarios.Reply) -> List<Text> {
-  List.filled_by(page.int_at("standings.size"), at => row_at(page, "standings.{at}."))
-}
-
-fn names_on(page: scenarios.Reply) -> List<Text> {
-  List.filled_by(page.int_at("standings.size"), at => page.text_at("standings.{at}.name"))
 }
 
 test "a new season's table is empty" {
@@ -427,11 +382,6 @@ test "a table has changed if other days count, even as many as before" {
   })
 }
 
-// One field of each day on a player's page of a season.
-fn by_day(page: scenarios.Reply, field: Str) -> Text {
-  List.filled_by(page.int_at("days.size"), at => page.json_at("days.{at}.{field}")).join(" ")
-}
-
 test "a player who enters a single day has a row, and is charged for the days that they missed" {
   with_season((ann, kiosk, season) => {
     (bob, cal) = (sign_up("bob"), sign_up("cal"))
@@ -476,24 +426,12 @@ test "each day plays the last priorities that were left for it, by either route"
   })
 }
 
-// Asks for a season with this `missed_day_cost`, which is JSON.
-fn open_with_figure(
-  host: TestClient,
-  kiosk: Str,
-  figure: Str,
-  first: Int = 0,
-  days: Int = 3,
-) -> scenarios.Reply {
-  fields = json.object().put("name", "Harmattan").put("first_day", d(first)).put("days", days)
-  host.post("{kiosk}/seasons", fields.finish().trim_suffix("}") + ",\"missed_day_cost\":{figure}}")
-}
-
 // Like `with_season`, with this JSON as the season's `missed_day_cost`.
 fn with_figure(figure: Str, scene: fn(TestClient, Text, Text)) {
   scenarios.run(main.main, () => {
     ann = sign_up("ann")
     kiosk = host_kiosk(ann)
-    scene(ann, kiosk, "{kiosk}/seasons/{open_with_figure(ann, kiosk, figure).text_at("id")}")
+    scene(ann, kiosk, host_season(ann, kiosk, figure: figure))
   })
 }
 
@@ -502,10 +440,10 @@ test "a season shows its host's figure for a missed day from the start, or else 
     ann = sign_up("ann")
     for (sent, figure) in [("600", 600), ("null", 1000), ("0", 0), ("1000000", 1_000_000)] {
       kiosk = host_kiosk(ann)
-      opened = open_with_figure(ann, kiosk, sent)
+      opened = open_season(ann, kiosk, d(0), 3, figure: sent)
       expect opened.status() == 201 and opened.int_at("missed_day_cost") == figure
       expect ann.get("{kiosk}/seasons").int_at("seasons.0.missed_day_cost") == figure
-      expect ann.get("{kiosk}/seasons/{opened.text_at("id")}").int_at("missed_day_cost") == figure
+      expect ann.get(season_path(kiosk, opened)).int_at("missed_day_cost") == figure
     }
   })
 }
@@ -515,11 +453,11 @@ test "a figure has to be whole naira from 0 to 1,000,000, and come from the host
     ann = sign_up("ann")
     kiosk = host_kiosk(ann)
     for sent in ["-1", "1000001", "600.5", `"600"`, "true", "[600]", "99999999999999999999"] {
-      refused = open_with_figure(ann, kiosk, sent)
+      refused = open_season(ann, kiosk, d(0), 3, figure: sent)
       expect refused.status() == 400 and refused.text_at("field") == "missed_day_cost"
     }
 
-    expect refusal(open_with_figure(sign_up("bob"), kiosk, "600")) == "403 not_host"
+    expect refusal(open_season(sign_up("bob"), kiosk, d(0), 3, figure: "600")) == "403 not_host"
     expect ann.get("{kiosk}/seasons").body == `{"seasons":[]}`
   })
 }
@@ -583,8 +521,8 @@ test "a low figure is raised only on the days whose hindsight costs more, for al
 
     // Hindsight costs 300 on a day with the outage, and nothing on a day without.
     unsteady = kiosk_json.replace(`"percent": 100`, `"percent": 50`)
-    kiosk = "/households/{ann.post("/households", unsteady).text_at("id")}"
-    season = "{kiosk}/seasons/{open_with_figure(ann, kiosk, "200", days: 12).text_at("id")}"
+    kiosk = host_household(ann, unsteady)
+    season = host_season(ann, kiosk, days: 12, figure: "200")
     _ = enter(ann, season, fueled)
     _ = enter(bob, day_path(kiosk, 0), fueled)
     _ = enter(cal, day_path(kiosk, 0), unfueled)
@@ -608,7 +546,7 @@ test "with no figure, the penalties are charged even if they're more than a host
   scenarios.run(main.main, () => {
     ann = sign_up("ann")
     dear = kiosk_json.replace(`"penalty": 500`, `"penalty": 1000000`)
-    kiosk = "/households/{ann.post("/households", dear).text_at("id")}"
+    kiosk = host_household(ann, dear)
     season = host_season(ann, kiosk)
     _ = play_with_cal_on_one_day(ann, kiosk, season)
     expect ann.get(season).int_at("missed_day_cost") == 2_000_000
@@ -619,8 +557,7 @@ test "with no figure, the penalties are charged even if they're more than a host
 test "each season keeps its own figure, after a restart too" {
   with_figure("600", (ann, kiosk, first) => {
     (bob, _) = play_with_cal_on_one_day(ann, kiosk, first)
-    opened = open_with_figure(ann, kiosk, "700", first: 3, days: 2)
-    second = "{kiosk}/seasons/{opened.text_at("id")}"
+    second = host_season(ann, kiosk, first: 3, days: 2, figure: "700")
     _ = enter(ann, second, fueled)
     _ = enter(bob, day_path(kiosk, 3), unfueled)
     pass_midnights(2)
@@ -677,7 +614,7 @@ test "a host can't win a season by retiring the household" {
   scenarios.run(main.main, () => {
     (ann, bob, cal) = (sign_up("ann"), sign_up("bob"), sign_up("cal"))
     kiosk = host_kiosk(ann)
-    season = "{kiosk}/seasons/{open_with_figure(ann, kiosk, "600", days: 5).text_at("id")}"
+    season = host_season(ann, kiosk, days: 5, figure: "600")
     _ = enter(ann, season, fueled)
     _ = enter(bob, day_path(kiosk, 0), fueled)
     pass_midnight()
@@ -850,7 +787,7 @@ test "an earlier release's `next` doesn't say which days counted, so its reader 
   with_season((ann, _, season) => {
     for player in [ann, sign_up("bob")] { _ = enter(player, season, fueled) }
     pass_midnight()
-    anns_id = anonymous().post("/login", "name=ann&password=ann+password", :form).text_at("id")
+    anns_id = send_login("ann").text_at("id")
     expect refusal(ann.get("{season}?from=300.{anns_id}")) == "409 table_changed"
   })
 }
@@ -902,8 +839,7 @@ test "whatever players do, the table is that of the last priorities for each day
   scenarios.run(main.main, () => {
     ann = sign_up("ann")
     kiosk = host_kiosk(ann)
-    opened = open_with_figure(ann, kiosk, json.encode(figure), first: 1)
-    season = "{kiosk}/seasons/{opened.text_at("id")}"
+    season = host_season(ann, kiosk, first: 1, figure: json.encode(figure))
     var players = Player.all.map(who => sign_up(who.name)), left: Left = Map(), coming = 0
     for action in actions + List.filled(4, Action.midnight) {
       match action {
