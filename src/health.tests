@@ -1,13 +1,13 @@
 // These tests watch /healthz on the real server, while its simulated disk fails.
 import tasks
 import server/scenarios { Reply, anonymous, becomes_true, consistently, set_disk_fault, wait }
-import ./main
 import ./samples { careful_json, flat_json }
 import ./scenes/helpers/calendar { d, day_path }
 import ./scenes/helpers/clients {
   enter, host_flat, host_season, list_household, open_season, send_join, send_leave, send_login,
   sign_up,
 }
+import ./scenes/helpers/servers { with_server }
 
 with scenarios
 
@@ -44,7 +44,7 @@ fn send_with_fault(write: Write, name: Str, fault: scenarios.DiskFault) -> Reply
 
 test "whichever write the disk refuses, /healthz gets 503 until it can save again" {
   (write, is_full) = (each(Write.all), each(false, true))
-  scenarios.run(main.main, () => {
+  with_server(() => {
     // However long a failure lasts, its end is noticed in time, and so is the next failure.
     for (name, lasts) in [("ann", 10m), ("bo", 0s)] {
       refused = send_with_fault(write, name, if is_full { :full } else { :error })
@@ -62,7 +62,7 @@ test "whichever write the disk refuses, /healthz gets 503 until it can save agai
 }
 
 test "a failure is noticed however many are refused at once, and though nobody was watching" {
-  scenarios.run(main.main, () => {
+  with_server(() => {
     hosts = ["ann", "bo", "cy"].map(name => sign_up(name))
     set_disk_fault(:error)
     _ = simulate(only: [], () => tasks.map_index(3, at => list_household(hosts[at], flat_json)))

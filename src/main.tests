@@ -5,7 +5,7 @@ import server/access_test { Customer }
 import server/request_search
 import server/scenarios {
   Reply, TestClient, anonymous, becomes_true, day, kill, main_host, move_clock, power_loss,
-  run_command, set_disk_fault, start, stored_rows, wait, write_file,
+  run_command, set_disk_fault, start, stored_rows, wait,
 }
 import server/two_worlds
 import ./priorities { Priorities }
@@ -15,8 +15,7 @@ import ./scenes/helpers/clients {
   delete_account, enter, host_flat, host_household, list_household, log_in, open_season, practice,
   season_path, sign_up,
 }
-
-fn with_server(scenario: fn()) { scenarios.run(main, scenario) }
+import ./scenes/helpers/servers { with_max_households, with_saved_data, with_server }
 
 test "a household is saved once for each idempotency key, and survives a crash" with scenarios {
   with_server(() => {
@@ -746,9 +745,7 @@ const old_ids: List<Text> = [
 
 test "of an earlier release's households, just the abandoned ones go after the start"
     with scenarios {
-  scenarios.run(main, autostart: false, () => {
-    for (name, bytes) in old_data { write_file("data/{name}", bytes) }
-    start([])
+  with_saved_data(old_data, () => {
     wait(5s)
     bo = log_in("bo")
     flats = old_ids.map(id => "/households/{id}")
@@ -764,9 +761,7 @@ test "of an earlier release's households, just the abandoned ones go after the s
 }
 
 test "a household from an earlier release can have a season" with scenarios {
-  scenarios.run(main, autostart: false, () => {
-    for (name, bytes) in old_data { write_file("data/{name}", bytes) }
-    start([])
+  with_saved_data(old_data, () => {
     (ann, flat) = (log_in("ann"), "/households/{old_ids[0]}")
     season = "{flat}/seasons/{open_season(ann, flat, d(0), 2).text_at("id")}"
     expect enter(ann, season, careful_json).status() == 200
@@ -781,7 +776,7 @@ fn is_server_full(reply: Reply) -> Bool {
 
 test "a full server takes no listing until a household is removed, and its games go on"
     with scenarios {
-  scenarios.run(main, settings: ["MAX_HOUSEHOLDS=2"], () => {
+  with_max_households(2, () => {
     (ann, bo) = (sign_up("ann"), sign_up("bo"))
     (first, second) = (host_flat(ann), host_flat(ann))
     expect is_server_full(list_household(bo, flat_json))
@@ -825,7 +820,7 @@ test "the server doesn't start unless its limit is a whole number, 1 or more" wi
 }
 
 test "of listings that arrive at once, just those that fit are taken" with scenarios {
-  scenarios.run(main, settings: ["MAX_HOUSEHOLDS=3"], () => {
+  with_max_households(3, () => {
     hosts = [sign_up("ann"), sign_up("bo")]
     _ = host_flat(hosts[0])
     replies = simulate(only: [], () => {

@@ -3,9 +3,8 @@ import json
 import tasks
 import server/scenarios {
   TestClient, anonymous, as_user, becomes_true, day, kill, move_clock, power_loss, start,
-  stored_rows, wait, write_file,
+  stored_rows, wait,
 }
-import ./main
 import ./samples { fueled, kiosk_json, unfueled }
 import ./scenes/helpers/calendar { d, day_path, pass_midnight, pass_midnights, until_midnight }
 import ./scenes/helpers/clients {
@@ -13,23 +12,12 @@ import ./scenes/helpers/clients {
   send_login, shown, sign_up,
 }
 import ./scenes/helpers/replies { by_day, names_on, refusal, row_at, rows }
+import ./scenes/helpers/servers { with_kiosk, with_saved_data, with_season, with_server }
 
 with scenarios
 
-// Runs a scene in which Ann hosts a kiosk, with a season of three days from D. The scene is given
-// Ann, and the paths of the kiosk and the season.
-fn with_season(scene: fn(TestClient, Text, Text)) {
-  scenarios.run(main.main, () => {
-    ann = sign_up("ann")
-    kiosk = host_kiosk(ann)
-    scene(ann, kiosk, host_season(ann, kiosk))
-  })
-}
-
 test "only its host can open a household's season, and one at a time" {
-  scenarios.run(main.main, () => {
-    ann = sign_up("ann")
-    kiosk = host_kiosk(ann)
+  with_kiosk((ann, kiosk) => {
     opened = open_season(ann, kiosk, d(0), 3)
     expect opened.status() == 201 and opened.text_at("name") == "Harmattan"
     expect opened.text_at("first_day") == d(0) and opened.text_at("last_day") == d(2)
@@ -43,9 +31,7 @@ test "only its host can open a household's season, and one at a time" {
 }
 
 test "a season beyond the limits is refused, with the field at fault" {
-  scenarios.run(main.main, () => {
-    ann = sign_up("ann")
-    kiosk = host_kiosk(ann)
+  with_kiosk((ann, kiosk) => {
     for (field, reply) in [
       ("days", open_season(ann, kiosk, d(0), 1)),
       ("days", open_season(ann, kiosk, d(0), 32)),
@@ -80,9 +66,7 @@ test "the next season can be opened once the last day has begun, and the latest 
 }
 
 test "of seasons that are opened at once, just one is taken" {
-  scenarios.run(main.main, () => {
-    ann = sign_up("ann")
-    kiosk = host_kiosk(ann)
+  with_kiosk((ann, kiosk) => {
     replies = simulate(only: [], () => {
       tasks.map_index(3, at => open_season(ann, kiosk, d(at * 5), 3))
     })
@@ -193,7 +177,7 @@ test "setting the clock back doesn't let season priorities reach a day that was 
 }
 
 test "a retired household plays the season priorities it has, and goes when their player does" {
-  scenarios.run(main.main, () => {
+  with_server(() => {
     (ann, bob) = (sign_up("ann"), sign_up("bob"))
     kiosk = host_kiosk(ann)
     season = host_season(ann, kiosk, first: 5)
@@ -426,17 +410,8 @@ test "each day plays the last priorities that were left for it, by either route"
   })
 }
 
-// Like `with_season`, with this JSON as the season's `missed_day_cost`.
-fn with_figure(figure: Str, scene: fn(TestClient, Text, Text)) {
-  scenarios.run(main.main, () => {
-    ann = sign_up("ann")
-    kiosk = host_kiosk(ann)
-    scene(ann, kiosk, host_season(ann, kiosk, figure: figure))
-  })
-}
-
 test "a season shows its host's figure for a missed day from the start, or else the penalties" {
-  scenarios.run(main.main, () => {
+  with_server(() => {
     ann = sign_up("ann")
     for (sent, figure) in [("600", 600), ("null", 1000), ("0", 0), ("1000000", 1_000_000)] {
       kiosk = host_kiosk(ann)
@@ -449,9 +424,7 @@ test "a season shows its host's figure for a missed day from the start, or else 
 }
 
 test "a figure has to be whole naira from 0 to 1,000,000, and come from the host" {
-  scenarios.run(main.main, () => {
-    ann = sign_up("ann")
-    kiosk = host_kiosk(ann)
+  with_kiosk((ann, kiosk) => {
     for sent in ["-1", "1000001", "600.5", `"600"`, "true", "[600]", "99999999999999999999"] {
       refused = open_season(ann, kiosk, d(0), 3, figure: sent)
       expect refused.status() == 400 and refused.text_at("field") == "missed_day_cost"
@@ -475,7 +448,7 @@ fn play_with_cal_on_one_day(ann: TestClient, kiosk: Str, season: Str) -> (TestCl
 }
 
 test "the table, `me` and a player's page charge the host's figure, and a day's page doesn't" {
-  with_figure("600", (ann, kiosk, season) => {
+  with_season(figure: "600", (ann, kiosk, season) => {
     (_, cal) = play_with_cal_on_one_day(ann, kiosk, season)
     board = cal.get(season)
     expect rows(board) == ["1 ann 3 900 0", "2 bob 3 1500 600", "2 cal 1 1500 600"]
@@ -496,7 +469,7 @@ test "ranks follow the figure, whether it's less or more than the penalties" {
     ("null", "2 bob 3 1500 600", "3 cal 1 2300 1400"),
   )
 
-  with_figure(figure, (ann, kiosk, season) => {
+  with_season(figure: figure, (ann, kiosk, season) => {
     _ = play_with_cal_on_one_day(ann, kiosk, season)
     expect rows(ann.get(season)) == ["1 ann 3 900 0", second, third]
   })
@@ -504,7 +477,7 @@ test "ranks follow the figure, whether it's less or more than the penalties" {
 
 test "a figure below a day's hindsight cost doesn't let anyone beat hindsight by staying away" {
   figure = each(0, 299, 300)
-  with_figure("{figure}", (ann, kiosk, season) => {
+  with_season(figure: "{figure}", (ann, kiosk, season) => {
     _ = play_with_cal_on_one_day(ann, kiosk, season)
     board = ann.get(season)
     expect board.int_at("missed_day_cost") == figure and board.int_at("hindsight_cost") == 900
@@ -516,7 +489,7 @@ test "a figure below a day's hindsight cost doesn't let anyone beat hindsight by
 }
 
 test "a low figure is raised only on the days whose hindsight costs more, for all who missed them" {
-  scenarios.run(main.main, () => {
+  with_server(() => {
     (ann, bob, cal) = (sign_up("ann"), sign_up("bob"), sign_up("cal"))
 
     // Hindsight costs 300 on a day with the outage, and nothing on a day without.
@@ -543,7 +516,7 @@ test "a low figure is raised only on the days whose hindsight costs more, for al
 }
 
 test "with no figure, the penalties are charged even if they're more than a host could ask" {
-  scenarios.run(main.main, () => {
+  with_server(() => {
     ann = sign_up("ann")
     dear = kiosk_json.replace(`"penalty": 500`, `"penalty": 1000000`)
     kiosk = host_household(ann, dear)
@@ -555,7 +528,7 @@ test "with no figure, the penalties are charged even if they're more than a host
 }
 
 test "each season keeps its own figure, after a restart too" {
-  with_figure("600", (ann, kiosk, first) => {
+  with_season(figure: "600", (ann, kiosk, first) => {
     (bob, _) = play_with_cal_on_one_day(ann, kiosk, first)
     second = host_season(ann, kiosk, first: 3, days: 2, figure: "700")
     _ = enter(ann, second, fueled)
@@ -573,7 +546,7 @@ test "each season keeps its own figure, after a restart too" {
 }
 
 test "the figure is charged only for the days that count" {
-  with_figure("600", (ann, kiosk, season) => {
+  with_season(figure: "600", (ann, kiosk, season) => {
     (bob, dee) = (sign_up("bob"), sign_up("dee"))
     pass_midnight()
     _ = enter(bob, season, unfueled)
@@ -594,10 +567,7 @@ test "the figure is charged only for the days that count" {
 const old_season = embed "../test/old_season/"
 
 test "an earlier release's season shows the penalties, and goes on charging them" {
-  scenarios.run(main.main, autostart: false, () => {
-    for (name, bytes) in old_season { write_file("data/{name}", bytes) }
-    move_clock(day + 1h)
-    start([])
+  with_saved_data(old_season, later: day + 1h, () => {
     kiosk = "/households/0668a13e0934b0bc17d22e1ad8ff7166"
     season = "{kiosk}/seasons/0668a13e0953f03c6bf9b680ab88074a"
     cal = sign_up("cal")
@@ -611,7 +581,7 @@ test "an earlier release's season shows the penalties, and goes on charging them
 }
 
 test "a host can't win a season by retiring the household" {
-  scenarios.run(main.main, () => {
+  with_server(() => {
     (ann, bob, cal) = (sign_up("ann"), sign_up("bob"), sign_up("cal"))
     kiosk = host_kiosk(ann)
     season = host_season(ann, kiosk, days: 5, figure: "600")
@@ -653,7 +623,7 @@ test "a season stays open when its host deletes her account" {
 }
 
 test "a retired household answers as one in play for its season's days, and for no other" {
-  scenarios.run(main.main, () => {
+  with_server(() => {
     (ann, bob, cal) = (sign_up("ann"), sign_up("bob"), sign_up("cal"))
     (kiosk, unentered) = (host_kiosk(ann), host_kiosk(ann))
     season = host_season(ann, kiosk, first: 2)
@@ -722,10 +692,7 @@ test "a player who's named by an email address has their pages" {
 const old_names = embed "../test/old_names/"
 
 test "so does one who joined and played under an earlier release" {
-  scenarios.run(main.main, autostart: false, () => {
-    for (name, bytes) in old_names { write_file("data/{name}", bytes) }
-    move_clock(day + 1h)
-    start([])
+  with_saved_data(old_names, later: day + 1h, () => {
     kiosk = "/households/0668a13e0934b0bc17d22e1ad8ff7166"
     season = "{kiosk}/seasons/0668a13e0953f03c6bf9b680ab88074a"
     expect_pages_of_ada_and_bob(log_in("ada@home"), kiosk, season)
@@ -836,9 +803,7 @@ test "whatever players do, the table is that of the last priorities for each day
   figure: Figure?,
 ) {
   set_time_limit(5m)
-  scenarios.run(main.main, () => {
-    ann = sign_up("ann")
-    kiosk = host_kiosk(ann)
+  with_kiosk((ann, kiosk) => {
     season = host_season(ann, kiosk, first: 1, figure: json.encode(figure))
     var players = Player.all.map(who => sign_up(who.name)), left: Left = Map(), coming = 0
     for action in actions + List.filled(4, Action.midnight) {
@@ -908,9 +873,7 @@ test "reading on through a table shows everyone just once, unless other days cou
   turns: [Turn; 3],
 ) {
   set_time_limit(5m)
-  scenarios.run(main.main, () => {
-    ann = sign_up("ann")
-    kiosk = host_kiosk(ann)
+  with_kiosk((ann, kiosk) => {
     season = host_season(ann, kiosk, first: 1)
     var players = Player.all.map(who => sign_up(who.name)), left: Left = Map()
     var bookmarks = List<Bookmark>()
