@@ -2,8 +2,7 @@
 import json
 import tasks
 import server/scenarios {
-  TestClient, anonymous, as_user, becomes_true, day, kill, move_clock, power_loss, start,
-  stored_rows, wait,
+  TestClient, anonymous, as_user, becomes_true, day, kill, move_clock, start, stored_rows, wait,
 }
 import ./samples { fueled, kiosk_json, unfueled }
 import ./scenes/helpers/calendar { d, day_path, pass_midnight, pass_midnights, until_midnight }
@@ -11,6 +10,7 @@ import ./scenes/helpers/clients {
   delete_account, enter, host_household, host_kiosk, host_season, log_in, open_season, season_path,
   send_login, shown, sign_up,
 }
+import ./scenes/helpers/crowd { Action, Actions, Crowd, Game, Player }
 import ./scenes/helpers/replies { by_day, names_on, refusal, row_at, rows }
 import ./scenes/helpers/servers { with_kiosk, with_saved_data, with_season, with_server }
 
@@ -759,16 +759,33 @@ test "an earlier release's `next` doesn't say which days counted, so its reader 
   })
 }
 
-type Player = bob | cal | dee
-type Route = for_day | for_season
-type Action = enters(Player, Route, Bool) | leaves(Player) | midnight | down_at_midnight
-type Actions = List<Action> where it.size <= 14
-
 // A host's figure for a missed day. Beyond the penalties, one is much like another.
 type Figure = Int where 0 <= it <= 1200
 
 // What each player's priorities cost on each day, by its distance from D.
 type Left = Map<(Player, Int), Int>
+
+// Notes an action in the model. Returns the days that it leaves priorities for.
+fn record(edit left: Left, action: Action, coming: Int) -> List<Int> {
+  match action {
+    :enters(who, route, is_fueled) => {
+      covered: List<Int> = match route {
+        :for_day => [coming]
+        :for_season => [1, 2, 3].filter(at => at >= coming)
+      }
+
+      for at in covered {
+        left[(who, at)] = if is_fueled { 300 } else { 500 }
+      }
+
+      return covered
+    }
+    :leaves(who) => left.retain(((player, _), _) => player != who)
+    :midnight | :down_at_midnight => {}
+  }
+
+  []
+}
 
 // A plain model of the table, from the tickets' words. It's for a season from D+1 to D+3.
 fn counted_days(left: Left, coming: Int) -> List<Int> {
@@ -805,40 +822,14 @@ test "whatever players do, the table is that of the last priorities for each day
   set_time_limit(5m)
   with_kiosk((ann, kiosk) => {
     season = host_season(ann, kiosk, first: 1, figure: json.encode(figure))
-    var players = Player.all.map(who => sign_up(who.name)), left: Left = Map(), coming = 0
+    var players = Crowd([Game { kiosk, season }]), left: Left = Map()
     for action in actions + List.filled(4, Action.midnight) {
-      match action {
-        :enters(who, route, is_fueled) => {
-          (path, covered): (Text, List<Int>) = match route {
-            :for_day => (day_path(kiosk, coming), [coming])
-            :for_season => (season, [1, 2, 3].filter(at => at >= coming))
-          }
-
-          reply = enter(players[Int(who)], path, if is_fueled { fueled } else { unfueled })
-          expect reply.status() == if covered.is_empty() { 409 } else { 200 }
-          for at in covered {
-            left[(who, at)] = if is_fueled { 300 } else { 500 }
-          }
-        }
-        :leaves(who) => {
-          delete_account(players[Int(who)], who.name)
-          players[Int(who)] = sign_up(who.name)
-          left.retain(((player, _), _) => player != who)
-        }
-        :midnight => {
-          move_clock(until_midnight())
-          coming += 1
-        }
-        :down_at_midnight => {
-          power_loss()
-          move_clock(until_midnight())
-          start([])
-          coming += 1
-        }
+      covered = record(edit left, action, players.coming)
+      for reply in players.act(action) {
+        expect reply.status() == if covered.is_empty() { 409 } else { 200 }
       }
 
-      wait(5s)
-      expect_table(ann, season, figure, left, coming)
+      expect_table(ann, season, figure, left, players.coming)
     }
   })
 }
@@ -869,33 +860,36 @@ type Choice = with_fuel | without_fuel | stays_away
 // What each player does about a day, and who deletes their account after it's played.
 data Turn { choices: [Choice; 3], leaver: Player? }
 
+// The day's entries, then its midnight, and then its leaver.
+fn Turn.actions(self) -> List<Action> {
+  entering = Player.all.filter(who => @choices[Int(who)] is not :stays_away)
+  var actions = entering.map(who => Action.enters(who, :for_day, @choices[Int(who)] is :with_fuel))
+  actions.push(:midnight)
+  if @leaver is some(who) { actions.push(:leaves(who)) }
+  actions
+}
+
 test "reading on through a table shows everyone just once, unless other days count by then" (
   turns: [Turn; 3],
 ) {
   set_time_limit(5m)
   with_kiosk((ann, kiosk) => {
     season = host_season(ann, kiosk, first: 1)
-    var players = Player.all.map(who => sign_up(who.name)), left: Left = Map()
+    var players = Crowd([Game { kiosk, season }]), left: Left = Map()
     var bookmarks = List<Bookmark>()
-    pass_midnight()
-    for at in 1..=3 {
-      Turn { choices, leaver } = turns[at - 1]
-      for who in Player.all.filter(it => choices[Int(it)] is not :stays_away) {
-        is_fueled = choices[Int(who)] is :with_fuel
-        _ = enter(players[Int(who)], day_path(kiosk, at), if is_fueled { fueled } else { unfueled })
-        left[(who, at)] = if is_fueled { 300 } else { 500 }
+    _ = players.act(:midnight)
+    for turn in turns {
+      for action in turn.actions() {
+        _ = record(edit left, action, players.coming)
+        _ = players.act(action)
+        if action is :leaves(gone) {
+          for edit mark in bookmarks { mark.seen.retain(name => name != gone.name) }
+        }
+
+        if action is :midnight | :leaves(_) {
+          read_on(ann, season, edit bookmarks, counted_days(left, players.coming))
+        }
       }
-
-      pass_midnight()
-      read_on(ann, season, edit bookmarks, counted_days(left, at + 1))
-
-      gone = leaver else continue
-      delete_account(players[Int(gone)], gone.name)
-      players[Int(gone)] = sign_up(gone.name)
-      wait(5s)
-      left.retain(((player, _), _) => player != gone)
-      for edit mark in bookmarks { mark.seen.retain(name => name != gone.name) }
-      read_on(ann, season, edit bookmarks, counted_days(left, at + 1))
     }
   })
 }
@@ -917,46 +911,21 @@ test "whatever players do, a season goes the same way if its household is retire
     season = host_season(fay, kiosk)
     for home in [anns_kiosk, kiosk] { _ = enter(eve, day_path(home, 0), fueled) }
 
-    var players = Player.all.map(who => sign_up(who.name)), coming = 0
+    var players = Crowd([Game { kiosk: anns_kiosk, season: anns_season }, Game { kiosk, season }])
     for step, action in actions {
       if step == retired_at {
         if host_leaves { delete_account(fay, "fay") } else { _ = fay.delete(kiosk) }
         expect becomes_true(5s, () => eve.get(kiosk).json_at("is_retired") == "true")
       }
 
-      match action {
-        :enters(who, route, is_fueled) => {
-          (anns_path, path): (Text, Text) = match route {
-            :for_day => (day_path(anns_kiosk, coming), day_path(kiosk, coming))
-            :for_season => (anns_season, season)
-          }
-
-          chosen = if is_fueled { fueled } else { unfueled }
-          in_play = enter(players[Int(who)], anns_path, chosen)
-          reply = enter(players[Int(who)], path, chosen)
-          if step >= retired_at and route is :for_day and coming > 2 {
-            expect refusal(reply) == "409 retired"  // The season is over.
-          } else {
-            expect reply.status() == in_play.status() and reply.body == in_play.body
-          }
-        }
-        :leaves(who) => {
-          delete_account(players[Int(who)], who.name)
-          players[Int(who)] = sign_up(who.name)
-        }
-        :midnight => {
-          move_clock(until_midnight())
-          coming += 1
-        }
-        :down_at_midnight => {
-          power_loss()
-          move_clock(until_midnight())
-          start([])
-          coming += 1
-        }
+      replies = players.act(action)
+      :enters(_, route, _) = action else continue
+      (in_play, reply) = (replies[0], replies[1])
+      if step >= retired_at and route is :for_day and players.coming > 2 {
+        expect refusal(reply) == "409 retired"  // The season is over.
+      } else {
+        expect reply.status() == in_play.status() and reply.body == in_play.body
       }
-
-      wait(5s)
     }
 
     pass_midnights(3)
