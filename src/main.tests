@@ -5,7 +5,7 @@ import server/access_test { Customer }
 import server/request_search
 import server/scenarios {
   Reply, TestClient, anonymous, becomes_true, day, kill, main_host, move_clock, power_loss,
-  run_command, set_disk_fault, start, stored_rows, wait,
+  run_command, start, stored_rows, wait,
 }
 import server/two_worlds
 import ./priorities { Priorities }
@@ -15,9 +15,12 @@ import ./scenes/helpers/clients {
   delete_account, enter, host_flat, host_household, list_household, log_in, open_season, practice,
   season_path, sign_up,
 }
+import ./scenes/helpers/removal { expect_removed }
 import ./scenes/helpers/servers { with_max_households, with_saved_data, with_server }
 
-test "a household is saved once for each idempotency key, and survives a crash" with scenarios {
+with scenarios
+
+test "a household is saved once for each idempotency key, and survives a crash" {
   with_server(() => {
     ann = sign_up("ann").with_header("idempotency-key", "k")
     flat = host_flat(ann)
@@ -29,7 +32,7 @@ test "a household is saved once for each idempotency key, and survives a crash" 
   })
 }
 
-test "a household that can't be played is refused, with the field at fault" with scenarios {
+test "a household that can't be played is refused, with the field at fault" {
   with_server(() => {
     reply = list_household(sign_up("ann"), flat_json.replace(`"capacity": 20`, `"capacity": 7`))
     expect reply.status() == 400 and reply.text_at("field") == "battery"
@@ -37,20 +40,7 @@ test "a household that can't be played is refused, with the field at fault" with
   })
 }
 
-test "only its host can retire a household, which then leaves the list" with scenarios {
-  with_server(() => {
-    (ann, bo) = (sign_up("ann"), sign_up("bo"))
-    flat = host_flat(ann)
-    _ = enter(bo, day_path(flat, 0), careful_json)
-    expect bo.delete(flat).status() == 403
-    expect bo.get("/households").int_at("households.size") == 1
-    expect ann.delete(flat).status() == 204
-    expect bo.get("/households").int_at("households.size") == 0
-    expect bo.get(flat).json_at("is_retired") == "true"
-  })
-}
-
-test "households come in pages" with scenarios {
+test "households come in pages" {
   with_server(() => {
     ann = sign_up("ann")
     for _ in 0..3 { _ = host_flat(ann) }
@@ -61,7 +51,7 @@ test "households come in pages" with scenarios {
   })
 }
 
-test "a practice day shows fuel and missed chores beside the hindsight plan" with scenarios {
+test "a practice day shows fuel and missed chores beside the hindsight plan" {
   with_server(() => {
     flat = host_flat(sign_up("ann"))
     reply = practice(sign_up("bo"), flat, 1, careful_json)
@@ -73,7 +63,7 @@ test "a practice day shows fuel and missed chores beside the hindsight plan" wit
   })
 }
 
-test "priorities that don't fit the household are refused" with scenarios {
+test "priorities that don't fit the household are refused" {
   with_server(() => {
     ann = sign_up("ann")
     misnamed = careful_json.replace("pump", "kettle")
@@ -83,7 +73,7 @@ test "priorities that don't fit the household are refused" with scenarios {
   })
 }
 
-test "a player can change their priorities until midnight in Lagos" with scenarios {
+test "a player can change their priorities until midnight in Lagos" {
   with_server(() => {
     bo = sign_up("bo")
     flat = host_flat(sign_up("ann"))
@@ -101,7 +91,7 @@ test "a player can change their priorities until midnight in Lagos" with scenari
   })
 }
 
-test "priorities are refused for any other day, and for a retired household" with scenarios {
+test "priorities are refused for any other day, and for a retired household" {
   with_server(() => {
     ann = sign_up("ann")
     flat = host_flat(ann)
@@ -146,12 +136,12 @@ fn expect_hidden(is_for_season: Bool) {
   })
 }
 
-test "before midnight, not even the host can tell which priorities Bo left" with scenarios {
+test "before midnight, not even the host can tell which priorities Bo left" {
   set_time_limit(5m)
   expect_hidden(is_for_season: false)
 }
 
-test "nor can she tell which he left for a season" with scenarios {
+test "nor can she tell which he left for a season" {
   set_time_limit(5m)
   expect_hidden(is_for_season: true)
 }
@@ -181,8 +171,7 @@ fn probe(player: TestClient, flat: Str) -> List<(Int, Text)> {
   replies.map(reply => (reply.status(), reply.body))
 }
 
-test "before midnight, practice days and guesses don't show which priorities Bo left"
-    with scenarios {
+test "before midnight, practice days and guesses don't show which priorities Bo left" {
   with_server(() => {
     (ann, bo) = (sign_up("ann"), sign_up("bo"))
     flat = host_flat(ann)
@@ -195,7 +184,7 @@ test "before midnight, practice days and guesses don't show which priorities Bo 
   })
 }
 
-test "a round is played at midnight, and setting the clock back doesn't reopen it" with scenarios {
+test "a round is played at midnight, and setting the clock back doesn't reopen it" {
   with_server(() => {
     ann = sign_up("ann")
     round = day_path(host_flat(ann), 0)
@@ -218,7 +207,7 @@ fn host_dark_flat(host: TestClient) -> Text {
   host_household(host, dark)
 }
 
-test "a played day ranks its players by cost, beside the hindsight plan" with scenarios {
+test "a played day ranks its players by cost, beside the hindsight plan" {
   with_server(() => {
     (ann, bo, cy) = (sign_up("ann"), sign_up("bo"), sign_up("cy"))
     flat = host_dark_flat(ann)
@@ -251,7 +240,7 @@ test "a played day ranks its players by cost, beside the hindsight plan" with sc
   })
 }
 
-test "everyone's day is what the published seed gives for their priorities" with scenarios {
+test "everyone's day is what the published seed gives for their priorities" {
   with_server(() => {
     (ann, bo) = (sign_up("ann"), sign_up("bo"))
     flat = host_flat(ann)
@@ -285,8 +274,7 @@ fn Style.json(self) -> Text {
   }
 }
 
-test "on every day, just the last priorities that each player left are played" (actions: Actions)
-    with scenarios {
+test "on every day, just the last priorities that each player left are played" (actions: Actions) {
   set_time_limit(5m)
   with_server(() => {
     players = Player.all.map(player => sign_up(player.name))
@@ -325,7 +313,7 @@ test "on every day, just the last priorities that each player left are played" (
   })
 }
 
-test "no two rounds share a seed, on the same day or in the same household" with scenarios {
+test "no two rounds share a seed, on the same day or in the same household" {
   with_server(() => {
     ann = sign_up("ann")
     flats = [host_flat(ann), host_flat(ann)]
@@ -340,7 +328,7 @@ test "no two rounds share a seed, on the same day or in the same household" with
   })
 }
 
-test "even a copy of all the server's data doesn't foretell a round's seed" with scenarios {
+test "even a copy of all the server's data doesn't foretell a round's seed" {
   with_server(() => {
     ann = sign_up("ann")
     round = day_path(host_flat(ann), 0)
@@ -363,7 +351,7 @@ test "even a copy of all the server's data doesn't foretell a round's seed" with
   })
 }
 
-test "when a host leaves, their own results go and the other players' stay" with scenarios {
+test "when a host leaves, their own results go and the other players' stay" {
   with_server(() => {
     (ann, bo) = (sign_up("ann"), sign_up("bo"))
     flat = host_dark_flat(ann)
@@ -385,7 +373,7 @@ test "when a host leaves, their own results go and the other players' stay" with
   })
 }
 
-test "a round whose only player left before midnight is played with no standings" with scenarios {
+test "a round whose only player left before midnight is played with no standings" {
   with_server(() => {
     (ann, bo) = (sign_up("ann"), sign_up("bo"))
     flat = host_flat(bo)
@@ -409,8 +397,7 @@ fn expect_played(reader: TestClient, round: Str, names: [Str], replies: [Reply])
   }
 }
 
-test "of players who enter on the stroke of midnight, just those who were accepted are scored"
-    with scenarios {
+test "of players who enter on the stroke of midnight, just those who were accepted are scored" {
   with_server(() => {
     names: List<Str> = ["ann", "bo", "cy", "di"]
     players = names.map(name => sign_up(name))
@@ -430,8 +417,7 @@ test "of players who enter on the stroke of midnight, just those who were accept
 
 // This runs many times, each with a different fault inside `simulate`: a crash, a power loss, a
 // full disk or a failed sync, at each write and sync in turn.
-test "whatever fails, accepted priorities are played, and a result that was seen stays"
-    with scenarios {
+test "whatever fails, accepted priorities are played, and a result that was seen stays" {
   set_time_limit(5m)
   with_server(() => {
     names: List<Str> = ["ann", "bo"]
@@ -449,7 +435,7 @@ test "whatever fails, accepted priorities are played, and a result that was seen
   })
 }
 
-test "a round whose midnight the server slept through is played when it starts" with scenarios {
+test "a round whose midnight the server slept through is played when it starts" {
   with_server(() => {
     ann = sign_up("ann")
     round = day_path(host_flat(ann), 0)
@@ -485,7 +471,7 @@ fn set_up_customer(name: Str) -> Customer {
   Customer { people: [owner], leavers: [(spare, spare.new_request("POST", "/logout", ""))] }
 }
 
-test "each route keeps members apart" with scenarios {
+test "each route keeps members apart" {
   set_time_limit(5m)
   access_test.run(with_server, set_up_customer, [
     // Every member may see every household.
@@ -510,12 +496,12 @@ test "each route keeps members apart" with scenarios {
 
 // This sends thousands of generated requests, and fails if one breaks a rule in state.stet, causes
 // a panic or gets a 500.
-test "no sequence of requests breaks a rule" (seed: request_search.Seed) with scenarios {
+test "no sequence of requests breaks a rule" (seed: request_search.Seed) {
   set_time_limit(5m)
   request_search.run(with_server, seed, set_up_customer)
 }
 
-test "an old session needs the password to delete the account" with scenarios {
+test "an old session needs the password to delete the account" {
   with_server(() => {
     ann = sign_up("ann")
     wait(day)
@@ -524,8 +510,7 @@ test "an old session needs the password to delete the account" with scenarios {
   })
 }
 
-test "a wrong or missing password doesn't delete an account, however fresh the login"
-    with scenarios {
+test "a wrong or missing password doesn't delete an account, however fresh the login" {
   with_server(() => {
     ann = sign_up("ann")
     round = day_path(host_flat(ann), 0)
@@ -538,7 +523,7 @@ test "a wrong or missing password doesn't delete an account, however fresh the l
   })
 }
 
-test "an account is deleted just when its own password is sent, whenever that is" with scenarios {
+test "an account is deleted just when its own password is sent, whenever that is" {
   // The last of these is a clock that has been set back.
   since_login = each(0s, 599s, 601s, day, -1h)
   with_server(() => {
@@ -551,182 +536,6 @@ test "an account is deleted just when its own password is sent, whenever that is
 
     delete_account(ann, "ann")
     expect ann.get("/households").status() == 401
-  })
-}
-
-// What each route that names a household answers.
-fn answers_about(member: TestClient, flat: Str) -> List<(Int, Text)> {
-  round = day_path(flat, 0)
-  paths: List<Text> = [flat, "{flat}/days", round, "{round}/priorities", "{round}/players/bo"]
-  replies = paths.map(path => member.get(path)) + [
-    practice(member, flat, 1, careful_json),
-    enter(member, round, careful_json),
-    member.delete(flat),
-  ]
-
-  replies.map(reply => (reply.status(), reply.body))
-}
-
-// Expects every route to answer as it does for a household that never was.
-fn expect_removed(member: TestClient, flat: Str) {
-  answers = answers_about(member, flat)
-  expect answers.all(((status, _)) => status == 404)
-  expect answers == answers_about(member, "/households/none")
-}
-
-test "a household that nobody entered is removed as it's retired" with scenarios {
-  with_server(() => {
-    ann = sign_up("ann")
-    flat = host_flat(ann)
-    expect ann.delete(flat).status() == 204
-    expect_removed(ann, flat)
-    kill()
-    start([])
-    expect_removed(ann, flat)
-  })
-}
-
-test "a retired household is kept until the last player who has a result in it leaves"
-    with scenarios {
-  with_server(() => {
-    (ann, bo, cy) = (sign_up("ann"), sign_up("bo"), sign_up("cy"))
-    flat = host_flat(ann)
-    _ = enter(bo, day_path(flat, 0), careful_json)
-    expect ann.delete(flat).status() == 204
-    expect bo.get(flat).json_at("is_retired") == "true"
-
-    pass_midnight()
-    bos_day = bo.get("{day_path(flat, 0)}/players/bo")
-    expect bos_day.status() == 200
-    delete_account(ann, "ann")
-    wait(5s)
-    expect bo.get("{day_path(flat, 0)}/players/bo").body == bos_day.body
-
-    delete_account(bo, "bo")
-    wait(5s)
-    expect_removed(cy, flat)
-    expect stored_rows("listings").is_empty() and stored_rows("rounds").is_empty()
-  })
-}
-
-test "a day that was due for a removed household isn't played, and holds up no other"
-    with scenarios {
-  with_server(() => {
-    (ann, bo, cy) = (sign_up("ann"), sign_up("bo"), sign_up("cy"))
-    (first, second) = (host_flat(ann), host_flat(ann))
-    _ = enter(bo, day_path(first, 0), careful_json)
-    _ = enter(cy, day_path(second, 0), careful_json)
-    expect ann.delete(first).status() == 204
-    delete_account(bo, "bo")
-    wait(5s)
-    expect_removed(cy, first)
-
-    pass_midnight()
-    expect cy.get("{day_path(second, 0)}/players/cy").status() == 200
-    expect stored_rows("rounds").size == 1 and stored_rows("kit_jobs").is_empty()
-  })
-}
-
-test "a removed household no longer counts toward its host's 200" with scenarios {
-  with_server(() => {
-    ann = sign_up("ann")
-    flats = List.filled_by(200, _ => host_flat(ann))
-    refusal = list_household(ann, flat_json)
-    expect refusal.status() == 409 and refusal.contains("You have listed too many households.")
-    expect ann.delete(flats[0]).status() == 204
-    expect list_household(ann, flat_json).status() == 201
-  })
-}
-
-type Event = enters(Player, Flat) | is_retired(Flat) | leaves(Player) | day_passes | power_fails
-type Events = List<Event> where it.size <= 12
-
-test "a household is there just while it's in play, or someone has something in it" (events: Events)
-    with scenarios {
-  set_time_limit(5m)
-  with_server(() => {
-    // Ann hosts the first household, and Bo the second. Whoever leaves joins again as a newcomer.
-    var players = Player.all.map(player => sign_up(player.name))
-    flats = players.map(host_flat)
-    var in_play = Set.of(Flat.all), entered = Set<(Player, Flat)>(), coming = 0
-    for event in events {
-      match event {
-        :enters(player, flat) => {
-          round = day_path(flats[Int(flat)], coming)
-          is_taken = enter(players[Int(player)], round, careful_json).status() == 200
-          expect is_taken == in_play.has(flat)
-          if is_taken { entered.add((player, flat)) }
-        }
-        :is_retired(flat) => {
-          _ = players[Int(flat)].delete(flats[Int(flat)])
-          in_play.swap_remove(flat)
-        }
-        :leaves(player) => {
-          delete_account(players[Int(player)], player.name)
-          players[Int(player)] = sign_up(player.name)
-          wait(5s)
-          in_play.swap_remove(Flat.all[Int(player)])
-          entered.retain(((who, _)) => who != player)
-        }
-        :day_passes => {
-          pass_midnight()
-          coming += 1
-        }
-        :power_fails => {
-          power_loss()
-          start([])
-        }
-      }
-
-      for flat in Flat.all {
-        is_kept = in_play.has(flat) or entered.any(((_, where_in)) => where_in == flat)
-        expect players[0].get(flats[Int(flat)]).status() == if is_kept { 200 } else { 404 }
-      }
-    }
-
-    expect stored_rows("kit_jobs").is_empty()
-  })
-}
-
-// On a slow disk, the household goes before its round closes, while its job waits, or after it's
-// published. A scene's searches take no time, so midnight.tests has a removal during one.
-test "a household that's removed around midnight leaves no round and no job" with scenarios {
-  leaves_at = Duration.from_ms(500 * each(0..20))
-  with_server(() => {
-    (ann, bo, cy) = (sign_up("ann"), sign_up("bo"), sign_up("cy"))
-    (first, second) = (host_flat(ann), host_flat(ann))
-    _ = enter(bo, day_path(first, 0), careful_json)
-    _ = enter(cy, day_path(second, 0), careful_json)
-    expect ann.delete(first).status() == 204
-
-    move_clock(until_midnight() - 6s)
-    set_disk_fault(:slow(1s))
-    wait(leaves_at)
-    delete_account(bo, "bo")
-    wait(30s)
-    expect_removed(cy, first)
-    expect cy.get("{day_path(second, 0)}/players/cy").status() == 200
-    expect stored_rows("rounds").size == 1 and stored_rows("kit_jobs").is_empty()
-  })
-}
-
-test "an entry that races with retiring is either kept with its household, or refused"
-    with scenarios {
-  with_server(() => {
-    (ann, bo) = (sign_up("ann"), sign_up("bo"))
-    flat = host_flat(ann)
-    (retired, entered) = simulate(only: [], () => {
-      tasks.all(() => ann.delete(flat), () => enter(bo, day_path(flat, 0), careful_json))
-    })
-
-    expect retired.status() == 204
-    if entered.status() == 200 {
-      pass_midnight()
-      expect bo.get("{day_path(flat, 0)}/players/bo").status() == 200
-    } else {
-      expect entered.status() == 404
-      expect_removed(bo, flat)
-    }
   })
 }
 
@@ -743,8 +552,7 @@ const old_ids: List<Text> = [
   "0668a13e09e4786dcdc1944477c6f98d",
 ]
 
-test "of an earlier release's households, just the abandoned ones go after the start"
-    with scenarios {
+test "of an earlier release's households, just the abandoned ones go after the start" {
   with_saved_data(old_data, () => {
     wait(5s)
     bo = log_in("bo")
@@ -760,7 +568,7 @@ test "of an earlier release's households, just the abandoned ones go after the s
   })
 }
 
-test "a household from an earlier release can have a season" with scenarios {
+test "a household from an earlier release can have a season" {
   with_saved_data(old_data, () => {
     (ann, flat) = (log_in("ann"), "/households/{old_ids[0]}")
     season = "{flat}/seasons/{open_season(ann, flat, d(0), 2).text_at("id")}"
@@ -774,8 +582,7 @@ fn is_server_full(reply: Reply) -> Bool {
   reply.status() == 409 and reply.text_at("error") == "server_full"
 }
 
-test "a full server takes no listing until a household is removed, and its games go on"
-    with scenarios {
+test "a full server takes no listing until a household is removed, and its games go on" {
   with_max_households(2, () => {
     (ann, bo) = (sign_up("ann"), sign_up("bo"))
     (first, second) = (host_flat(ann), host_flat(ann))
@@ -790,8 +597,7 @@ test "a full server takes no listing until a household is removed, and its games
   })
 }
 
-test "data with more households than the limit opens, and all of them can be played"
-    with scenarios {
+test "data with more households than the limit opens, and all of them can be played" {
   with_server(() => {
     ann = sign_up("ann")
     flats = List.filled_by(3, _ => host_flat(ann))
@@ -811,7 +617,7 @@ test "data with more households than the limit opens, and all of them can be pla
   })
 }
 
-test "the server doesn't start unless its limit is a whole number, 1 or more" with scenarios {
+test "the server doesn't start unless its limit is a whole number, 1 or more" {
   setting = "MAX_HOUSEHOLDS={each("0", "-1", "2.5", "many", " ")}"
   scenarios.run(main, autostart: false, settings: [setting], () => {
     ended = run_command("")
@@ -819,7 +625,7 @@ test "the server doesn't start unless its limit is a whole number, 1 or more" wi
   })
 }
 
-test "of listings that arrive at once, just those that fit are taken" with scenarios {
+test "of listings that arrive at once, just those that fit are taken" {
   with_max_households(3, () => {
     hosts = [sign_up("ann"), sign_up("bo")]
     _ = host_flat(hosts[0])

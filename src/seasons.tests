@@ -7,8 +7,8 @@ import server/scenarios {
 import ./samples { fueled, kiosk_json, unfueled }
 import ./scenes/helpers/calendar { d, day_path, pass_midnight, pass_midnights, until_midnight }
 import ./scenes/helpers/clients {
-  delete_account, enter, host_household, host_kiosk, host_season, log_in, open_season, season_path,
-  send_login, shown, sign_up,
+  daily_costs, delete_account, enter, host_household, host_kiosk, host_season, log_in, open_season,
+  season_path, send_login, shown, sign_up,
 }
 import ./scenes/helpers/crowd { Action, Actions, Crowd, Game, Player }
 import ./scenes/helpers/replies { by_day, names_on, refusal, row_at, rows }
@@ -73,32 +73,6 @@ test "of seasons that are opened at once, just one is taken" {
 
     expect replies.map(reply => reply.status()).sorted() == [201, 409, 409]
     expect stored_rows("seasons").size == 1
-  })
-}
-
-test "a season that nobody entered goes as soon as its household is retired" {
-  with_season((ann, kiosk, season) => {
-    expect ann.delete(kiosk).status() == 204
-    for path in [kiosk, "{kiosk}/seasons", season] { expect ann.get(path).status() == 404 }
-    expect stored_rows("seasons").is_empty()
-  })
-}
-
-test "a retired household that's kept takes no new season" {
-  with_season((ann, kiosk, _) => {
-    expect enter(ann, day_path(kiosk, 0), fueled).status() == 200
-    expect ann.delete(kiosk).status() == 204
-    for _ in 0..2 {
-      expect refusal(open_season(ann, kiosk, d(5), 3)) == "409 retired"
-      pass_midnights(3)
-    }
-  })
-}
-
-// A player's cost on the page of each of three days.
-fn daily_costs(reader: TestClient, kiosk: Str, name: Str, first: Int = 0) -> List<Int> {
-  List.filled_by(3, at => {
-    reader.get("{kiosk}/days/{d(first + at)}/players/{name}").int_at("player.score.cost")
   })
 }
 
@@ -173,24 +147,6 @@ test "setting the clock back doesn't let season priorities reach a day that was 
     expect enter(ann, season, fueled).status() == 200
     pass_midnights(3)
     expect daily_costs(ann, kiosk, "ann") == [500, 300, 300]
-  })
-}
-
-test "a retired household plays the season priorities it has, and goes when their player does" {
-  with_server(() => {
-    (ann, bob) = (sign_up("ann"), sign_up("bob"))
-    kiosk = host_kiosk(ann)
-    season = host_season(ann, kiosk, first: 5)
-    expect enter(bob, season, unfueled).status() == 200
-    expect ann.delete(kiosk).status() == 204 and ann.get(kiosk).status() == 200
-
-    pass_midnights(8)
-    expect daily_costs(ann, kiosk, "bob", first: 5) == [500, 500, 500]
-    expect ann.get("{season}/players/bob").int_at("cost") == 1500
-    delete_account(bob, "bob")
-    wait(5s)
-    expect ann.get(kiosk).status() == 404 and ann.get(season).status() == 404
-    for name in ["rounds", "seasons", "season_entries"] { expect stored_rows(name).is_empty() }
   })
 }
 
@@ -580,87 +536,6 @@ test "an earlier release's season shows the penalties, and goes on charging them
   })
 }
 
-test "a host can't win a season by retiring the household" {
-  with_server(() => {
-    (ann, bob, cal) = (sign_up("ann"), sign_up("bob"), sign_up("cal"))
-    kiosk = host_kiosk(ann)
-    season = host_season(ann, kiosk, days: 5, figure: "600")
-    _ = enter(ann, season, fueled)
-    _ = enter(bob, day_path(kiosk, 0), fueled)
-    pass_midnight()
-    expect ann.delete(kiosk).status() == 204
-    expect enter(cal, season, unfueled).status() == 200
-    for at in 1..5 {
-      expect enter(bob, day_path(kiosk, at), fueled).status() == 200
-      pass_midnight()
-    }
-
-    expect rows(ann.get(season)) == ["1 ann 5 1500 0", "1 bob 5 1500 0", "3 cal 4 2600 1100"]
-    expect refusal(enter(bob, day_path(kiosk, 5), fueled)) == "409 retired"
-    expect refusal(open_season(ann, kiosk, d(5), 3)) == "409 retired"
-  })
-}
-
-test "a season stays open when its host deletes her account" {
-  with_season((ann, kiosk, season) => {
-    (bob, cal, dee) = (sign_up("bob"), sign_up("cal"), sign_up("dee"))
-    _ = enter(dee, season, fueled)
-    _ = enter(bob, day_path(kiosk, 0), fueled)
-    pass_midnight()
-    delete_account(ann, "ann")
-    wait(5s)
-    expect bob.get(kiosk).json_at("is_retired") == "true"
-    expect enter(bob, season, fueled).status() == 200
-
-    pass_midnights(2)
-    expect rows(bob.get(season)) == ["1 bob 3 900 0", "1 dee 3 900 0"]
-    expect refusal(enter(bob, season, fueled)) == "409 not_open"
-    delete_account(bob, "bob")
-    delete_account(dee, "dee")
-    wait(5s)
-    expect cal.get(kiosk).status() == 404
-  })
-}
-
-test "a retired household answers as one in play for its season's days, and for no other" {
-  with_server(() => {
-    (ann, bob, cal) = (sign_up("ann"), sign_up("bob"), sign_up("cal"))
-    (kiosk, unentered) = (host_kiosk(ann), host_kiosk(ann))
-    season = host_season(ann, kiosk, first: 2)
-    _ = enter(bob, season, unfueled)
-    expect ann.delete(kiosk).status() == 204
-
-    // Another household's season, from D to D+2, opens none of this one's days.
-    _ = host_season(ann, unentered)
-    for at in -1..=5 {
-      why = if 2 <= at <= 4 { "not_open" } else { "retired" }
-      expect refusal(enter(cal, day_path(kiosk, at), fueled)) == "409 {why}"
-    }
-
-    misnamed = fueled.replace("fridge", "fan")
-    expect enter(cal, season, misnamed).text_at("field") == "priorities"
-    expect enter(cal, season, fueled).status() == 200 and enter(bob, season, fueled).status() == 200
-    expect ann.delete(unentered).status() == 204 and cal.get(unentered).status() == 404
-    expect cal.get("/households").int_at("households.size") == 0
-
-    pass_midnights(3)
-    expect refusal(enter(cal, day_path(kiosk, 2), fueled)) == "409 not_open"
-    expect enter(cal, day_path(kiosk, 3), misnamed).text_at("field") == "priorities"
-  })
-}
-
-test "season priorities that race with retiring are either kept with the household, or get 404" {
-  with_season((ann, kiosk, season) => {
-    bob = sign_up("bob")
-    (retired, entered) = simulate(only: [], () => {
-      tasks.all(() => ann.delete(kiosk), () => enter(bob, season, fueled))
-    })
-
-    expect retired.status() == 204 and entered.status() is 200 | 404
-    expect enter(ann, season, fueled).status() == entered.status()
-  })
-}
-
 // Expects that each way to write these three players' names finds their pages for D and the season.
 fn expect_pages_of_ada_and_bob(reader: TestClient, kiosk: Str, season: Str) {
   for (name, spellings) in [
@@ -891,45 +766,6 @@ test "reading on through a table shows everyone just once, unless other days cou
         }
       }
     }
-  })
-}
-
-// How many actions come before a household is retired.
-type Step = Int where 0 <= it <= 3
-
-// Ann's kiosk stays in play, and Fay's doesn't. Everything else happens to both. Eve's entry for D
-// keeps Fay's from being removed.
-test "whatever players do, a season goes the same way if its household is retired" (
-  actions: Actions,
-  retired_at: Step,
-  host_leaves: Bool,
-) {
-  set_time_limit(5m)
-  with_season((_, anns_kiosk, anns_season) => {
-    (fay, eve) = (sign_up("fay"), sign_up("eve"))
-    kiosk = host_kiosk(fay)
-    season = host_season(fay, kiosk)
-    for home in [anns_kiosk, kiosk] { _ = enter(eve, day_path(home, 0), fueled) }
-
-    var players = Crowd([Game { kiosk: anns_kiosk, season: anns_season }, Game { kiosk, season }])
-    for step, action in actions {
-      if step == retired_at {
-        if host_leaves { delete_account(fay, "fay") } else { _ = fay.delete(kiosk) }
-        expect becomes_true(5s, () => eve.get(kiosk).json_at("is_retired") == "true")
-      }
-
-      replies = players.act(action)
-      :enters(_, route, _) = action else continue
-      (in_play, reply) = (replies[0], replies[1])
-      if step >= retired_at and route is :for_day and players.coming > 2 {
-        expect refusal(reply) == "409 retired"  // The season is over.
-      } else {
-        expect reply.status() == in_play.status() and reply.body == in_play.body
-      }
-    }
-
-    pass_midnights(3)
-    expect rows(eve.get(season)) == rows(eve.get(anns_season))
   })
 }
 

@@ -76,3 +76,10 @@ pub fn shown(player: TestClient, path: Str) -> Text? {
 pub fn practice(player: TestClient, home: Str, seed: Int, priorities: Str) -> Reply {
   player.post("{home}/practice", "\{\"seed\": {seed}, \"priorities\": {priorities}}")
 }
+
+// A player's cost on the page of each of three days.
+pub fn daily_costs(reader: TestClient, kiosk: Str, name: Str, first: Int = 0) -> List<Int> {
+  List.filled_by(3, at => {
+    reader.get("{kiosk}/days/{d(first + at)}/players/{name}").int_at("player.score.cost")
+  })
+}
