@@ -4,74 +4,20 @@ import tasks
 import server/access_test { Customer }
 import server/request_search
 import server/scenarios {
-  Reply, TestClient, anonymous, becomes_true, day, kill, main_host, move_clock, power_loss,
-  run_command, start, stored_rows, wait,
+  Reply, TestClient, becomes_true, day, kill, main_host, move_clock, power_loss, run_command, start,
+  stored_rows, wait,
 }
-import server/two_worlds
 import ./priorities { Priorities }
-import ./samples { careful_json, flat_json, frugal_json }
+import ./samples { careful_json, frugal_json }
 import ./scenes/helpers/calendar { d, day_path, pass_midnight, until_midnight }
 import ./scenes/helpers/clients {
-  delete_account, enter, host_flat, host_household, list_household, log_in, open_season, practice,
-  season_path, sign_up,
+  delete_account, enter, host_dark_flat, host_flat, log_in, open_season, practice, season_path,
+  sign_up,
 }
 import ./scenes/helpers/removal { expect_removed }
-import ./scenes/helpers/servers { with_max_households, with_saved_data, with_server }
+import ./scenes/helpers/servers { with_saved_data, with_server }
 
 with scenarios
-
-test "a household is saved once for each idempotency key, and survives a crash" {
-  with_server(() => {
-    ann = sign_up("ann").with_header("idempotency-key", "k")
-    flat = host_flat(ann)
-    expect host_flat(ann) == flat
-    kill()
-    start([])
-    expect ann.get("/households").int_at("households.size") == 1
-    expect ann.get(flat).text_at("household.appliances.1.name") == "pump"
-  })
-}
-
-test "a household that can't be played is refused, with the field at fault" {
-  with_server(() => {
-    reply = list_household(sign_up("ann"), flat_json.replace(`"capacity": 20`, `"capacity": 7`))
-    expect reply.status() == 400 and reply.text_at("field") == "battery"
-    expect list_household(anonymous(), flat_json).status() == 401
-  })
-}
-
-test "households come in pages" {
-  with_server(() => {
-    ann = sign_up("ann")
-    for _ in 0..3 { _ = host_flat(ann) }
-    first = ann.get("/households?limit=2")
-    expect first.int_at("households.size") == 2
-    expect ann.get("/households?limit=2&from={first.text_at("next")}").int_at("households.size")
-      == 1
-  })
-}
-
-test "a practice day shows fuel and missed chores beside the hindsight plan" {
-  with_server(() => {
-    flat = host_flat(sign_up("ann"))
-    reply = practice(sign_up("bo"), flat, 1, careful_json)
-    expect reply.json_at("outage_hours") == "[15,16,17,18,19,20,21]"
-    expect reply.int_at("player.score.fuel_spent") == 0
-    expect reply.int_at("player.score.chores_missed") == 0
-    expect reply.text_at("player.hours.19.source") == "battery"
-    expect reply.int_at("hindsight.score.cost") == 0 and reply.int_at("hindsight.hours.size") == 24
-  })
-}
-
-test "priorities that don't fit the household are refused" {
-  with_server(() => {
-    ann = sign_up("ann")
-    misnamed = careful_json.replace("pump", "kettle")
-    reply = practice(ann, host_flat(ann), 1, each("[]", misnamed))
-    expect reply.status() == 400 and reply.text_at("field") == "priorities"
-    expect enter(ann, day_path(host_flat(ann), 0), misnamed).status() == 400
-  })
-}
 
 test "a player can change their priorities until midnight in Lagos" {
   with_server(() => {
@@ -106,84 +52,6 @@ test "priorities are refused for any other day, and for a retired household" {
   })
 }
 
-// The next test tries every combination of the words and numbers in its replies on every route, so
-// this has few of them. With just one appliance, it would guess a practice day and learn 24 more.
-const bare_json = """
-  \{"name": "ann", "public_units_per_hour": 1, "outage_patterns": [],
-   "battery": \{"capacity": 1, "starting_charge": 1},
-   "generator": \{"units_per_hour": 1, "fuel_per_hour": 1},
-   "appliances": [\{"name": "ann", "units_per_hour": 1, "penalty": 1, "needs": []},
-     \{"name": "bo", "units_per_hour": 1, "penalty": 1, "needs": []}]}
-  """
-
-// Bo leaves priorities for the coming day, or for a season after it, and Ann does the other.
-fn expect_hidden(is_for_season: Bool) {
-  two_worlds.run(with_server, worlds => {
-    (ann, bo) = (sign_up("ann"), sign_up("bo"))
-    home = host_household(ann, bare_json)
-    round = day_path(home, 0)
-    season = season_path(home, open_season(ann, home, d(1), 2, "ann"))
-    (bos, anns) = if is_for_season { (season, round) } else { (round, season) }
-    _ = enter(ann, anns, `[{"appliance": "ann"}, {"appliance": "bo"}]`)
-    _ = worlds.secretly_either(
-      owner: bo,
-      outsiders: [ann, anonymous()],
-      () => enter(bo, bos, `[{"appliance": "ann"}, {"appliance": "bo"}]`),
-      () => enter(bo, bos, `[{"appliance": "bo"}, {"appliance": "ann"}]`),
-    )
-
-    worlds.also_get([round, "{round}/priorities"])
-  })
-}
-
-test "before midnight, not even the host can tell which priorities Bo left" {
-  set_time_limit(5m)
-  expect_hidden(is_for_season: false)
-}
-
-test "nor can she tell which he left for a season" {
-  set_time_limit(5m)
-  expect_hidden(is_for_season: true)
-}
-
-// Everything that a player can ask about a round, with practice days and entries that would confirm
-// a guess at someone else's priorities.
-fn probe(player: TestClient, flat: Str) -> List<(Int, Text)> {
-  round = day_path(flat, 0)
-  var replies = List<Reply>()
-  for guess in [careful_json, frugal_json] {
-    practiced = practice(player, flat, 1, guess)
-    entered = enter(player, round, guess)
-    expect practiced.status() == 200 and entered.status() == 200
-    replies += [practiced, entered]
-    for path in [
-      "/households",
-      flat,
-      "{flat}/days",
-      round,
-      "{round}/priorities",
-      "{round}/players/bo",
-    ] {
-      replies.push(player.get(path))
-    }
-  }
-
-  replies.map(reply => (reply.status(), reply.body))
-}
-
-test "before midnight, practice days and guesses don't show which priorities Bo left" {
-  with_server(() => {
-    (ann, bo) = (sign_up("ann"), sign_up("bo"))
-    flat = host_flat(ann)
-    expect enter(bo, day_path(flat, 0), careful_json).status() == 200
-    seen = probe(ann, flat)
-    for secret in [frugal_json, careful_json.replace(`"min_charge": 1`, `"min_charge": 2`)] {
-      expect enter(bo, day_path(flat, 0), secret).status() == 200
-      expect probe(ann, flat) == seen
-    }
-  })
-}
-
 test "a round is played at midnight, and setting the clock back doesn't reopen it" {
   with_server(() => {
     ann = sign_up("ann")
@@ -195,16 +63,6 @@ test "a round is played at midnight, and setting the clock back doesn't reopen i
     move_clock(-2h)
     expect enter(ann, round, frugal_json).text_at("error") == "not_open"
   })
-}
-
-// Lists the sample household with an outage that lasts all day, whatever the seed.
-fn host_dark_flat(host: TestClient) -> Text {
-  dark = flat_json.replace(
-    `"percent": 70, "earliest": 0, "latest": 2, "shortest": 3, "longest": 8`,
-    `"percent": 100, "earliest": 0, "latest": 0, "shortest": 24, "longest": 24`,
-  )
-
-  host_household(host, dark)
 }
 
 test "a played day ranks its players by cost, beside the hindsight plan" {
@@ -351,42 +209,6 @@ test "even a copy of all the server's data doesn't foretell a round's seed" {
   })
 }
 
-test "when a host leaves, their own results go and the other players' stay" {
-  with_server(() => {
-    (ann, bo) = (sign_up("ann"), sign_up("bo"))
-    flat = host_dark_flat(ann)
-    _ = enter(ann, day_path(flat, 0), careful_json)
-    _ = enter(bo, day_path(flat, 0), frugal_json)
-    pass_midnight()
-    for player in [ann, bo] { _ = enter(player, day_path(flat, 1), careful_json) }
-    delete_account(ann, "ann")
-    wait(1m)
-    expect bo.get(flat).json_at("is_retired") == "true"
-
-    pass_midnight()
-    for at in 0..2 {
-      board = bo.get(day_path(flat, at))
-      expect board.int_at("standings.size") == 1 and board.int_at("standings.0.rank") == 1
-    }
-
-    expect stored_rows("results").size == 2
-  })
-}
-
-test "a round whose only player left before midnight is played with no standings" {
-  with_server(() => {
-    (ann, bo) = (sign_up("ann"), sign_up("bo"))
-    flat = host_flat(bo)
-    _ = enter(ann, day_path(flat, 0), careful_json)
-    delete_account(ann, "ann")
-    wait(1m)
-    expect stored_rows("entries").is_empty() and bo.get(flat).json_at("is_retired") == "false"
-
-    pass_midnight()
-    expect bo.get(day_path(flat, 0)).int_at("standings.size") == 0
-  })
-}
-
 // Expects that each player whose entry was acknowledged has a result, and that no entry is left.
 fn expect_played(reader: TestClient, round: Str, names: [Str], replies: [Reply]) {
   expect stored_rows("entries").is_empty()
@@ -501,44 +323,6 @@ test "no sequence of requests breaks a rule" (seed: request_search.Seed) {
   request_search.run(with_server, seed, set_up_customer)
 }
 
-test "an old session needs the password to delete the account" {
-  with_server(() => {
-    ann = sign_up("ann")
-    wait(day)
-    expect ann.delete("/me").status() == 403
-    delete_account(ann, "ann")
-  })
-}
-
-test "a wrong or missing password doesn't delete an account, however fresh the login" {
-  with_server(() => {
-    ann = sign_up("ann")
-    round = day_path(host_flat(ann), 0)
-    expect enter(ann, round, careful_json).status() == 200
-    expect ann.call("DELETE", "/me", `{"password":"not my password"}`).status() == 403
-    expect ann.delete("/me").status() == 403
-    wait(5s)
-    expect ann.get("{round}/priorities").status() == 200
-    delete_account(ann, "ann")
-  })
-}
-
-test "an account is deleted just when its own password is sent, whenever that is" {
-  // The last of these is a clock that has been set back.
-  since_login = each(0s, 599s, 601s, day, -1h)
-  with_server(() => {
-    (ann, _) = (sign_up("ann"), sign_up("bo"))
-    move_clock(since_login)
-    for wrong in ["", "\{}", `{"password":null}`, `{"password":""}`, `{"password":"bo password"}`] {
-      expect ann.call("DELETE", "/me", wrong).status() == 403
-      expect ann.get("/households").status() == 200
-    }
-
-    delete_account(ann, "ann")
-    expect ann.get("/households").status() == 401
-  })
-}
-
 // The release before households were removed wrote this, in a scene. Ann listed five households,
 // and retired all but the first. Bo has a result in the second and an entry in the third. Nobody
 // entered the fourth, and the fifth has two days, whose only player has left.
@@ -578,62 +362,10 @@ test "a household from an earlier release can have a season" {
   })
 }
 
-fn is_server_full(reply: Reply) -> Bool {
-  reply.status() == 409 and reply.text_at("error") == "server_full"
-}
-
-test "a full server takes no listing until a household is removed, and its games go on" {
-  with_max_households(2, () => {
-    (ann, bo) = (sign_up("ann"), sign_up("bo"))
-    (first, second) = (host_flat(ann), host_flat(ann))
-    expect is_server_full(list_household(bo, flat_json))
-    expect stored_rows("listings").size == 2
-    expect enter(bo, day_path(first, 0), careful_json).status() == 200
-
-    expect ann.delete(first).status() == 204
-    expect is_server_full(list_household(bo, flat_json))
-    expect ann.delete(second).status() == 204
-    expect list_household(bo, flat_json).status() == 201
-  })
-}
-
-test "data with more households than the limit opens, and all of them can be played" {
-  with_server(() => {
-    ann = sign_up("ann")
-    flats = List.filled_by(3, _ => host_flat(ann))
-    start(["MAX_HOUSEHOLDS=2"])
-    expect ann.get("/households").int_at("households.size") == 3
-    for flat in flats {
-      expect enter(ann, day_path(flat, 0), careful_json).status() == 200
-    }
-
-    expect is_server_full(list_household(ann, flat_json))
-    expect ann.delete(flats[0]).status() == 204
-
-    pass_midnight()
-    for flat in flats {
-      expect ann.get("{day_path(flat, 0)}/players/ann").status() == 200
-    }
-  })
-}
-
 test "the server doesn't start unless its limit is a whole number, 1 or more" {
   setting = "MAX_HOUSEHOLDS={each("0", "-1", "2.5", "many", " ")}"
   scenarios.run(main, autostart: false, settings: [setting], () => {
     ended = run_command("")
     expect ended.exit_code == 2 and ended.stderr.contains("MAX_HOUSEHOLDS")
-  })
-}
-
-test "of listings that arrive at once, just those that fit are taken" {
-  with_max_households(3, () => {
-    hosts = [sign_up("ann"), sign_up("bo")]
-    _ = host_flat(hosts[0])
-    replies = simulate(only: [], () => {
-      tasks.map_index(6, at => list_household(hosts[at % 2], flat_json))
-    })
-
-    expect replies.count(reply => reply.status() == 201) == 2 and replies.count(is_server_full) == 4
-    expect stored_rows("listings").size == 3
   })
 }

@@ -33,6 +33,16 @@ pub fn host_household(host: TestClient, described: Str) -> Text {
 
 pub fn host_flat(host: TestClient) -> Text { host_household(host, flat_json) }
 
+// Lists the sample household with an outage that lasts all day, whatever the seed.
+pub fn host_dark_flat(host: TestClient) -> Text {
+  dark = flat_json.replace(
+    `"percent": 70, "earliest": 0, "latest": 2, "shortest": 3, "longest": 8`,
+    `"percent": 100, "earliest": 0, "latest": 0, "shortest": 24, "longest": 24`,
+  )
+
+  host_household(host, dark)
+}
+
 pub fn host_kiosk(host: TestClient) -> Text { host_household(host, kiosk_json) }
 
 // `figure` is the JSON to send as `missed_day_cost`, which is left out if that's none.
