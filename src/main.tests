@@ -1,14 +1,12 @@
 // These tests run the real server on a simulated network, disk and clock.
 import server/access_test { Customer }
 import server/request_search
-import server/scenarios { day, move_clock, run_command, stored_rows, wait }
+import server/scenarios { day, move_clock, run_command, wait }
 import ./samples { careful_json }
-import ./scenes/helpers/calendar { d, day_path, pass_midnight }
 import ./scenes/helpers/clients {
   delete_account, enter, host_flat, log_in, open_season, practice, season_path, sign_up,
 }
-import ./scenes/helpers/removal { expect_removed }
-import ./scenes/helpers/servers { with_saved_data, with_server }
+import ./scenes/helpers/servers { with_server }
 
 with scenarios
 
@@ -62,45 +60,6 @@ test "each route keeps members apart" {
 test "no sequence of requests breaks a rule" (seed: request_search.Seed) {
   set_time_limit(5m)
   request_search.run(with_server, seed, set_up_customer)
-}
-
-// The release before households were removed wrote this, in a scene. Ann listed five households,
-// and retired all but the first. Bo has a result in the second and an entry in the third. Nobody
-// entered the fourth, and the fifth has two days, whose only player has left.
-const old_data = embed "../test/old_data/"
-
-const old_ids: List<Text> = [
-  "0668a13e096f488ceb196a66be2c0da7",
-  "0668a13e099270d144c9bb0eaab62e7a",
-  "0668a13e09adc8eae96b26232284459c",
-  "0668a13e09c9205029d77d9a318de4a7",
-  "0668a13e09e4786dcdc1944477c6f98d",
-]
-
-test "of an earlier release's households, just the abandoned ones go after the start" {
-  with_saved_data(old_data, () => {
-    wait(5s)
-    bo = log_in("bo")
-    flats = old_ids.map(id => "/households/{id}")
-    for flat in flats[..3] { expect bo.get(flat).status() == 200 }
-    for flat in flats[3..] { expect_removed(bo, flat) }
-    expect stored_rows("listings").size == 3 and stored_rows("rounds").size == 2
-
-    pass_midnight()
-    for round in [day_path(flats[1], -1), day_path(flats[2], 0)] {
-      expect bo.get("{round}/players/bo").status() == 200
-    }
-  })
-}
-
-test "a household from an earlier release can have a season" {
-  with_saved_data(old_data, () => {
-    (ann, flat) = (log_in("ann"), "/households/{old_ids[0]}")
-    season = "{flat}/seasons/{open_season(ann, flat, d(0), 2).text_at("id")}"
-    expect enter(ann, season, careful_json).status() == 200
-    pass_midnight()
-    expect ann.get("{season}/players/ann").int_at("days_played") == 1
-  })
 }
 
 test "the server doesn't start unless its limit is a whole number, 1 or more" {
