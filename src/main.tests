@@ -1,4 +1,5 @@
-// These tests run the real server on a simulated network, disk and clock.
+// Tests of the server as a whole: its settings, and all of its routes at once. src/scenes/ has a
+// file for each feature.
 import server/access_test { Customer }
 import server/request_search
 import server/scenarios { day, move_clock, run_command, wait }

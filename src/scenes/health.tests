@@ -1,13 +1,13 @@
 // These tests watch /healthz on the real server, while its simulated disk fails.
 import tasks
 import server/scenarios { Reply, anonymous, becomes_true, consistently, set_disk_fault, wait }
-import ./samples { careful_json, flat_json }
-import ./scenes/helpers/calendar { d, day_path }
-import ./scenes/helpers/clients {
+import /src/samples { careful_json, flat_json }
+import ./helpers/calendar { d, day_path }
+import ./helpers/clients {
   enter, host_flat, host_season, list_household, open_season, send_join, send_leave, send_login,
   sign_up,
 }
-import ./scenes/helpers/servers { with_server }
+import ./helpers/servers { with_server }
 
 with scenarios
 
