@@ -1,11 +1,23 @@
 // Members' accounts, and what goes with one that's deleted.
-import server/scenarios { day, move_clock, stored_rows, wait }
+import server/scenarios { day, kill, move_clock, start, stored_rows, wait }
 import /src/samples { careful_json, frugal_json }
 import ./helpers/calendar { day_path, pass_midnight }
-import ./helpers/clients { delete_account, enter, host_dark_flat, host_flat, sign_up }
+import ./helpers/clients { delete_account, enter, host_dark_flat, host_flat, log_in, sign_up }
 import ./helpers/servers { with_server }
 
 with scenarios
+
+test "logging out ends just that session, and a restart doesn't bring it back" {
+  with_server(() => {
+    (first, second) = (sign_up("ann"), log_in("ann"))
+    expect first.post("/logout", "").status() == 204
+    for _ in 0..2 {
+      expect first.get("/households").status() == 401 and second.get("/households").status() == 200
+      kill()
+      start([])
+    }
+  })
+}
 
 test "an old session needs the password to delete the account" {
   with_server(() => {

@@ -9,6 +9,7 @@ import /src/priorities { Priorities }
 import /src/samples { careful_json, frugal_json, fueled }
 import ./helpers/calendar { d, day_path, pass_midnight, until_midnight }
 import ./helpers/clients { enter, host_dark_flat, host_flat, practice, sign_up }
+import ./helpers/replies { refusal }
 import ./helpers/servers { with_season, with_server }
 
 with scenarios
@@ -92,6 +93,16 @@ test "the list of days ends with the coming day, and its pages go on across a mi
     pass_midnight()
     rest = ann.get("{kiosk}/days?from={first.text_at("next")}")
     expect rest.int_at("days.size") == 1 and rest.text_at("days.0.date") == d(0)
+  })
+}
+
+test "a later day that's been entered answers `not_played`, though the list leaves it out" {
+  with_season((ann, kiosk, season) => {
+    expect ann.get(day_path(kiosk, 2)).status() == 404
+    for name in ["zed", "mia", "bob"] { _ = enter(sign_up(name), season, fueled) }
+    expect refusal(ann.get(day_path(kiosk, 2))) == "409 not_played"
+    expect ann.get(day_path(kiosk, 3)).status() == 404
+    expect ann.get("{kiosk}/days").body == `{"days":[{"date":"2027-03-02","players":3}]}`
   })
 }
 

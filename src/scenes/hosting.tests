@@ -1,9 +1,10 @@
 // Listing households, and the server's limit on them.
 import tasks
 import server/scenarios { Reply, anonymous, kill, start, stored_rows }
-import /src/samples { careful_json, flat_json }
+import /src/samples { careful_json, flat_json, kiosk_json }
 import ./helpers/calendar { day_path, pass_midnight }
-import ./helpers/clients { enter, host_flat, list_household, sign_up }
+import ./helpers/clients { enter, host_flat, host_kiosk, list_household, sign_up }
+import ./helpers/replies { bad_field }
 import ./helpers/servers { with_max_households, with_server }
 
 with scenarios
@@ -27,7 +28,7 @@ test "a household is saved once for each idempotency key, and survives a crash" 
 test "a household that can't be played is refused, with the field at fault" {
   with_server(() => {
     reply = list_household(sign_up("ann"), flat_json.replace(`"capacity": 20`, `"capacity": 7`))
-    expect reply.status() == 400 and reply.text_at("field") == "battery"
+    expect bad_field(reply) == "battery"
     expect list_household(anonymous(), flat_json).status() == 401
   })
 }
@@ -43,6 +44,18 @@ test "households come in pages" {
   })
 }
 
+test "a page has 50 households, unless it's given a limit from 1 to 200" {
+  with_max_households(200, () => {
+    ann = sign_up("ann")
+    for _ in 0..200 { _ = host_kiosk(ann) }
+    usual = ann.get("/households")
+    expect usual.int_at("households.size") == 50 and usual.contains(`"next"`)
+    whole = ann.get("/households?limit=200")
+    expect whole.int_at("households.size") == 200 and not whole.contains(`"next"`)
+    for limit in [0, 201] { expect ann.get("/households?limit={limit}").status() == 400 }
+  })
+}
+
 test "a full server takes no listing until a household is removed, and its games go on" {
   with_max_households(2, () => {
     (ann, bo) = (sign_up("ann"), sign_up("bo"))
@@ -55,6 +68,14 @@ test "a full server takes no listing until a household is removed, and its games
     expect is_server_full(list_household(bo, flat_json))
     expect ann.delete(second).status() == 204
     expect list_household(bo, flat_json).status() == 201
+  })
+}
+
+test "a listing that's over both its host's limit and the server's gets `server_full`" {
+  with_max_households(200, () => {
+    ann = sign_up("ann")
+    for _ in 0..200 { _ = host_kiosk(ann) }
+    expect is_server_full(list_household(ann, kiosk_json))
   })
 }
 

@@ -5,7 +5,7 @@ import ./helpers/calendar { d, day_path, pass_midnight, pass_midnights }
 import ./helpers/clients {
   delete_account, enter, host_household, host_kiosk, host_season, open_season, season_path, sign_up,
 }
-import ./helpers/replies { by_day, names_on, refusal, row_at, rows }
+import ./helpers/replies { bad_field, by_day, names_on, refusal, row_at, rows }
 import ./helpers/servers { with_kiosk, with_season, with_server }
 
 with scenarios
@@ -39,7 +39,7 @@ test "a figure has to be whole naira from 0 to 1,000,000, and come from the host
   with_kiosk((ann, kiosk) => {
     for sent in ["-1", "1000001", "600.5", `"600"`, "true", "[600]", "99999999999999999999"] {
       refused = open_season(ann, kiosk, d(0), 3, figure: sent)
-      expect refused.status() == 400 and refused.text_at("field") == "missed_day_cost"
+      expect bad_field(refused) == "missed_day_cost"
     }
 
     expect refusal(open_season(sign_up("bob"), kiosk, d(0), 3, figure: "600")) == "403 not_host"

@@ -5,7 +5,7 @@ import ./helpers/calendar { d, day_path, pass_midnight, pass_midnights }
 import ./helpers/clients { enter, log_in, open_season, sign_up }
 import ./helpers/pages { expect_pages_of_ada_and_bob }
 import ./helpers/removal { expect_removed }
-import ./helpers/replies { rows }
+import ./helpers/replies { names_on, rows }
 import ./helpers/servers { with_saved_data }
 
 with scenarios
@@ -76,5 +76,14 @@ test "an earlier release's season shows the penalties, and goes on charging them
 test "an earlier release's player who's named by an email address has their pages" {
   with_saved_data(old_names, later: day + 1h, () => {
     expect_pages_of_ada_and_bob(log_in("ada@home"), kiosk, kiosk_season)
+  })
+}
+
+test "a table's `next` is written and read as it has been since `table_changed` was added" {
+  with_saved_data(old_names, later: day + 1h, () => {
+    bob = log_in("bob")
+    next = "1_300.m0668a13e096ffe901b625eaa77b147d4"
+    expect bob.get("{kiosk_season}?limit=1").text_at("next") == next
+    expect names_on(bob.get("{kiosk_season}?from={next}")) == ["ada@home", "bob"]
   })
 }

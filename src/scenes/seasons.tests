@@ -1,9 +1,10 @@
 // Opening a household's seasons, and listing them.
 import tasks
 import server/scenarios { stored_rows }
+import /src/samples { fueled }
 import ./helpers/calendar { d, pass_midnight, pass_midnights }
-import ./helpers/clients { host_kiosk, open_season, sign_up }
-import ./helpers/replies { refusal }
+import ./helpers/clients { enter, host_kiosk, open_season, sign_up }
+import ./helpers/replies { bad_field, refusal }
 import ./helpers/servers { with_kiosk, with_season }
 
 with scenarios
@@ -34,11 +35,24 @@ test "a season beyond the limits is refused, with the field at fault" {
       ("name", open_season(ann, kiosk, d(0), 3, "")),
       ("name", open_season(ann, kiosk, d(0), 3, "ọ".repeat(61))),
     ] {
-      expect reply.status() == 400 and reply.text_at("field") == field
+      expect bad_field(reply) == field
     }
 
     expect open_season(ann, kiosk, d(30), 31, "ọ".repeat(60)).text_at("last_day") == d(60)
     expect open_season(ann, host_kiosk(ann), d(0), 2, "x").text_at("last_day") == d(1)
+  })
+}
+
+test "a season that's refused for several reasons gets the first, in the order of NOTES.md" {
+  with_season((ann, kiosk, season) => {
+    bob = sign_up("bob")
+    _ = enter(bob, season, fueled)
+    expect ann.delete(kiosk).status() == 204
+    expect bad_field(open_season(bob, "/households/none", d(-1), 1)) == "days"
+    expect open_season(bob, "/households/none", d(-1), 3).status() == 404
+    expect refusal(open_season(bob, kiosk, d(-1), 3)) == "403 not_host"
+    expect bad_field(open_season(ann, kiosk, d(-1), 3)) == "first_day"
+    expect refusal(open_season(ann, kiosk, d(5), 3)) == "409 retired"
   })
 }
 

@@ -3,7 +3,7 @@ import server/scenarios { TestClient, kill, start, stored_rows, wait }
 import /src/samples { fueled, unfueled }
 import ./helpers/calendar { day_path, pass_midnight, pass_midnights }
 import ./helpers/clients { delete_account, enter, send_login, sign_up }
-import ./helpers/replies { refusal, row_at, rows }
+import ./helpers/replies { names_on, refusal, row_at, rows }
 import ./helpers/servers { with_season }
 
 with scenarios
@@ -39,6 +39,18 @@ test "a season's table adds up its days, and is finished after the last" {
     pass_midnight()
     expect rows(bob.get(season)) == ["1 ann 3 900 0", "2 bob 3 1500 600"]
     expect row_at(bob.get(season), "me.") == "2 bob 3 1500 600"
+  })
+}
+
+test "players who tie are listed in the order that they joined, on a day and in the table" {
+  with_season((ann, kiosk, season) => {
+    (zed, mia, bob) = (sign_up("zed"), sign_up("mia"), sign_up("bob"))
+    for player in [mia, bob, zed] { _ = enter(player, season, fueled) }
+    pass_midnight()
+    for board in [ann.get(day_path(kiosk, 0)), ann.get(season)] {
+      expect names_on(board) == ["zed", "mia", "bob"]
+      expect [0, 1, 2].map(at => board.int_at("standings.{at}.rank")) == [1, 1, 1]
+    }
   })
 }
 

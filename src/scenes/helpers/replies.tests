@@ -4,6 +4,11 @@ import server/scenarios { Reply }
 // The status and the error's code, as in "409 retired".
 pub fn refusal(reply: Reply) -> Text { "{reply.status()} {reply.text_at("error")}" }
 
+// The field that a 400 blames, or none for any other status.
+pub fn bad_field(reply: Reply) -> Text? {
+  if reply.status() == 400 { reply.text_at("field") } else { none }
+}
+
 // A row of a season's table, as its rank, name, days played, cost and regret. `at` comes before
 // each field's name, as "me." does.
 pub fn row_at(reply: Reply, at: Str) -> Text {
