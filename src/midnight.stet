@@ -42,26 +42,26 @@ pub fn add_jobs(edit router: http.Router<Text>) {
 fn close(edit state: State, edit tx: Tx, key: RoundKey) {
   (id, date) = key
   state.rounds.put(key, :closed)
-  Rounds {}.add(edit tx, state.listing_of_round(id).host, Wanted { household: id, date })
+  Rounds {}.add(edit tx, state.kept_listing(id).host, Wanted { household: id, date })
 }
 
 // A try that's cut short has published nothing, so the next is free to draw another seed.
 fn draw(job: jobs.Job<Wanted>) -> Outcome? {
   // The seed is a fresh draw from all 2^32, so nothing that's known beforehand says what it is.
-  claim before outcome_of(_, used) {
+  claim before search_outcome(_, used) {
     last Random.below(count) returned drawn and count == 1 << 32 and used == drawn
   }
 
-  claim if succeeds and result is not none { outcome_of called }
+  claim if succeeds and result is not none { search_outcome called }
 
   home = try database.state().listings.get(job.value.household)?.household
   seed = u32(Random.below(1 << 32))
-  outcome = cores.compute(() => outcome_of(home, seed))
+  outcome = cores.compute(() => search_outcome(home, seed))
     else fail error.unavailable("the search was stopped")
   some(outcome)
 }
 
-fn outcome_of(home: Household, seed: u32) -> Outcome {
+fn search_outcome(home: Household, seed: u32) -> Outcome {
   // A round that got no outcome would never be published.
   claim never panics
   claim terminates
@@ -119,16 +119,18 @@ fn result_of(day: Day, chosen: Priorities) -> Result {
 // Whatever the household, the seed and the priorities, the cost that's published for a player is at
 // least the one that's published for the hindsight plan.
 pub proof fn nobody_beats_hindsight(home: Household, seed: u32, chosen: Priorities) {
-  claim if outcome_of(home, seed) returns outcome {
+  claim if search_outcome(home, seed) returns outcome {
     if result_of(Day(home, outcome.outages), chosen) returns scored {
       scored.score.cost >= outcome.score.cost
     }
   }
 }
 
-// Nor does anyone beat it by staying away, and being charged the penalties of all the chores.
-pub proof fn missing_a_day_never_beats_hindsight(home: Household, seed: u32) {
-  claim if outcome_of(home, seed) returns outcome { outcome.score.cost <= plan.all_penalties(home) }
+// Nor are the penalties of all the chores ever less than the hindsight plan's cost.
+pub proof fn idling_never_beats_hindsight(home: Household, seed: u32) {
+  claim if search_outcome(home, seed) returns outcome {
+    outcome.score.cost <= plan.all_penalties(home)
+  }
 
   plan.idling_is_possible(Day(home, outages.draw(home.outage_patterns, seed)))
 }

@@ -15,7 +15,7 @@ test "publishing a full round turns each of its entries into a result, and leave
   next_day = Date { ..date, day: 3 }
   state.entries.put(("flat", next_day, "0"), Private("0", careful()))
 
-  outcome = outcome_of(flat(), 1)
+  outcome = search_outcome(flat(), 1)
   publish(edit state, edit tx, Wanted { household: "flat", date }, outcome)
   expected = result_of(Day(flat(), outcome.outages), careful())
   expect state.results.size() == max_players
@@ -26,7 +26,7 @@ test "publishing a full round turns each of its entries into a result, and leave
 
 test "nothing is published for a household that was removed before or during its search" {
   var state = State {}, tx = saved_state.fake_tx("", Moment.epoch())
-  drawn = each(none, some(outcome_of(flat(), 1)))
+  drawn = each(none, some(search_outcome(flat(), 1)))
   publish(edit state, edit tx, Wanted { household: "flat", date }, drawn)
   expect state.rounds.size() == 0
 }

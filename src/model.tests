@@ -234,10 +234,10 @@ test "the hindsight plan can be lived through, and costs the least that anything
   expect plan.score(day, best).cost == least_cost(home, off)
 }
 
-test "a missed day costs the penalties of all the household's chores" (seed: u32) {
+test "running nothing costs the penalties of all the household's chores" (seed: u32) {
   var rng = random.new(seed)
   home = some_household(edit rng, heavy)
-  expect plan.missed_day_cost(home) == chores_of(home).sum(chore => chore.appliance.penalty)
+  expect plan.idle_cost(home) == chores_of(home).sum(chore => chore.appliance.penalty)
 }
 
 test "a player's day can be lived through, and never beats hindsight" (seed: u32) {

@@ -163,14 +163,14 @@ pub spec fn all_penalties(home: Household) -> Int {
   range_list(0, hours_per_day).sum(hour => penalties_in(home, idle(), hour))
 }
 
-// What a season charges for a missed day, unless its host gave a figure.
-pub fn missed_day_cost(home: Household) -> Int {
+// What it costs to run nothing all day, which is the penalties of all the chores.
+pub fn idle_cost(home: Household) -> Int {
   claim result == all_penalties(home)
 
   score(Day(home, [false; hours_per_day]), idle()).cost
 }
 
-// Whatever the outages, running nothing is a possible plan, at the cost of a missed day.
+// Whatever the outages, running nothing is a possible plan, which costs all the penalties.
 pub proof fn idling_is_possible(day: Day) {
   claim is_possible(day, idle()) and cost_of(day, idle()) == all_penalties(day.household)
 

@@ -63,8 +63,8 @@ fn show_day(_: SignedIn<Text>, request: Request, id: Str, date: Date, wanted: Pa
 }
 
 pub fn day_reply(state: State, people: Members, id: Str, date: Date, wanted: Page) -> DayReply {
-  outcome = outcome_of(state, id, date)
-  day = Day(state.listing_of_round(id).household, outcome.outages)
+  outcome = outcome_or_refuse(state, id, date)
+  day = Day(state.kept_listing(id).household, outcome.outages)
   cheapest_first = state.results.all_by(it => it.cost).under((id, date))
   page = cheapest_first.page(wanted.from, wanted.limit, ((_, _, player), scored) => {
     member = try people.get(player)  // They've just left, and their rows are about to go.
@@ -100,10 +100,10 @@ fn show_player(_: SignedIn<Text>, request: Request, id: Str, date: Date, name: S
 }
 
 pub fn player_reply(state: State, people: Members, id: Str, date: Date, name: Str) -> PlayerReply {
-  outcome = outcome_of(state, id, date)
+  outcome = outcome_or_refuse(state, id, date)
   member = error.found(people.any_by_name(name))
   scored = error.found(state.results.get((id, date, member.id)))
-  day = Day(state.listing_of_round(id).household, outcome.outages)
+  day = Day(state.kept_listing(id).household, outcome.outages)
   PlayerReply {
     rank: rank_of(state, id, date, scored),
     regret: scored.score.cost - outcome.score.cost,
@@ -114,7 +114,7 @@ pub fn player_reply(state: State, people: Members, id: Str, date: Date, name: St
   }
 }
 
-fn outcome_of(state: State, id: Str, date: Date) -> Outcome {
+fn outcome_or_refuse(state: State, id: Str, date: Date) -> Outcome {
   :played(outcome) = error.found(state.rounds.get((id, date)))
     else fail error.conflict("That day hasn't been played yet.", code: "not_played")
   outcome

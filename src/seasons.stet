@@ -38,7 +38,7 @@ pub fn reply_for(
   now: Moment,
 ) -> SeasonReply {
   Season { name, first_day, last_day, .. } = season
-  missed_day_cost = state.missed_day_cost(id, season)
+  missed_day_cost = state.figure_or_penalties(id, season)
   is_finished = state.has_begun(id, last_day, now)
     and season.dates().all(date => state.rounds.get((id, date)) is none | some(:played(_)))
   SeasonReply { id: season_id, name, first_day, last_day, missed_day_cost, is_finished }

@@ -99,7 +99,8 @@ pub ResultIndexes is store.Indexes<PlayerKey, Result> {
 }
 
 // A run of one household's days, whose results are added up. `missed_day_cost` is the host's
-// figure, if they gave one.
+// figure, if they gave one, under the name that requests and saved data use. What a missed day
+// really costs is its `CountedDay.charge`.
 pub data Season { name: Name, first_day: Date, last_day: Date, missed_day_cost: Naira? = none }
 
 pub fn Season.dates(self) -> List<Date> {
@@ -142,14 +143,16 @@ pub State is store.Tables
 
 pub const database = saved_state.Database<State>.new()
 
-pub fn State.listing_of_round(self, id: Str) -> Listing {
-  @listings.get(id) else panic("a household's rounds are removed with it")
+// The listing of a household that has a round or a season, and so must still be there.
+pub fn State.kept_listing(self, id: Str) -> Listing {
+  @listings.get(id) else panic("a household's rounds and seasons are removed with it")
 }
 
-// The host's figure for a missed day, or else the penalties of all the household's chores.
-pub fn State.missed_day_cost(self, id: Str, season: Season) -> Int {
+// What replies call a season's `missed_day_cost`: the host's figure, or else the penalties of all
+// the household's chores.
+pub fn State.figure_or_penalties(self, id: Str, season: Season) -> Int {
   if season.missed_day_cost is some(figure) { return figure }
-  plan.missed_day_cost(@listing_of_round(id).household)
+  plan.idle_cost(@kept_listing(id).household)
 }
 
 // A round that has closed stays closed, even if the clock is set back.
@@ -581,7 +584,7 @@ fn guard_midnight(before: State, after: State, edit tx: Tx) {
 
   is_true = after.rounds.all_changes(before.rounds, ((id, _), _, now) => {
     some(:played(outcome)) = now else return true
-    home = after.listing_of_round(id).household
+    home = after.kept_listing(id).household
     outcome.outages == outages.draw(home.outage_patterns, outcome.seed)
       and outcome.score == plan.score(Day(home, outcome.outages), outcome.hindsight)
   })
@@ -590,10 +593,10 @@ fn guard_midnight(before: State, after: State, edit tx: Tx) {
 
   beats_absence = after.rounds.all_changes(before.rounds, ((id, _), _, now) => {
     some(:played(outcome)) = now else return true
-    outcome.score.cost <= plan.missed_day_cost(after.listing_of_round(id).household)
+    outcome.score.cost <= plan.idle_cost(after.kept_listing(id).household)
   })
 
-  tx.guard_rule("no hindsight plan costs more than missing the day", beats_absence)
+  tx.guard_rule("no hindsight plan costs more than running nothing", beats_absence)
 
   unbeaten = after.results.all_changes(before.results, ((id, date, _), _, now) => {
     scored = now else return true

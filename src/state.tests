@@ -244,7 +244,7 @@ test "no result beats its round's hindsight plan" {
   expect not is_allowed(closed(), "", state => play(edit state, idle_cost - 1))
 }
 
-test "no hindsight plan costs more than missing the day" {
+test "no hindsight plan costs more than running nothing" {
   var wasteful = outcome_for(1)
   wasteful.hindsight[15].runs_generator = true
   wasteful.score = plan.score(Day(flat(), wasteful.outages), wasteful.hindsight)

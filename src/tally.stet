@@ -30,7 +30,8 @@ spec fn is_published(state: State, id: Str, day: CountedDay) -> Bool {
     and day.hindsight_cost == outcome.score.cost
 }
 
-// Missing the day costs the season's own figure, unless that would beat the day's hindsight plan.
+// Missing the day costs the host's figure, or else the penalties, unless that would beat the day's
+// hindsight plan.
 spec fn is_charged(state: State, id: Str, season: Season, day: CountedDay) -> Bool {
   match season.missed_day_cost {
     some(figure) => day.charge == max(figure, day.hindsight_cost)
@@ -76,18 +77,18 @@ fn counted_days(state: State, id: Str, season: Season) -> List<CountedDay> {
   claim result.all(day => is_charged(state, id, season, day))
 
   dates = season.dates()
-  missed_day_cost = state.missed_day_cost(id, season)
+  least_charge = state.figure_or_penalties(id, season)
   var days = List<CountedDay>()
   for at, date in dates {
     invariant days.map(day => day.date) == dates[..at].filter(earlier => counts(state, id, earlier))
 
-    if counted_day(state, id, date, missed_day_cost) is some(day) { days.push(day) }
+    if counted_day(state, id, date, least_charge) is some(day) { days.push(day) }
   }
 
   days
 }
 
-fn counted_day(state: State, id: Str, date: Date, missed_day_cost: Int) -> CountedDay? {
+fn counted_day(state: State, id: Str, date: Date, least_charge: Int) -> CountedDay? {
   claim (result is not none) == counts(state, id, date)
   claim if result is some(day) { day.date == date and is_published(state, id, day) }
 
@@ -96,7 +97,7 @@ fn counted_day(state: State, id: Str, date: Date, missed_day_cost: Int) -> Count
 
   // A host's figure may be as low as 0, but nobody may beat hindsight by staying away.
   hindsight_cost = outcome.score.cost
-  CountedDay { date, hindsight_cost, charge: max(missed_day_cost, hindsight_cost) }
+  CountedDay { date, hindsight_cost, charge: max(least_charge, hindsight_cost) }
 }
 
 // A player starts as if they had missed every day, and each result takes the place of one charge.
