@@ -1,5 +1,7 @@
 // The stored data, and the rules that it follows. Rows are kept in memory, and each change is
 // synced to a log on disk before its response is sent.
+part state/calendar, state/leaving, state/retiring
+
 import error
 import settings
 import time { Date }
@@ -22,21 +24,9 @@ const max_entries_per_day = 50
 // A day's players are all scored in one change, which other writers wait for.
 pub const max_players = 2_000
 
-// About how many rows of one table a background change removes, since other writers wait for it.
-const batch_size = 1_000
-
-// Households are large, and a background change has under 2 MB to work in when memory is full.
-pub const households_per_batch = 50
-
 // A household that a host has put up for play. Once it's retired it takes entries only for the
 // seasons that it has, and it's kept for as long as anyone's entry or result depends on it.
 pub data Listing { host: Text, household: Household, is_retired: Bool = false }
-
-pub fn Listing.require_in_play(self) {
-  if @is_retired {
-    fail error.conflict("This household is retired.", code: "retired")
-  }
-}
 
 pub data ListingIndexes { host: store.Index<Text>, is_retired: store.Index<Bool> }
 
@@ -103,13 +93,6 @@ pub ResultIndexes is store.Indexes<PlayerKey, Result> {
 // really costs is its `CountedDay.charge`.
 pub data Season { name: Name, first_day: Date, last_day: Date, missed_day_cost: Naira? = none }
 
-pub fn Season.dates(self) -> List<Date> {
-  claim every date: Date { result.has(date) == (@first_day <= date <= @last_day) }
-  claim every at in 1..result.size { result[at - 1] < result[at] }
-
-  @first_day.through(@last_day)
-}
-
 // A household's id and a season's. A later season has a later id.
 pub type SeasonKey = (Text, Text)
 
@@ -146,176 +129,6 @@ pub const database = saved_state.Database<State>.new()
 // The listing of a household that has a round or a season, and so must still be there.
 pub fn State.kept_listing(self, id: Str) -> Listing {
   @listings.get(id) else panic("a household's rounds and seasons are removed with it")
-}
-
-// What replies call a season's `missed_day_cost`: the host's figure, or else the penalties of all
-// the household's chores.
-pub fn State.figure_or_penalties(self, id: Str, season: Season) -> Int {
-  if season.missed_day_cost is some(figure) { return figure }
-  plan.idle_cost(@kept_listing(id).household)
-}
-
-// A round that has closed stays closed, even if the clock is set back.
-pub fn State.has_begun(self, id: Str, date: Date, now: Moment) -> Bool {
-  date < lagos.coming_day(now) or (@rounds.get((id, date)) else :open) is not :open
-}
-
-// Whether this is a day of one of the household's seasons.
-pub fn State.has_season_on(self, id: Str, date: Date) -> Bool {
-  claim result == @is_season_day(id, date)
-
-  @seasons.all().under(id).values().any(season => season.first_day <= date <= season.last_day)
-}
-
-pub spec fn State.is_season_day(self, id: Str, date: Date) -> Bool {
-  any key: SeasonKey {
-    key.0 == id
-      and @seasons.row(key) is some(season)
-      and season.first_day <= date <= season.last_day
-  }
-}
-
-// A household is abandoned if it's retired, and nobody has waiting priorities or a result in it.
-fn State.is_abandoned(self, id: Str) -> Bool {
-  not @has_players(id) and @listings.get(id)?.is_retired == true
-}
-
-fn State.has_players(self, id: Str) -> Bool {
-  claim result == not @is_unused(id)
-
-  @entries.count_under(id) > 0
-    or @season_entries.count_under(id) > 0
-    or @results.count_under(id) > 0
-}
-
-pub fn State.abandoned_ids(self) -> List<Text> {
-  @listings.all_with_key(it => it.is_retired, true).keys().filter(id => @is_abandoned(id))
-}
-
-pub fn State.retire(edit self, id: Str) {
-  _ = @listings.update(id, listing => { listing.is_retired = true })
-  @remove_if_abandoned(id)
-}
-
-pub fn State.remove_if_abandoned(edit self, id: Str) {
-  spec was = (old @listings).row(id)
-  claim @listings.row(id)
-    == if was?.is_retired == true and (old self).is_unused(id) { none } else { was }
-  claim @listings.differs_only_at(old @listings, id)
-  claim identical(@entries, old @entries) and identical(@results, old @results)
-  claim identical(@season_entries, old @season_entries)
-  claim @keeps_seasons_of(old self)
-
-  if not @is_abandoned(id) { return }
-
-  for key in @rounds.all().under(id).keys() { @rounds.remove(key) }
-  _ = @seasons.remove_range(:under(id))
-  @listings.remove(id)
-}
-
-// How many rows there are of the kinds that go with their household.
-fn State.calendar_size(self) -> Int { @rounds.size() + @seasons.size() }
-
-// Nobody has waiting priorities or a result in this household.
-spec fn State.is_unused(self, id: Str) -> Bool {
-  (every key: PlayerKey {
-    if key.0 == id { @entries.row(key) is none and @results.row(key) is none }
-  })
-    and every key: SeasonPlayerKey {
-      if key.0 == id { @season_entries.row(key) is none }
-    }
-}
-
-// Since `before`, no season has changed, except to go with its household.
-spec fn State.keeps_seasons_of(self, before: State) -> Bool {
-  every key: SeasonKey {
-    @seasons.row(key) == before.seasons.row(key)
-      or (@seasons.row(key) is none and @listings.row(key.0) is none)
-  }
-}
-
-// Since `before`, no household has gone that's in play or in use, and none has been left abandoned.
-pub spec fn State.is_tidy_since(self, before: State, user_id: Str) -> Bool {
-  @keeps_seasons_of(before) and every id: Text {
-    match (before.listings.row(id), @listings.row(id)) {
-      (none, now) => now is none
-      (some(was), none) => (was.is_retired or was.host == user_id) and @is_unused(id)
-      (some(was), some(now)) => (now == was
-          or (was.host == user_id and now == Listing { ..was, is_retired: true }))
-        and if now.is_retired and @is_unused(id) { was.is_retired and before.is_unused(id) }
-    }
-  }
-}
-
-// Since `before`, no entry or result has changed, except that some of this player's have gone.
-spec fn State.has_lost_only_rows_of(self, player: Str, before: State) -> Bool {
-  (every key: PlayerKey {
-    (@entries.row(key) == before.entries.row(key)
-        or (key.2 == player and @entries.row(key) is none))
-      and (@results.row(key) == before.results.row(key)
-        or (key.2 == player and @results.row(key) is none))
-  })
-    and every key: SeasonPlayerKey {
-      @season_entries.row(key) == before.season_entries.row(key)
-        or (key.2 == player and @season_entries.row(key) is none)
-    }
-}
-
-// Retires a removed member's households, deletes their entries and results, and removes the
-// households that this abandons. The library calls it as that member, for one batch at a time,
-// until it returns false.
-pub fn State.remove_member(edit self, edit tx: Tx, _member_id: Str) -> Bool {
-  claim @is_tidy_since(old self, tx.user_id)
-  claim @has_lost_only_rows_of(tx.user_id, old self)
-
-  // A new table won't compile until it's listed here.
-  State { listings: _, rounds: _, entries: _, results: _, seasons: _, season_entries: _ } = self
-
-  // Each household may take years of rounds and seasons with it, so those end a batch too.
-  size_before = @calendar_size()
-  hosted = @listings.all_with_key(it => it.host, tx.user_id).keys()
-  in_play = hosted.filter(id => @listings.get(id)?.is_retired == false)
-  for id in in_play.first_items(households_per_batch) {
-    invariant @is_tidy_since(old self, tx.user_id)
-    invariant @has_lost_only_rows_of(tx.user_id, old self)
-
-    @retire(id)
-    if size_before - @calendar_size() >= batch_size { return true }
-  }
-
-  // A proof can follow these loops, but not `remove_range_by`.
-  for_seasons = @season_entries.all_with_key(it => it.player, tx.user_id).limit(batch_size).keys()
-  for key in for_seasons {
-    invariant @is_tidy_since(old self, tx.user_id)
-    invariant @has_lost_only_rows_of(tx.user_id, old self)
-
-    @season_entries.remove(key)
-    @remove_if_abandoned(key.0)
-    if size_before - @calendar_size() >= batch_size { return true }
-  }
-
-  for_days = @entries.all_by(it => it.player).under(tx.user_id).limit(batch_size).keys()
-  for key in for_days {
-    invariant @is_tidy_since(old self, tx.user_id)
-    invariant @has_lost_only_rows_of(tx.user_id, old self)
-
-    prove key.2 == tx.user_id
-    @entries.remove(key)
-    @remove_if_abandoned(key.0)
-    if size_before - @calendar_size() >= batch_size { return true }
-  }
-
-  played = @results.all_with_key(it => it.player, tx.user_id).limit(batch_size).keys()
-  for key in played {
-    invariant @is_tidy_since(old self, tx.user_id)
-    invariant @has_lost_only_rows_of(tx.user_id, old self)
-
-    @results.remove(key)
-    @remove_if_abandoned(key.0)
-    if size_before - @calendar_size() >= batch_size { return true }
-  }
-
-  in_play.size > households_per_batch or for_seasons.size + for_days.size + played.size > 0
 }
 
 pub State is saved_state.Stored {

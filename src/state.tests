@@ -160,13 +160,6 @@ test "no listing takes the server beyond its limit of households" {
   }
 }
 
-test "a removed member's households are retired, and nobody else's are" {
-  var state = entered(), tx = saved_state.fake_tx("ann", Moment.epoch())
-  add_listing(edit state, "other", "bo")
-  _ = state.remove_member(edit tx, "ann")
-  expect state.listings.all().values().map(listing => listing.is_retired) == [true, false]
-}
-
 test "only its player can change an entry" {
   expect is_allowed(listed(), "bo", state => add_entry(edit state, "flat", "bo"))
   expect not is_allowed(listed(), "ann", state => add_entry(edit state, "flat", "bo"))
@@ -198,13 +191,6 @@ test "a household has at most 2,000 players a day" {
     for number in 0..others { add_entry(edit before, "flat", "{number}") }
     expect fits == is_allowed(before, "bo", state => add_entry(edit state, "flat", "bo"))
   }
-}
-
-test "a removed member's entries are deleted, and nobody else's are" {
-  var state = entered(), tx = saved_state.fake_tx("ann", Moment.epoch())
-  add_entry(edit state, "flat", "ann")
-  _ = state.remove_member(edit tx, "ann")
-  expect state.entries.all().keys() == [("flat", date, "bo")]
 }
 
 test "a round closes when its day begins, and is then played once" {
@@ -276,52 +262,6 @@ test "a round has its seed's outages, and its hindsight plan's score" {
   }
 }
 
-test "a removed member's results are deleted in batches, and nobody else's are" {
-  var state = played(), tx = saved_state.fake_tx("ann", Moment.epoch())
-  for number in 0..1500 { add_result(edit state, ("{number}", date, "ann"), 900) }
-  while state.remove_member(edit tx, "ann") {}
-  expect state.results.all().keys() == [("flat", date, "bo")]
-}
-
-test "the households that a removed member abandons go in batches, however many rounds they have" {
-  var state = State {}, tx = saved_state.fake_tx("ann", Moment.epoch())
-  for number in 0..9 {
-    // Ann hosts three of them, has an entry in three, and has a result in three.
-    id = "{number}"
-    state.listings.put(id, Listing { host: "bo", household: flat(), is_retired: true })
-    if number < 3 { add_listing(edit state, id, "ann") }
-    if 3 <= number < 6 { add_entry(edit state, id, "ann") }
-    if number >= 6 { add_result(edit state, (id, date, "ann"), 900) }
-    for year in 0..batch_size { state.rounds.put((id, Date { ..date, year }), :closed) }
-  }
-
-  for left in reverse 0..9 {
-    expect state.remove_member(edit tx, "ann") and state.listings.size() == left
-  }
-
-  expect not state.remove_member(edit tx, "ann") and state.rounds.size() == 0
-}
-
-// When memory is full, a task may use under 2 MB, and a household's row takes up to 10 KB.
-test "one batch of a removed member's clean-up retires at most 50 households, and none is missed" {
-  var state = State {}, tx = saved_state.fake_tx("ann", Moment.epoch())
-  hosted = each(0, 1, 50, 51, max_households_per_host)
-  for number in 0..hosted {
-    add_listing(edit state, "{number}", "ann")
-    add_entry(edit state, "{number}", "bo")
-  }
-
-  var retired_so_far = 0, has_more = true
-  while has_more {
-    has_more = state.remove_member(edit tx, "ann")
-    retired_now = state.listings.count_by(it => it.is_retired, true)
-    expect retired_now - retired_so_far <= 50
-    retired_so_far = retired_now
-  }
-
-  expect retired_so_far == hosted
-}
-
 // A season that runs between these days of March.
 fn add_season(edit state: State, key: SeasonKey, first: time.Day = 2, last: time.Day = 4) {
   first_day = Date { ..date, day: first }
@@ -362,18 +302,6 @@ test "no day is in two of a household's seasons" {
   }
 }
 
-test "a removed member's households go in batches, however many seasons they have" {
-  var state = State {}, tx = saved_state.fake_tx("ann", Moment.epoch())
-  for id in ["a", "b", "c"] {
-    add_listing(edit state, id, "ann")
-    for number in 0..batch_size { add_season(edit state, (id, "{number}")) }
-  }
-
-  for left in reverse 0..3 {
-    expect state.remove_member(edit tx, "ann") and state.seasons.size() == left * batch_size
-  }
-}
-
 fn add_season_entry(edit state: State, player: Str, season_id: Str = "first") {
   state.season_entries.put(("flat", season_id, player), Private(player, careful()))
 }
@@ -402,22 +330,4 @@ test "a retired household stays just while it has a season's entry" {
     remove(edit state)
     state.seasons.clear()
   })
-}
-
-test "a removed member's season entries are deleted in batches, and nobody else's are" {
-  var state = entered_season(), tx = saved_state.fake_tx("cy", Moment.epoch())
-  for number in 0..1500 { add_season_entry(edit state, "cy", "{number}") }
-  while state.remove_member(edit tx, "cy") {}
-  expect state.season_entries.all().keys() == [("flat", "first", "bo")]
-}
-
-test "a removed member's entries for many days are deleted in batches" {
-  var state = entered(), tx = saved_state.fake_tx("cy", Moment.epoch())
-  for year in 0..batch_size + 500 {
-    state.entries.put(("flat", Date { ..date, year }, "cy"), Private("cy", careful()))
-  }
-
-  expect state.remove_member(edit tx, "cy") and state.entries.size() == 501
-  while state.remove_member(edit tx, "cy") {}
-  expect state.entries.all().keys() == [("flat", date, "bo")]
 }
