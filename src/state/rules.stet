@@ -86,6 +86,7 @@ pub State is saved_state.Stored {
     tx.guard_rule("no day is in two of a household's seasons", seasons_are_apart(before, after))
     guard_quotas(before, after, edit tx)
     guard_midnight(before, after, edit tx)
+    guard_scores(before, after, edit tx)
     tx.guard_rule(
       "a household's rounds and seasons are removed with it",
       leaves_no_calendar(before, after),
@@ -247,51 +248,83 @@ fn guard_quotas(before: State, after: State, edit tx: Tx) {
   )
 }
 
-// These are checked on every write, but not proved. Most depend on the time, or on the outcome that
-// a job saves, which a proof can't follow.
+// These are checked on every write, but not proved. Most depend on the time, which a proof can't
+// follow.
 fn guard_midnight(before: State, after: State, edit tx: Tx) {
-  in_time = after.entries.all_changes(before.entries, ((id, date, _), _, now) => {
-    now is none or (tx.now < lagos.start_of(date) and after.rounds.get((id, date)) is some(:open))
+  tx.guard_rule(
+    "priorities are left in an open round, before its day begins",
+    entries_are_in_time(before, after, tx.now),
+  )
+
+  tx.guard_rule(
+    "a round closes when its day begins, and is then played once",
+    rounds_go_in_order(before, after, tx.now),
+  )
+
+  tx.guard_rule("a played round leaves no entry unplayed", leaves_no_entry_unplayed(before, after))
+}
+
+fn entries_are_in_time(before: State, after: State, changed_at: Moment) -> Bool {
+  after.entries.all_changes(before.entries, ((id, date, _), _, now) => {
+    now is none
+      or (changed_at < lagos.start_of(date) and after.rounds.get((id, date)) is some(:open))
   })
+}
 
-  tx.guard_rule("priorities are left in an open round, before its day begins", in_time)
-
-  in_order = after.rounds.all_changes(before.rounds, ((id, date), was, now) => match (was, now) {
+fn rounds_go_in_order(before: State, after: State, changed_at: Moment) -> Bool {
+  after.rounds.all_changes(before.rounds, ((id, date), was, now) => match (was, now) {
     (none, some(:open)) | (some(:closed), some(:played(_))) => true
-    (some(:open), some(:closed)) => tx.now >= lagos.start_of(date)
+    (some(:open), some(:closed)) => changed_at >= lagos.start_of(date)
     (some(_), none) => not after.listings.has(id)
     else => was == now
   })
+}
 
-  tx.guard_rule("a round closes when its day begins, and is then played once", in_order)
-
-  none_left = after.rounds.all_changes(before.rounds, (key, _, now) => {
+fn leaves_no_entry_unplayed(before: State, after: State) -> Bool {
+  after.rounds.all_changes(before.rounds, (key, _, now) => {
     now is not some(:played(_)) or after.entries.count_under(key) == 0
   })
+}
 
-  tx.guard_rule("a played round leaves no entry unplayed", none_left)
+// These are checked on every write, but not proved. They depend on the outcome that a job saves,
+// which a proof can't follow.
+fn guard_scores(before: State, after: State, edit tx: Tx) {
+  tx.guard_rule(
+    "a round has its seed's outages, and its hindsight plan's score",
+    outcomes_match_seed_and_plan(before, after),
+  )
 
-  is_true = after.rounds.all_changes(before.rounds, ((id, _), _, now) => {
+  tx.guard_rule(
+    "no hindsight plan costs more than running nothing",
+    idling_never_beats_hindsight(before, after),
+  )
+
+  tx.guard_rule(
+    "no result beats its round's hindsight plan",
+    no_result_beats_hindsight(before, after),
+  )
+}
+
+fn outcomes_match_seed_and_plan(before: State, after: State) -> Bool {
+  after.rounds.all_changes(before.rounds, ((id, _), _, now) => {
     some(:played(outcome)) = now else return true
     home = after.kept_listing(id).household
     outcome.outages == outages.draw(home.outage_patterns, outcome.seed)
       and outcome.score == plan.score(Day(home, outcome.outages), outcome.hindsight)
   })
+}
 
-  tx.guard_rule("a round has its seed's outages, and its hindsight plan's score", is_true)
-
-  beats_absence = after.rounds.all_changes(before.rounds, ((id, _), _, now) => {
+fn idling_never_beats_hindsight(before: State, after: State) -> Bool {
+  after.rounds.all_changes(before.rounds, ((id, _), _, now) => {
     some(:played(outcome)) = now else return true
     outcome.score.cost <= plan.idle_cost(after.kept_listing(id).household)
   })
+}
 
-  tx.guard_rule("no hindsight plan costs more than running nothing", beats_absence)
-
-  unbeaten = after.results.all_changes(before.results, ((id, date, _), _, now) => {
+fn no_result_beats_hindsight(before: State, after: State) -> Bool {
+  after.results.all_changes(before.results, ((id, date, _), _, now) => {
     scored = now else return true
     after.rounds.get((id, date)) is some(:played(outcome))
       and scored.score.cost >= outcome.score.cost
   })
-
-  tx.guard_rule("no result beats its round's hindsight plan", unbeaten)
 }
