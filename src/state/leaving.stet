@@ -4,6 +4,13 @@ part of state
 // About how many rows of one table a background change removes, since other writers wait for it.
 const batch_size = 1_000
 
+// Something that a removed member has left: a household that's still in play, or one of their rows.
+type Leftover =
+  | household(Text)
+  | season_entry(SeasonPlayerKey)
+  | entry(PlayerKey)
+  | result(PlayerKey)
+
 // Retires a removed member's households, deletes their entries and results, and removes the
 // households that this abandons. The library calls it as that member, for one batch at a time,
 // until it returns false.
@@ -16,49 +23,59 @@ pub fn State.remove_member(edit self, edit tx: Tx, _member_id: Str) -> Bool {
 
   // Each household may take years of rounds and seasons with it, so those end a batch too.
   size_before = @calendar_size()
-  hosted = @listings.all_with_key(it => it.host, tx.user_id).keys()
+  batch = @next_batch(tx.user_id)
+  for leftover in batch {
+    invariant @is_tidy_since(old self, tx.user_id)
+    invariant @has_lost_only_rows_of(tx.user_id, old self)
+
+    @clear_away(leftover)
+    if size_before - @calendar_size() >= batch_size { break }
+  }
+
+  not batch.is_empty()
+}
+
+// Some of the member's leftovers of each kind. It's empty only if they have none.
+fn State.next_batch(self, member: Str) -> List<Leftover> {
+  claim every leftover in result { @is_left_by(member, leftover) }
+
+  hosted = @listings.all_with_key(it => it.host, member).keys()
   in_play = hosted.filter(id => @listings.get(id)?.is_retired == false)
-  for id in in_play.first_items(households_per_batch) {
-    invariant @is_tidy_since(old self, tx.user_id)
-    invariant @has_lost_only_rows_of(tx.user_id, old self)
+  for_seasons = @season_entries.all_with_key(it => it.player, member).limit(batch_size).keys()
+  for_days = @entries.all_by(it => it.player).under(member).limit(batch_size).keys()
+  prove every key in for_days { key.2 == member }
+  played = @results.all_with_key(it => it.player, member).limit(batch_size).keys()
+  in_play.first_items(households_per_batch).map(id => Leftover.household(id))
+    + for_seasons.map(key => Leftover.season_entry(key))
+    + for_days.map(key => Leftover.entry(key))
+    + played.map(key => Leftover.result(key))
+}
 
-    @retire(id)
-    if size_before - @calendar_size() >= batch_size { return true }
+spec fn State.is_left_by(self, member: Str, leftover: Leftover) -> Bool {
+  match leftover {
+    :household(id) => @listings.row(id)?.host == member
+    :season_entry(key) => key.2 == member
+    :entry(key) | :result(key) => key.2 == member
   }
+}
 
-  // A proof can follow these loops, but not `remove_range_by`.
-  for_seasons = @season_entries.all_with_key(it => it.player, tx.user_id).limit(batch_size).keys()
-  for key in for_seasons {
-    invariant @is_tidy_since(old self, tx.user_id)
-    invariant @has_lost_only_rows_of(tx.user_id, old self)
-
-    @season_entries.remove(key)
-    @remove_if_abandoned(key.0)
-    if size_before - @calendar_size() >= batch_size { return true }
+// Rows go one at a time, since a proof can't follow `remove_range_by`.
+fn State.clear_away(edit self, leftover: Leftover) {
+  match leftover {
+    :household(id) => @retire(id)
+    :season_entry(key) => {
+      @season_entries.remove(key)
+      @remove_if_abandoned(key.0)
+    }
+    :entry(key) => {
+      @entries.remove(key)
+      @remove_if_abandoned(key.0)
+    }
+    :result(key) => {
+      @results.remove(key)
+      @remove_if_abandoned(key.0)
+    }
   }
-
-  for_days = @entries.all_by(it => it.player).under(tx.user_id).limit(batch_size).keys()
-  for key in for_days {
-    invariant @is_tidy_since(old self, tx.user_id)
-    invariant @has_lost_only_rows_of(tx.user_id, old self)
-
-    prove key.2 == tx.user_id
-    @entries.remove(key)
-    @remove_if_abandoned(key.0)
-    if size_before - @calendar_size() >= batch_size { return true }
-  }
-
-  played = @results.all_with_key(it => it.player, tx.user_id).limit(batch_size).keys()
-  for key in played {
-    invariant @is_tidy_since(old self, tx.user_id)
-    invariant @has_lost_only_rows_of(tx.user_id, old self)
-
-    @results.remove(key)
-    @remove_if_abandoned(key.0)
-    if size_before - @calendar_size() >= batch_size { return true }
-  }
-
-  in_play.size > households_per_batch or for_seasons.size + for_days.size + played.size > 0
 }
 
 // How many rows there are of the kinds that go with their household.
