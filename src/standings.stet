@@ -11,6 +11,7 @@ import ./paging { Page }
 import ./results
 import ./seasons { SeasonReply }
 import ./state { Season, State, database }
+import ./table_cursor { DaySet, Place }
 import ./tally { CountedDay, Tally }
 
 pub fn add_routes(edit router: http.Router<Text>) {
@@ -66,7 +67,7 @@ pub fn table_reply(
 ) -> TableReply {
   season = error.found(state.seasons.get((id, season_id)))
   added = Tally(state, id, season)
-  page = page_of_players(added, day_bits(season, added), wanted)
+  page = page_of_players(season, added, wanted)
   TableReply {
     season: Flat(seasons.reply_for(state, id, season_id, season, now)),
     days_counted: added.days.size,
@@ -77,54 +78,22 @@ pub fn table_reply(
   }
 }
 
-// A cost and a player's id, which settles the order of a tie.
-type Place = (Int, Text)
-
-// Where a page ended, and the days that counted then. It has a place and not a count of rows, so
-// that nobody is skipped when a player leaves. No place moves while the same days count.
-data Cursor { counted: Int?, place: Place }
-
-// A bit for each of the season's days that counts.
-fn day_bits(season: Season, added: Tally) -> Int {
-  added.days.sum(day => 1 << (day.date.day_number() - season.first_day.day_number()))
-}
-
 // One page of players' ids, cheapest first.
-fn page_of_players(added: Tally, counted: Int, wanted: Page) -> store.Page<Text> {
+fn page_of_players(season: Season, added: Tally, wanted: Page) -> store.Page<Text> {
+  counted_days = DaySet(season.first_day, added.days.map(day => day.date))
   var places: List<Place> = added.totals.map((player, total) => (total.cost, player))
-  if parse_cursor(wanted.from) is some(cursor) {
-    if cursor.is_stale(counted) {
+  match table_cursor.start_from(wanted.from, counted_days) {
+    :top => {}
+    :after(last_seen) => places.retain(place => place > last_seen)
+    :stale => {
       fail error.conflict("Other days count now. Start from the first page.", code: "table_changed")
     }
-
-    places.retain(place => place > cursor.place)
   }
 
   places.sort()
   items = places.first_items(wanted.limit).map(((_, player)) => copy player)
   if places.size <= wanted.limit { return store.Page { items } }
-  (cost, player) = places[wanted.limit - 1]
-  store.Page { items, next: "{counted}_{cost}.{player}" }
-}
-
-fn parse_cursor(cursor: Str) -> Cursor? {
-  (numbers, player) = cursor.cut('.')
-  match numbers.cut('_') {
-    (counted, some(cost)) => Cursor {
-      counted: try counted.to_int(),
-      place: (try cost.to_int(), try player),
-    }
-    (cost, none) => Cursor { counted: none, place: (try cost.to_int(), try player) }
-  }
-}
-
-const member_id_size = 33
-
-fn Cursor.is_stale(self, counted_now: Int) -> Bool {
-  if @counted is some(counted) { return counted != counted_now }
-
-  // An earlier release's cursor doesn't say which days counted. Unlike a garbled one, it has an id.
-  @place.1.size == member_id_size
+  store.Page { items, next: table_cursor.write(counted_days, places[wanted.limit - 1]) }
 }
 
 // `rank` is that day's own, and is null if the player missed it.
