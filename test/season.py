@@ -7,9 +7,6 @@ A built server's clock can't be moved. So the season is entered through a copy w
 days behind, and the real program then finds every day overdue, as after a month of being down.
 It's first given too little memory to play them.
 """
-import datetime
-import http.client
-import json
 import os
 import re
 import shutil
@@ -18,46 +15,23 @@ import sys
 import tempfile
 import time
 from concurrent.futures import ThreadPoolExecutor
-from contextlib import contextmanager
 from pathlib import Path
 
-PROJECT = Path(__file__).resolve().parent.parent
-PORT = int(os.environ["PORT"])
+from support.households import EXAMPLE, EXAMPLE_PRIORITIES, LONGEST_NAMES, PROJECT
+from support.server import delete_account, expect, host_season, join, running, wait_for
+
 PLAYERS, DAYS = 2_000, 31
-PASSWORD = "a long password"
 
-home = json.loads((PROJECT / "examples/household.json").read_text())
-priorities = json.loads((PROJECT / "examples/priorities.json").read_text())["priorities"]
-is_largest = sys.argv[1:] != ["example"]
-if is_largest:
-    # Each name has 60 characters of four bytes.
-    names = [chr(0x1F600 + number) * 60 for number in range(8)]
-    home["appliances"] = [{**like, "name": name} for name, like in zip(names, home["appliances"] * 2)]
-    priorities = [{**like, "appliance": name} for name, like in zip(names, priorities * 2)]
+home, priorities = EXAMPLE, EXAMPLE_PRIORITIES
+has_longest_names = sys.argv[1:] != ["example"]
+if has_longest_names:
+    home = {**home, "appliances": [{**like, "name": name} for name, like in zip(LONGEST_NAMES, home["appliances"] * 2)]}
+    priorities = [{**like, "appliance": name} for name, like in zip(LONGEST_NAMES, priorities * 2)]
 
 
-def call(method, path, body=None, token=None, source=None):
-    headers = {"content-type": "application/json"}
-    if token:
-        headers["authorization"] = f"Bearer {token}"
-    connection = http.client.HTTPConnection("127.0.0.1", PORT, timeout=30, source_address=source)
-    connection.request(method, path, None if body is None else json.dumps(body), headers)
-    reply = connection.getresponse()
-    content = json.loads(reply.read() or "{}")
-    connection.close()
-    return reply.status, content
-
-
-def ok(*request, **options):
-    status, content = call(*request, **options)
-    assert status < 300, (status, content)
-    return content
-
-
-def join(number):
+def address_of(number):
     """One address may only sign up so many, so the players come from several."""
-    login = {"name": f"p{number}", "password": PASSWORD}
-    return ok("POST", "/join", login, source=(f"127.0.0.{2 + number % 200}", 0))["token"]
+    return f"127.0.0.{2 + number % 200}", 0
 
 
 def entry_of(number):
@@ -78,31 +52,14 @@ def build_copy_behind(folder):
     return folder / "tmp/main"
 
 
-@contextmanager
-def running(program, folder, limit="320M"):
-    """Yields a function that returns the server's resident memory in MB."""
-    settings = {"DATA": str(folder / "data"), "STET_MEMORY": limit}
-    with open(folder / "log", "w") as log:
-        server = subprocess.Popen([program], stdout=subprocess.PIPE, stderr=log, env=os.environ | settings)
-    try:
-        assert server.stdout.readline(), "the server didn't start"
-        pages = Path(f"/proc/{server.pid}/statm")
-        yield lambda: int(pages.read_text().split()[1]) * os.sysconf("SC_PAGE_SIZE") // 1_000_000
-    finally:
-        server.kill()
-        server.wait()
-
-
-def wait_for(is_done):
-    deadline = time.monotonic() + 120
-    while not is_done():
-        assert time.monotonic() < deadline, "it took over two minutes"
-        time.sleep(0.5)
+def resident_mb(server):
+    resident_pages = int(Path(f"/proc/{server.pid}/statm").read_text().split()[1])
+    return resident_pages * os.sysconf("SC_PAGE_SIZE") // 1_000_000
 
 
 def timed(path, token):
     began = time.monotonic()
-    return ok("GET", path, token=token), time.monotonic() - began
+    return expect(200, "GET", path, token=token), time.monotonic() - began
 
 
 def pages(path, token):
@@ -117,36 +74,35 @@ def pages(path, token):
 with tempfile.TemporaryDirectory() as temporary, ThreadPoolExecutor(4) as pool:
     folder = Path(temporary)
     behind = build_copy_behind(folder)
-    with running(behind, folder) as memory:
-        host, *players = pool.map(join, range(PLAYERS + 1))
-        listed = ok("POST", "/households", home, host)
-        path = f"/households/{listed['id']}"
+    log = folder / "log"
+    files = {"log": log, "DATA": str(folder / "data")}
+    with running(behind, **files, STET_MEMORY="320M"):
+        host, *players = pool.map(lambda number: join(f"p{number}", address_of(number)), range(PLAYERS + 1))
 
         # It begins a day later than it could, in case a real midnight passes while it's entered.
-        first_day = datetime.date.fromisoformat(listed["coming_day"]) + datetime.timedelta(1)
-        wanted = {"name": "The largest", "first_day": str(first_day), "days": DAYS, "missed_day_cost": 1_000_000}
-        season = f"{path}/seasons/" + ok("POST", f"{path}/seasons", wanted, host)["id"]
+        path, season = host_season(host, home, days_ahead=1, days=DAYS, missed_day_cost=1_000_000)
 
     # Starting again frees the memory that hashing their passwords took.
-    with running(behind, folder) as memory:
-        print(f"with no entries: {memory()} MB")
-        list(pool.map(lambda at: ok("PUT", f"{season}/priorities", entry_of(at), players[at]), range(PLAYERS)))
-        print(f"with every day entered: {memory()} MB")
+    with running(behind, **files, STET_MEMORY="320M") as server:
+        print(f"with no entries: {resident_mb(server)} MB")
+        route = f"{season}/priorities"
+        list(pool.map(lambda at: expect(200, "PUT", route, entry_of(at), players[at]), range(PLAYERS)))
+        print(f"with every day entered: {resident_mb(server)} MB")
 
         # There's no room for another player.
-        assert call("PUT", f"{season}/priorities", entry_of(0), host)[0] == 409
-        assert call("GET", f"{season}/priorities", token=host)[0] == 404
+        expect(409, "PUT", route, entry_of(0), host)
+        expect(404, "GET", route, token=host)
 
     # The first limit leaves no room to close a day, and the second none to score it. The days wait.
-    for limit in ["224M", "256M"] if is_largest else []:
-        with running(os.environ["PROGRAM"], folder, limit):
-            wait_for(lambda: re.search("memory is full|task stopped: Memory", (folder / "log").read_text()))
-            assert not ok("GET", season, token=host)["is_finished"]
+    for limit in ["224M", "256M"] if has_longest_names else []:
+        with running(**files, STET_MEMORY=limit):
+            wait_for("full memory", 120, lambda: re.search("memory is full|task stopped: Memory", log.read_text()))
+            assert not expect(200, "GET", season, token=host)["is_finished"]
 
-    with running(os.environ["PROGRAM"], folder) as memory:
+    with running(**files, STET_MEMORY="320M") as server:
         began = time.monotonic()
-        wait_for(lambda: ok("GET", season, token=host)["is_finished"])
-        print(f"with every day played, which took {time.monotonic() - began:.0f} s: {memory()} MB")
+        wait_for("the season to finish", 120, lambda: expect(200, "GET", season, token=host)["is_finished"])
+        print(f"with every day played, which took {time.monotonic() - began:.0f} s: {resident_mb(server)} MB")
 
         rows, slowest = pages(season, host)
         own, took = timed(f"{season}/players/p1", host)
@@ -165,5 +121,5 @@ with tempfile.TemporaryDirectory() as temporary, ThreadPoolExecutor(4) as pool:
         assert len(own["days"]) == DAYS and {row["name"]: row["cost"] for row in rows} == costs
         assert [(row["rank"], row["cost"]) for row in rows] == [(1 + in_order.index(cost), cost) for cost in in_order]
 
-        ok("DELETE", "/me", {"password": PASSWORD}, players[0])
-        wait_for(lambda: len(pages(season, host)[0]) == PLAYERS - 1)
+        delete_account(players[0])
+        wait_for("the leaver's row to go", 120, lambda: len(pages(season, host)[0]) == PLAYERS - 1)

@@ -6,7 +6,7 @@ import os
 import subprocess
 import time
 from collections import namedtuple
-from contextlib import contextmanager
+from contextlib import contextmanager, nullcontext
 
 PROGRAM = os.environ["PROGRAM"]
 PORT = int(os.environ["PORT"])
@@ -18,8 +18,12 @@ Reply = namedtuple("Reply", "status body")
 
 @contextmanager
 def running(program=PROGRAM, log=None, **settings):
-    """Starts the server with these variables, yields its process once it listens, and kills it afterward."""
-    server = subprocess.Popen([program], stdout=subprocess.PIPE, stderr=log, env=os.environ | settings)
+    """Starts the server with these variables, yields its process once it listens, and kills it afterward.
+
+    `log` is the path of a file to write its log to, in place of standard error.
+    """
+    with open(log, "w") if log else nullcontext() as stderr:
+        server = subprocess.Popen([program], stdout=subprocess.PIPE, stderr=stderr, env=os.environ | settings)
     try:
         assert server.stdout.readline(), "the server didn't start"
         yield server
