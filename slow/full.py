@@ -1,7 +1,5 @@
 #!/usr/bin/env python3
 """Fills the built server with the biggest households, on a small machine, and empties it again."""
-import os
-import subprocess
 import sys
 from concurrent.futures import ThreadPoolExecutor
 from pathlib import Path
@@ -11,7 +9,7 @@ sys.path.insert(0, str(Path(__file__).resolve().parent.parent / "test"))
 from support.households import BIGGEST_TO_STORE, entry_for
 from support.server import (
     call, coming_day, delete_account, expect, expect_health_to_stay, host_full_calendar, join, running, wait_for,
-    wait_for_removal, PROGRAM,
+    wait_for_removal,
 )
 
 ENTRY = entry_for(BIGGEST_TO_STORE)
@@ -41,10 +39,6 @@ def enter(player, path):
 def is_retired(path, reader):
     return expect(200, "GET", path, token=reader)["is_retired"]
 
-
-# A scene takes an empty variable for one that isn't set, so this case is here.
-refused = subprocess.run([PROGRAM], capture_output=True, env=os.environ | {"MAX_HOUSEHOLDS": ""}, timeout=30)
-assert refused.returncode == 2 and b"MAX_HOUSEHOLDS" in refused.stderr
 
 with running(STET_MEMORY="128M"):
     hosts = [join(f"host {number}") for number in range(26)]

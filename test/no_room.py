@@ -5,19 +5,30 @@ import time
 
 from support.households import SLOWEST_TO_SEARCH, entry_for
 from support.server import (
-    call, credentials, delete_account, expect, host_full_calendar, join, running, wait_for_health,
+    call, credentials, delete_account, expect, host_full_calendar, join, running, wait_for_health, wait_for_removal,
 )
 
 ENTRY = entry_for(SLOWEST_TO_SEARCH)
 TRIAL = {"seed": 0, **ENTRY}
 
+
+def fill_memory(entries_to_send):
+    """Sends each player's priorities for each season, until they're refused for want of memory."""
+    statuses = (call("PUT", f"{season}/priorities", ENTRY, player).status for player, season in entries_to_send)
+    assert next((status for status in statuses if status != 200), None) == 507
+
+
 with running(DATA="data", STET_MEMORY="112M"):
     leaver, host, *players = [join(f"member {number}") for number in range(12)]
 
-    # Each player in turn enters every season, until memory is full.
+    # Only the leaver's own entries, of which there are several batches, will keep these households.
+    leavers_seasons = host_full_calendar(leaver, SLOWEST_TO_SEARCH)
+    for _, season in leavers_seasons:
+        expect(200, "PUT", f"{season}/priorities", ENTRY, leaver)
+
     seasons = host_full_calendar(host, SLOWEST_TO_SEARCH)
-    statuses = (call("PUT", f"{each}/priorities", ENTRY, player).status for player in players for _, each in seasons)
-    assert next((status for status in statuses if status != 200), None) == 507
+    entries_to_send = ((player, season) for player in players for _, season in seasons)
+    fill_memory(entries_to_send)
 
     path, season = seasons[0]
     expect(503, "POST", "/join", credentials("latecomer"))
@@ -36,7 +47,12 @@ with running(DATA="data", STET_MEMORY="112M"):
     wait_for_health(503)
     os.rename("away", "data")
     wait_for_health(200)
+
+    # A leaver's rows go though memory is full, and other players then use up the room.
+    fill_memory(entries_to_send)
     delete_account(leaver)
+    wait_for_removal(leavers_seasons, host)
+    fill_memory(entries_to_send)
 
 # More memory is the cure.
 with running(DATA="data", STET_MEMORY="160M"):
