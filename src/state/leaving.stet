@@ -21,18 +21,22 @@ pub fn State.remove_member(edit self, edit tx: Tx, _member_id: Str) -> Bool {
   // A new table won't compile until it's listed here.
   State { listings: _, rounds: _, entries: _, results: _, seasons: _, season_entries: _ } = self
 
-  // Each household may take years of rounds and seasons with it, so those end a batch too.
-  size_before = @calendar_size()
   batch = @next_batch(tx.user_id)
-  for leftover in batch {
+  if batch.is_empty() { return false }
+
+  // `take` frees each key once it's used, since there's little room to work in when memory is full.
+  size_before = @calendar_size()
+  for leftover in take batch {
     invariant @is_tidy_since(old self, tx.user_id)
     invariant @has_lost_only_rows_of(tx.user_id, old self)
 
     @clear_away(leftover)
+
+    // Each household may take years of rounds and seasons with it, so those end a batch too.
     if size_before - @calendar_size() >= batch_size { break }
   }
 
-  not batch.is_empty()
+  true
 }
 
 // Some of the member's leftovers of each kind. It's empty only if they have none.
