@@ -1,7 +1,10 @@
 # Notes
 
 ## Open questions
-None.
+- Should a leaver's clean-up use smaller batches? With memory full, it runs out of room for a member
+  with some 600 entries, 600 results and 600 sets of season priorities, all of the largest size.
+  It's retried, but their rows stay while memory is full. A lower `batch_size` in
+  src/state/leaving.stet should cure that, at the cost of more writes for each large account.
 
 ## Rules that must always hold
 1. Nobody's cost is lower than the hindsight plan's, and that plan could really have been followed.
@@ -51,7 +54,6 @@ None.
   play does. Its description, results, seasons and practice days stay available while it's kept.
 
 ### Days
-- A day is played at the midnight in Lagos that begins it, when its entries close.
 - The order is strict. If an appliance is dropped, so is everything below it, even one that would
   have fitted. So one that can never fit keeps those below it off while its chore waits, even on
   public power.

@@ -1,62 +1,70 @@
 # Until the Power Returns
 
-A daily game of battery, generator and unreliable power, as an HTTP service. A host lists a Lagos
-household's appliances and outage patterns. Players leave priorities for the coming day. At midnight
-in Lagos the service runs everyone's priorities through the same seeded outages, and shows their
-fuel and missed chores beside the cheapest plan that hindsight could have found. A
-season adds those days up in one table.
+This is an HTTP service for a daily game of battery, generator and unreliable power. A host lists a
+Lagos household's appliances and outage patterns, and players leave priorities for the coming day.
+At the midnight in Lagos that begins that day, the service runs everyone's priorities through the
+same seeded outages. It shows their fuel and missed chores beside the cheapest plan that hindsight
+could have found. A season adds several days up in one table.
+
+This page shows [how to run it](#running-it). It then gives [the game's rules](#the-game),
+[the routes](#routes), [an operator's limits](#an-operators-limits) and
+[what's proved](#whats-proved-checked-and-tested).
 
 ## Running it
 
-    stet build    # writes tmp/main
+Build the server and start it. It listens on 127.0.0.1:8080, and saves its data in data/.
+
+    stet build
     tmp/main
 
-It listens on 127.0.0.1:8080 and saves its data in data/. Set HOST, PORT or DATA to change those,
-and MAX_HOUSEHOLDS to change [how many households it keeps](#whats-kept).
-From another shell, with curl and jq:
+### What you can do now
+
+Open another shell in this folder. The commands below need curl and jq. First, Ann joins, hosts a
+household, and tries some priorities on a practice day, which is played at once.
 
     URL=http://127.0.0.1:8080
     TOKEN=$(curl -s $URL/join --json '{"name": "ann", "password": "a long password"}' | jq -r .token)
-    api() { curl -s -H "Authorization: Bearer $TOKEN" "$@"; }
+    api() { curl -s -w '\n' -H "Authorization: Bearer $TOKEN" "$@"; }
 
-    # Host a household.
     FLAT=$URL/households/$(api $URL/households --json @examples/household.json | jq -r .id)
-
-    # Try some priorities at once, on a practice day.
     jq '.seed = 1' examples/priorities.json | api $FLAT/practice --json @- |
       jq -c '.player.score, .hindsight.score'
 
-    # Leave them for the coming day.
-    DAY=$FLAT/days/$(api $FLAT | jq -r .coming_day)
-    api -X PUT $DAY/priorities --json @examples/priorities.json
-
-    # After midnight in Lagos (23:00 UTC), see how it went. Until then these answer `not_played`.
-    api $DAY
-    api $DAY/players/ann
-
-The practice day prints the player's score, and then hindsight's:
+That prints her score, and then hindsight's:
 
     {"fuel_spent":1200,"chores_missed":9,"penalties":1450,"cost":2650}
     {"fuel_spent":0,"chores_missed":8,"penalties":1800,"cost":1800}
 
-### A season, from start to end
+Next she opens a season of three days. She sets its figure for a missed day to 5,000, in place of
+the household's 19,450 in penalties. She leaves priorities once, for all of the season. Bob joins,
+and leaves his for the coming day alone. Each is sent back the priorities that were saved.
 
-    # Ann, the host, opens a season of three days. A missed day costs 5,000, in place of the
-    # household's 19,450 in penalties.
-    SEASON=$FLAT/seasons/$(api $FLAT |
-      jq '{name: "Harmattan", first_day: .coming_day, days: 3, missed_day_cost: 5000}' |
+    COMING=$(api $FLAT | jq -r .coming_day)
+    DAY=$FLAT/days/$COMING
+    SEASON=$FLAT/seasons/$(
+      jq -n --arg day $COMING '{name: "Harmattan", first_day: $day, days: 3, missed_day_cost: 5000}' |
       api $FLAT/seasons --json @- | jq -r .id)
-
-    # She leaves priorities once, for all of it. Bob enters just the first day.
     api -X PUT $SEASON/priorities --json @examples/priorities.json
+
     BOB=$(curl -s $URL/join --json '{"name": "bob", "password": "another password"}' | jq -r .token)
     TOKEN=$BOB api -X PUT $DAY/priorities --json @examples/priorities.json
 
-    # The table grows with each midnight, and after the third it's finished.
-    api $SEASON | jq -c '{missed_day_cost, is_finished, days_counted, hindsight_cost}, .standings[]'
-    api $SEASON/players/bob | jq -c '.days[]'
+### What waits for midnight
 
-Each day has a fresh seed, so your figures will differ:
+Keep that shell open, since these commands use its variables. **After the next midnight in Lagos,**
+which is 23:00 UTC, you can see the day's standings and Ann's hours. Until then, both of these
+answer `not_played`.
+
+    api $DAY
+    api $DAY/players/ann
+
+The season's table is empty until then too, and Bob has no days to show. Each midnight adds a day.
+
+    api $SEASON | jq -c '{missed_day_cost, is_finished, days_counted, hindsight_cost}, .standings[]'
+    api $SEASON/players/bob | jq -c '.days[]?'
+
+**After the third midnight,** the season is finished, and they print something like this. Each day
+has a fresh seed, so your figures will differ.
 
     {"missed_day_cost":5000,"is_finished":true,"days_counted":3,"hindsight_cost":4350}
     {"rank":1,"name":"ann","days_played":3,"cost":6100,"regret":1750}
@@ -68,7 +76,8 @@ Each day has a fresh seed, so your figures will differ:
 ## The game
 
 A day has the hours 0 to 23. Energy is in whole units, and money in whole naira. The lowest cost
-wins, where a cost is fuel plus a penalty for each missed chore.
+wins, where a cost is fuel plus a penalty for each missed chore. Players with equal costs share a
+rank, both on a day and in a season.
 
 **A household** ([example](examples/household.json)) has 1 to 8 appliances.
 - Each of an appliance's `needs` covers the hours from `from` up to, but not including, `until`. It's
@@ -91,6 +100,9 @@ they're dropped from the end of the list until the rest fit. Each may also say:
 | `min_charge` | `0` | It doesn't ask while the battery has less than this |
 | `may_start_generator` | `false` | The generator starts if that would save it from being dropped |
 
+**An entry** is a player's priorities for one day. It waits until that day is played, and then
+becomes their result.
+
 **The hindsight plan** knows the outages, and may switch anything in any hour. It's found by dynamic
 programming over battery levels and chores done. A player's `regret` is how much more they spent.
 
@@ -98,10 +110,10 @@ programming over battery levels and chores done. A player's `regret` is how much
 from the coming day to 30 days after it. It never changes. The host can open the next one once all
 of its days have begun, and it `is_finished` when all that anyone entered are played as well.
 - Priorities that are left for a season replace the player's own on each of its days that hasn't
-  begun. Those left for the coming day replace that day's alone. A player may enter 50 households a
-  day, and a household takes 2,000 players. If any day is over either limit, nothing is saved.
+  begun. Those left for the coming day replace that day's alone. If any of the days is over a
+  [daily limit](#places), nothing is saved.
 - A day counts once it's played, while anyone has a result in it. Everyone with a result on a
-  counted day has a row in the table, and equal costs share a rank.
+  counted day has a row in the table.
 - A counted day that a player missed costs them the season's `missed_day_cost`, which is shown from
   the start. The host may give it, from 0 to 1,000,000. If it's left out or null, it's the penalties
   of all the household's chores, however much those come to.
@@ -109,20 +121,28 @@ of its days have begun, and it `is_finished` when all that anyone entered are pl
   So with a very low figure, staying away is as good as playing perfectly.
 - A player's `regret` is their `cost` less the `hindsight_cost` of the counted days.
 
+**A retired household** leaves the list, and refuses a new season or any day outside its seasons
+with 409 `retired`. It plays the priorities that it has, and **its seasons stay open to everyone,**
+by either route, even if its host has deleted their account. It's removed, with its days and
+seasons, once nobody has waiting priorities or a result in it. That happens at once if it's empty
+when its host retires it, or else a moment after its last player deletes their account. Every route
+then answers as if it had never been, and a day that was due isn't played.
+
 ## Routes
 
-All but /join, /login and /healthz need the bearer token. Lists take `limit` (up to 200) and `from`,
-which is the `next` of the page before. A season's table answers 409 `table_changed` if the counted
-days aren't the same as when that `next` was given. Start again from its first page then.
+All but /join, /login and /healthz need the bearer token. A list takes a `limit` from 1 to 200,
+which is 50 by default, and `from`, which is the `next` of the page before. A season's table answers
+409 `table_changed` if the counted days aren't the same as when that `next` was given. Start again
+from its first page then.
 
 | Route | What it does |
 |-|-|
 | `POST /join`, `POST /login` | Take `name` and `password`, and return a `token` |
-| `POST /logout`, `DELETE /me` | End the session, or the account. The second needs the right `password`, or gets 403 |
+| `POST /logout`, `DELETE /me` | End that one session, or the account. The second needs the right `password`, or gets 403 |
 | `POST /households` | Lists a household, or gets 409 `server_full` |
 | `GET /households`, `GET /households/:id` | The households in play, or one with its `coming_day` |
 | `DELETE /households/:id` | Lets its host retire it |
-| `POST /households/:id/practice` | Plays `priorities` against a `seed` at once, and saves nothing |
+| `POST /households/:id/practice` | Plays `priorities` at once against a `seed` from 0 to 4,294,967,295, and saves nothing |
 | `PUT`, `GET /households/:id/days/:date/priorities` | Your own `priorities` for that day. Only the coming day's can be left this way |
 | `GET /households/:id/days` | The days that anyone entered, from the coming day back |
 | `GET /households/:id/days/:date` | The seed, the outages, the hindsight plan and the standings |
@@ -133,34 +153,34 @@ days aren't the same as when that `next` was given. Start again from its first p
 | `GET /households/:id/seasons/:season/priorities` | Those that you last left that way |
 | `GET /households/:id/seasons/:season` | The season, its `standings`, cheapest first, and your own row as `me` |
 | `GET /households/:id/seasons/:season/players/:name` | One player's row, and their counted `days` |
-| `GET /healthz` | 200, or 503 while [nothing can be saved](#health) |
+| `GET /healthz` | 200, or 503 while [nothing can be saved](#the-data-folder-and-healthz) |
 
-### Health
+## An operator's limits
 
-If nothing can be saved, as when the data folder has been moved away, /healthz answers 503 within 10
-seconds of the first request that's refused. The server then tries a tiny write each second, and
-answers 200 again once one is saved. It tries none while all is well, so **it only finds a fault
-once a request has failed.** Full memory gives 200, since players can still read and leave.
+### Settings
 
-## What's kept
+| Variable | What it sets |
+|-|-|
+| `HOST`, `PORT` | These say where it listens, which is 127.0.0.1 and 8080 by default. |
+| `DATA` | This is the folder for its data, which is data/ by default. |
+| `MAX_HOUSEHOLDS` | This is the most households that it keeps, which is 5,000 by default. Anything but a whole number, 1 or more, stops the server at the start, and so does an empty value. |
+| `STET_MEMORY` | This limits its memory. Give it at least 112M, or a full server has no room to check a password, and so can't delete an account. |
 
-The server keeps at most 5,000 households, counting retired ones that it still keeps, and refuses a
-listing beyond that. MAX_HOUSEHOLDS may be another whole number, 1 or more, and any other value
-stops the server at the start. Data that already holds more still opens, and all can be played.
+### Places
 
-A retired household leaves the list, and refuses a new season or any day outside its seasons with
-409 `retired`. It plays the priorities that it has, and **its seasons stay open to everyone,** by
-either route, even if its host has deleted their account. It's removed, with its days and seasons,
-once nobody has waiting priorities or a result in it. That's at once if it's so when its host
-retires it, or a moment after the account is deleted that makes it so. Every route then answers as
-if it had never been, and a day that was due isn't played. Such households in an earlier release's
-data go a moment after the start. That data opens as it is, but a release from before seasons can't
-open data that has one, nor can one from before `missed_day_cost` once a host has given a figure.
+- A member may host 200 households, and enter 50 a day. A household takes 2,000 players a day.
+- **One person can take all 2,000 of those places,** on every day of a season, since one person may
+  have many accounts. Its host can't remove a player.
+- The server refuses a listing beyond `MAX_HOUSEHOLDS`, counting the retired households that it
+  still keeps. Data that already holds more still opens, and all of them can be played.
+- **One player's result keeps a retired household's place** until that player deletes their account.
+  Neither its host nor the operator can remove it.
 
-Entries and results take room too, and they don't expire. An entry becomes a result, which stays
-until its player deletes their account. All of it is kept in memory, which is
-[full](#when-memory-is-full) once three quarters of `STET_MEMORY` is in use. Give it at least 112M,
-or a full server has no room to check a password, and so can't delete an account.
+### Memory
+
+All of the data is kept in memory, which is full once three quarters of `STET_MEMORY` is in use.
+Entries and results don't expire. An entry becomes a result, which stays until its player deletes
+their account.
 
 | Each | Like the example | The largest allowed |
 |-|-|-|
@@ -177,7 +197,7 @@ A table isn't stored. It's added up for each request, which takes about 0.05 s f
 
 ### When memory is full
 
-**What stops,** for everyone, whoever filled it:
+**These things stop** for everyone, whoever filled it:
 - New entries, season priorities, households and seasons get 507.
 - Joining gets 503.
 - A practice day gets 503 if there's no room for its search, which grows with the household. That's
@@ -186,11 +206,12 @@ A table isn't stored. It's added up for each request, which takes about 0.05 s f
   So in such a household even a day of one player waits, and its season isn't finished until that's
   played. A small household's days and practice days may go on.
 
-Members can still log in, read, and delete their accounts. /healthz stays at 200, so watch the log
-for `memory is full` and `ran out of memory`.
+Members can still log in, read, and delete their accounts. But if a leaver has some 600 waiting
+entries and as many results, there may be no room to delete those, and they stay until there is.
+/healthz stays at 200, so watch the log for `memory is full` and `ran out of memory`.
 
 **A few accounts can fill it,** since there's no quota on all that a member keeps, and one person
-may have many accounts. With the largest priorities:
+may have many accounts. These figures are for the largest priorities.
 
 | Each account leaves | Accounts that fill 112M | 320M |
 |-|-|-|
@@ -209,7 +230,29 @@ Requests then work at once, and each waiting day is played at its next try, with
   MAX_HOUSEHOLDS frees any entries or results.
 - To keep strangers from filling it, limit who can reach /join, as with a proxy in front.
 
-## What's proved, and what isn't
+### The clock
+
+**A clock that's wrongly ahead plays days for good,** even if it's only ahead for a moment. Once
+it's put right, those days refuse priorities with `not_open`. Their household also refuses a new
+season with `season_open`, until the last one's days have really begun.
+
+### The data folder and /healthz
+
+If nothing can be saved, as when the data folder has been moved away, /healthz answers 503 within 10
+seconds of the first request that's refused. The server then tries a tiny write each second, and
+answers 200 again once one is saved. It tries none while all is well, so **it only finds a fault
+once a request has failed.** Full memory gives 200, since players can still read and leave.
+
+Stop the server before you move or replace its folder. **A write just after the folder is swapped
+for a copy can be acknowledged and then lost.**
+
+### Other releases
+
+An earlier release's data opens as it is, and its retired households that nobody has anything in go
+a moment after the start. Going back doesn't always work. A release from before seasons can't open
+data that has one, nor can one from before `missed_day_cost` once a host has given a figure.
+
+## What's proved, checked and tested
 
 **Proved of the game,** for every household, seed and set of priorities:
 - No player's cost is below the hindsight plan's, on a real day or a practice day. That plan can be
