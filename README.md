@@ -206,9 +206,9 @@ A table isn't stored. It's added up for each request, which takes about 0.05 s f
   So in such a household even a day of one player waits, and its season isn't finished until that's
   played. A small household's days and practice days may go on.
 
-Members can still log in, read, and delete their accounts. But if a leaver has some 600 waiting
-entries and as many results, there may be no room to delete those, and they stay until there is.
-/healthz stays at 200, so watch the log for `memory is full` and `ran out of memory`.
+Members can still log in, read, and delete their accounts. But if a leaver has around 2,000 entries,
+results and season priorities in all, there may be no room to delete those, and they stay until
+there is. /healthz stays at 200, so watch the log for `memory is full` and `ran out of memory`.
 
 **A few accounts can fill it,** since there's no quota on all that a member keeps, and one person
 may have many accounts. These figures are for the largest priorities.
@@ -254,108 +254,91 @@ data that has one, nor can one from before `missed_day_cost` once a host has giv
 
 ## What's proved, checked and tested
 
-**Proved of the game,** for every household, seed and set of priorities:
-- No player's cost is below the hindsight plan's, on a real day or a practice day. That plan can be
-  followed, and no plan that can be followed costs less. A plan can be followed just when each
-  appliance that it runs has a chore waiting, the energy is there, and the generator runs only in an
-  outage.
-- The search always ends with a plan, and priorities that fit the household can always be scored.
-  That this takes no more time or memory than the server allows is only tested.
-- A score's fuel, missed chores and penalties are what the host's figures give, and its cost is fuel
-  plus penalties. A chore is missed just when its appliance ran in none of its hours. Each hour of a
-  report has the right source, appliances, missed chores and charge.
-- The battery begins with the household's starting charge. After each hour it's between empty and
-  full, and holds just what it had, plus what came in, less what the appliances used, as far as
-  there's room.
-- Following priorities always gives a plan that can be followed. In each hour, the appliances that
-  ask for power and the start of the generator are as the table above says. Those that run are the
-  first of those that ask, in the player's order, and dropping stops as soon as they fit. Fuel is
-  only bought in an hour that runs an appliance which may start the generator.
-- Priorities fit a household just when they name each of its appliances once, and nothing else.
-- The penalties that a season charges by default are those of the chores that running nothing
-  misses, and are never below the hindsight plan's cost. That those are all the chores is only
-  tested.
+A rule that's *proved* holds for every input. One that's *checked* is tried as the server runs, and
+a write that would break it is refused. One that's *only tested* held in the cases that were tried.
 
-**Proved of the server,** taking the store's and the other libraries' word for what they do. An
-*entry* is a player's priorities for one day, which wait until that day is played.
-- Only its player can change an entry or season priorities. Every entry that's saved fits its
-  household.
-- Only its host can list or retire a household, and it's never edited otherwise.
-- Only its host opens a household's season, and only while the household is in play. A season never
-  changes, nor does its figure for a missed day, and it stays as long as its household.
-- A household is never removed while anyone has waiting priorities or a result in it. One that's in
-  play can be removed only by its host. That this happens only when they retire it is only tested.
-- A retired household is removed in the same write that leaves nobody with anything in it, or that
-  retires it if it's already empty.
-- No listing takes the server beyond its limit of households. That the limit is the operator's, and
-  that a listing which fits is taken, are only tested.
-- A result that's saved has the priorities of that player's entry, and the plan and score that those
-  give against the day's outages. It never changes, and only its player can remove it.
-- Priorities are taken just when they fit the household, and are for the coming day, or for a season
-  with a day that hasn't begun. Retiring it shuts only the days that are in none of its seasons.
-  They replace that player's entry for that day, or for each such day of the season, and no other
-  entry changes. Saving them can still be refused: by the daily limits, a full memory or disk, or
-  one of the checks below. Which date is the coming day, which error a refusal has, and that the
-  routes pass on what was sent, are only tested.
-- A season counts each of its days that's played and has a result, once, and no other day. A player
-  has a total just when they have a result on one of those. For each counted day it has their
-  published cost, or the charge for missing it, and the days on their page add up to it.
-- No total is below the season's hindsight cost. This relies on the check below that no stored
-  result beats hindsight.
-- A counted day has one charge, for everyone who missed it. It's the season's own figure, or the
-  penalties if it has none, but never less than that day's hindsight cost. That the figure which is
-  saved and shown is the one that the host sent is only tested.
-- Every search for a hindsight plan waits its turn, among the practice days or the midnight jobs.
-  That few enough run at once to fit in memory is only tested.
-- The seed that the midnight job searches with is a fresh random draw, out of all 2^32. That it's
-  drawn only after entries have closed, and that this seed and plan are the ones that get published,
-  are only tested.
-- An account is removed only by the library's call that checks its password, however fresh the
-  login. That the check refuses a wrong or missing password is only tested.
-- Waiting priorities are read only for the player who left them, or once their day's entries have
-  closed. That they have closed is checked on every call. Other code could still compare them with a
-  guess, which the next point rules out for the routes it names.
-- A player's waiting priorities, for a day or a season, make no difference to what anyone else gets
-  on asking for their own priorities, a household's days or seasons, a day, a table or a player's
-  page. Nor do they affect what a practice day takes from the stored data. This trusts each handler
-  to send what its function in src/privacy.stet returns. The other routes, including the writes, are
-  only tested, and nothing checks replies' timing.
+### Proved
 
-**Checked on every write,** and not proved:
-- Priorities are left only before their day's midnight, and entries never close before it.
+The three rules in [SPEC.md](SPEC.md) are proved for every household, seed and set of priorities.
+
+1. **Appliances are dropped in the player's order.** In each hour, those that run are the first of
+   those that ask for power, and dropping stops as soon as they fit.
+2. **The battery never goes below empty or above full.** It begins with the starting charge, and
+   counts whole units. After each hour it holds what it had, plus what came in, less what was used,
+   as far as there's room.
+3. **No player's cost beats the hindsight plan's,** on a real day or a practice day. That plan can
+   be followed, and none that can be followed costs less. A plan can be followed just when each
+   appliance that it runs has a chore waiting, the energy is there, and the generator runs only in
+   an outage.
+
+These are proved too. Those about the server take the word of its store and other libraries.
+
+- **Playing.** The search always ends with a plan. Priorities fit a household just when they name
+  each of its appliances once, and they then always give a plan that can be followed. Appliances ask
+  for power and start the generator as [the game](#the-game) says.
+- **Scores.** A score and its hours are what the host's figures give for the plan. A chore is missed
+  just when its appliance ran in none of its hours.
+- **Entries.** Only its player changes an entry or season priorities. Unless the write is refused,
+  they're taken just when they fit, and are for the coming day or a season with a day to come.
+  Retiring shuts only the days outside a household's seasons. No other entry changes.
+- **Results.** A result is what its player's entry gives against the day's outages. It never
+  changes, and only its player removes it. Midnight's search uses a fresh seed out of all 2^32.
+- **Privacy.** Waiting priorities are read only for their player, or to score their day. They make
+  no difference to the replies that are worked out for anyone else who reads a day, a season or a
+  player's page, nor to what a practice day takes from the stored data.
+- **Households.** Only its host lists or retires one, and it's never edited otherwise. It stays
+  while anyone has something in it, and only its host removes one that's in play. A retired one goes
+  as soon as it's empty. No listing takes the server beyond its limit.
+- **Seasons.** Only its host opens one, in a household that's in play. It never changes, and it
+  stays as long as its household.
+- **Totals.** Just those who played a counted day have a total. It has each counted day once, at
+  their published cost or the charge that the game's rules give, and their page's days add up to it.
+  If no stored result beats hindsight, no total does.
+- **Calls.** Every search waits its turn, and only the library's call that checks a password removes
+  an account.
+
+### Checked as the server runs
+
+- Priorities are left only before their day's midnight. Entries never close before it, and are read
+  for scoring only once they have closed.
 - A day is played at most once, with every entry that it has, and its outcome never changes.
 - A day's outages are its seed's, and its hindsight score is its plan's. No stored result beats that
   score, and nor do the penalties of all the chores.
 - A household's days go just when it does, and no season outlasts it. No day is in two of its
   seasons.
-- A host has at most 200 households, a player enters at most 50 a day, and a household takes at most
-  2,000 players a day.
+- Nobody goes over the limits of 200 households, 50 entries a day and 2,000 players a day.
 
-**Only tested:**
-- That a day which is due does get played. It waits while there's [no room](#when-memory-is-full)
-  for it.
-- The outages that a seed gives, and that a practice day plays the seed and priorities that were
-  sent.
-- That the routes show the right stored results and totals, `me` included, in order and with the
-  right ranks and regrets, and that the list of days stops at the coming day.
-- Which seasons may be opened, which days they get, and when one is finished.
-- That every name which is shown finds its player's pages, and that a table's pages show everyone
-  once, or answer `table_changed`.
-- What /healthz answers, and what stops when memory is full. The table of accounts, the one account
-  that's enough, and the day of one player that waits were measured by hand.
-- That a deleted account's rows go, that old data's empty retired households go, and that a removed
-  household's day isn't played.
-- What happens in a crash, on a failing disk or in a race with midnight.
+### Only tested
 
-A plain model of the game works out each player's day in generated households up to the limits, and
-the least cost in small ones. Generated days of entries and power cuts are run through the server,
-and so are generated seasons, beside a plain model of the table. test/run.py runs the largest
-household, and a crowd of practice days, through the built program. test/season.py plays 2,000
-players over 31 days, which first have to wait for room. test/no_room.py fills 112M with ten
-accounts at most, and test/health.py takes the data folder away.
+- A day that's due does get played, and a removed household's doesn't. Its seed is drawn after
+  entries close, gives the right outages, and is the one that's published, with its plan.
+- The routes pass on what was sent, such as priorities, a practice seed or a host's figure. They
+  show the right results and totals, in order, with the right ranks and regrets.
+- The coming day is the right date, and each refusal has the right error. Seasons open, get their
+  days and finish when they should. A season's default figure covers all of the chores.
+- No route gives waiting priorities away in what it really sends, including the routes that write.
+  Nothing checks replies' timing.
+- Every name that's shown finds its pages, and a table's pages show everyone once, or answer
+  `table_changed`.
+- The limit on households is the operator's, and a listing that fits is taken. A host removes a
+  household only by retiring it.
+- A wrong or missing password doesn't delete an account. A deleted account's rows go, and so do old
+  data's empty retired households.
+- The server copes with a crash, a failing disk and a race with midnight. Its searches fit in its
+  time and memory, and full memory and /healthz behave as this page says.
 
-slow/full.py fills the server with 5,000 of the largest households in 128 MB, and empties it again.
-It takes over a minute, so `stet test --scripts` leaves it out. After `stet build`, run it by hand:
+The table of accounts that fill memory was measured by hand. So were the one account that's enough,
+the day of one player that waits, the large leaver's rows, the 2,000 places that one person took,
+the clock that's ahead and the lost write.
 
-    (top=$PWD; cd "$(mktemp -d)" &&
-      PROGRAM=$top/tmp/main PORT=8081 URL=http://127.0.0.1:8081 $top/slow/full.py)
+### Running the proofs and tests
+
+    stet prove --thorough
+    stet test --thorough --scripts
+
+The tests compare generated days and seasons with plain models, and run the real server on a
+simulated disk and clock. The scripts in test/ take the built program to its limits. One more,
+slow/full.py, fills it with 5,000 of the biggest households and empties it again. That can take over
+a minute, so it's run by hand, after `stet build`:
+
+    (top=$PWD; cd "$(mktemp -d)" && PROGRAM=$top/tmp/main PORT=8081 $top/slow/full.py)
