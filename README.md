@@ -280,7 +280,8 @@ These are proved too. Those about the server take the word of its store and othe
   just when its appliance ran in none of its hours.
 - **Entries.** Only its player changes an entry or season priorities. Unless the write is refused,
   they're taken just when they fit, and are for the coming day or a season with a day to come.
-  Retiring shuts only the days outside a household's seasons. No other entry changes.
+  Retiring shuts only the days outside a household's seasons. They replace that player's entry for
+  each day that they cover, and no other entry changes.
 - **Results.** A result is what its player's entry gives against the day's outages. It never
   changes, and only its player removes it. Midnight's search uses a fresh seed out of all 2^32.
 - **Privacy.** Waiting priorities are read only for their player, or to score their day. They make
